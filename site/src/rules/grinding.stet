@@ -1,0 +1,48 @@
+// How stones break a word into pieces.
+import ./words { Word }
+
+// Letters are numbered in the order that they're swallowed, and `start` is the number of a piece's
+// first one. So two pieces that are spelled alike can still be told apart.
+pub data Piece { start: Int, letters: Word }
+
+pub fn Piece.end(self) -> Int { @start + @letters.size }
+
+// Whether this piece has the letters that `whole` has at the same numbers.
+pub spec fn Piece.is_part_of(self, whole: Piece) -> Bool {
+  whole.start <= @start
+    and @start + @letters.size <= whole.start + whole.letters.size
+    and @letters == whole.letters[@start - whole.start..@start - whole.start + @letters.size]
+}
+
+// Breaks a piece wherever it has one of the stones' letters.
+pub fn Piece.grind(self, stones: [u8]) -> List<Piece> {
+  // Exactly the letters that match a stone are removed, and the others stay in order.
+  claim result.flat_map(part => part.letters) == @letters.filter(letter => not stones.has(letter))
+
+  // No piece is empty or joins letters that weren't neighbors.
+  claim every part in result { part.letters.size > 0 and part.is_part_of(self) }
+
+  // There's a removed letter between any two pieces, so nothing breaks anywhere else.
+  claim every later in 0..result.size {
+    every earlier in 0..later { result[earlier].end() < result[later].start }
+  }
+
+  var parts = List<Piece>(), from = 0
+  for at, letter in @letters {
+    invariant 0 <= from <= at
+    invariant parts.flat_map(part => part.letters) + @letters[from..at]
+      == @letters[..at].filter(kept => not stones.has(kept))
+
+    if stones.has(letter) {
+      if from < at { parts.push(@slice(from, at)) }
+      from = at + 1
+    }
+  }
+
+  if from < @letters.size { parts.push(@slice(from, @letters.size)) }
+  parts
+}
+
+fn Piece.slice(self, from: Int, to: Int) -> Piece {
+  Piece { start: @start + from, letters: @letters[from..to].list() }
+}
