@@ -14,6 +14,11 @@ pub spec fn Piece.is_part_of(self, whole: Piece) -> Bool {
     and @letters == whole.letters[@start - whole.start..@start - whole.start + @letters.size]
 }
 
+// How many of the pieces have the letter with this number.
+pub spec fn holders(pieces: [Piece], number: Int) -> Int {
+  pieces.count(piece => piece.start <= number < piece.start + piece.letters.size)
+}
+
 // Breaks a piece wherever it has one of the stones' letters.
 pub fn Piece.grind(self, stones: [u8]) -> List<Piece> {
   // Exactly the letters that match a stone are removed, and the others stay in order.
@@ -27,11 +32,17 @@ pub fn Piece.grind(self, stones: [u8]) -> List<Piece> {
     every earlier in 0..later { result[earlier].end() < result[later].start }
   }
 
+  // No letter is in two pieces.
+  claim every number: Int { holders(result, number) <= holders([self], number) }
+
   var parts = List<Piece>(), from = 0
   for at, letter in @letters {
     invariant 0 <= from <= at
     invariant parts.flat_map(part => part.letters) + @letters[from..at]
       == @letters[..at].filter(kept => not stones.has(kept))
+    invariant every number: Int {
+      holders(parts, number) <= (if @start <= number < @start + from { 1 } else { 0 })
+    }
 
     if stones.has(letter) {
       if from < at { parts.push(@slice(from, at)) }
@@ -45,4 +56,18 @@ pub fn Piece.grind(self, stones: [u8]) -> List<Piece> {
 
 fn Piece.slice(self, from: Int, to: Int) -> Piece {
   Piece { start: @start + from, letters: @letters[from..to].list() }
+}
+
+pub fn grind_all(pieces: [Piece], stones: [u8]) -> List<Piece> {
+  claim result == pieces.flat_map(piece => piece.grind(stones))
+  claim every number: Int { holders(result, number) <= holders(pieces, number) }
+
+  var parts = List<Piece>()
+  for at, piece in pieces {
+    invariant every number: Int { holders(parts, number) <= holders(pieces[..at], number) }
+
+    parts += piece.grind(stones)
+  }
+
+  parts
 }
