@@ -1,0 +1,109 @@
+// One meal from start to finish: the words on the tree, the stomach, and the stones on offer.
+import ./offers { usefully_splits }
+import ./stomach { Churn, Stomach, Stone }
+import ./words { Word }
+
+pub const most_leaves = 6
+
+// How many stones the stomach holds.
+pub type Room = Int where 1 <= it <= 3
+
+// How many grinds a new stone lasts. It's at least two, so that a stone that's offered for a word
+// on the tree is still there for that word after it has ground what was waiting.
+pub type Hardness = Int where 2 <= it <= 3
+
+pub data Setup { words: List<Word>, stones: List<Stone>, room: Room, hardness: Hardness }
+
+pub type Move = feed(Word) | swallow(u8)
+
+pub type Phase = feeding | choosing | over
+
+pub type Game {
+  // A leaf keeps its place on the tree, and is none once it's eaten and no bud is left to replace
+  // it.
+  pub readonly leaves: List<Word?>,
+  pub readonly buds: List<Word>,
+  pub readonly stomach: Stomach,
+  pub readonly offers: List<u8>,
+  pub readonly room: Room,
+  pub readonly hardness: Hardness,
+}
+  // Every stone on offer can usefully split at least one uneaten word or waiting piece.
+  claim every stone in @offers {
+    held = @stomach.stone_letters()
+    @stomach.waiting.any(piece => usefully_splits(stone, piece.letters, held))
+      or @leaves.any(leaf => leaf is some(letters) and usefully_splits(stone, letters, held))
+  }
+  claim @offers.is_empty() or @stomach.stones.size < @room
+
+fn waiting_words(stomach: Stomach) -> List<Word> { stomach.waiting.map(piece => piece.letters) }
+
+// A full dinosaur can't eat, so a stone that only suits the tree would be of no use to it.
+fn edible_words(leaves: [Word?], stomach: Stomach) -> List<Word> {
+  if stomach.is_full() { [] } else { leaves.filter_map(leaf => leaf) }
+}
+
+fn offers_for(leaves: [Word?], stomach: Stomach, room: Room) -> List<u8> {
+  if stomach.stones.size >= room { return [] }
+  offers.choose(stomach.stone_letters(), waiting_words(stomach), edible_words(leaves, stomach))
+}
+
+pub fn Game.new(setup: Setup) -> Game {
+  count = min(setup.words.size, most_leaves)
+  leaves = setup.words[..count].map(letters => some(letters))
+  stomach = Stomach(setup.stones)
+  Game {
+    leaves,
+    buds: setup.words[count..],
+    stomach,
+    offers: offers_for(leaves, stomach, setup.room),
+    room: setup.room,
+    hardness: setup.hardness,
+  }
+}
+
+pub fn Game.words_left(self) -> Int { @leaves.count(leaf => leaf is not none) + @buds.size }
+
+// A worn stone has to be replaced before the next mouthful, unless no stone would be useful.
+pub fn Game.moves(self) -> List<Move> {
+  if not @offers.is_empty() { return @offers.map(letter => Move.swallow(letter)) }
+  edible_words(@leaves, @stomach).map(letters => Move.feed(letters))
+}
+
+pub fn Game.phase(self) -> Phase {
+  if not @offers.is_empty() { :choosing } else if @moves().is_empty() { :over } else { :feeding }
+}
+
+// Whether everything has been eaten, and nothing is left waiting.
+pub fn Game.is_clean(self) -> Bool { @words_left() == 0 and @stomach.waiting.is_empty() }
+
+// Returns none, and changes nothing, if the move isn't allowed now.
+pub fn Game.play(edit self, move: Move) -> Churn? {
+  claim (result is not none) == (old self).moves().has(move)
+  claim if result is none { identical(self, old self) }
+
+  // What has been digested stays digested.
+  claim (old @stomach.digested).is_prefix_of(@stomach.digested)
+
+  if not @moves().has(move) { return none }
+  churn = match move {
+    :feed(letters) => {
+      place = @leaves.find_where(leaf => leaf == letters) else panic("a listed word has no leaf")
+      @leaves[place] = @buds.pop()
+      @stomach.eat(letters)
+    }
+    :swallow(letter) => @stomach.swallow(Stone { letter, grinds_left: @hardness })
+  }
+
+  @offers = offers_for(@leaves, @stomach, @room)
+  churn
+}
+
+// A move with the game on either side of it.
+pub data Turn { before: Game, move: Move, churn: Churn, after: Game }
+
+pub fn Game.try_move(self, move: Move) -> Turn? {
+  var after = copy self
+  churn = try after.play(move)
+  Turn { before: self, move, churn, after }
+}

@@ -1,0 +1,87 @@
+import random
+import ./words { is_digestible, long_words, spell, word }
+
+fn game_of(words: Str, stone: u8, grinds_left: Int) -> Game {
+  stones: List<Stone> = [Stone { letter: stone, grinds_left }]
+  Game(Setup { words: words.words().map(word), stones, room: 1, hardness: 2 })
+}
+
+fn feed(edit game: Game, text: Str) -> Bool { game.play(:feed(word(text))) is not none }
+
+test "a word can be eaten only once, and only from the tree" {
+  var game = game_of("CATSUP PARSNIP", 'S', 3)
+  expect feed(edit game, "CATSUP")
+  expect not feed(edit game, "CATSUP") and not feed(edit game, "POTATO")
+  expect game.leaves == [none, some(word("PARSNIP"))] and game.stomach.nourishment() == 13
+}
+
+test "a worn stone has to be replaced, by one that's on offer, before the next word" {
+  var game = game_of("CATSUP PANTHER", 'S', 1)
+  expect game.play(:swallow('T')) is none
+  expect feed(edit game, "CATSUP") and game.phase() == :choosing
+  expect not feed(edit game, "PANTHER") and game.play(:swallow('Z')) is none
+  expect game.play(:swallow('T')) is not none and game.phase() == :feeding
+  expect feed(edit game, "PANTHER") and game.phase() == :over and game.is_clean()
+}
+
+test "after the last word, there's still a stone on offer for what waits" {
+  var game = game_of("MUSHROOM", 'S', 1)
+  expect feed(edit game, "MUSHROOM") and spell(game.offers) == "H"
+  expect game.play(:swallow('H')) is not none
+  expect game.phase() == :over and not game.is_clean()
+}
+
+test "a full dinosaur stops eating, and isn't offered stones for the tree" {
+  var game = game_of("POTATO TOMATO CATSUP", 'Z', 1)
+  expect feed(edit game, "POTATO") and feed(edit game, "TOMATO")
+  expect game.phase() == :over and not feed(edit game, "CATSUP")
+
+  var full = Stomach([])
+  _ = full.eat("QQQQQQQQQQQQ")
+  expect offers_for([some(word("CATSUP"))], full, 1) == []
+}
+
+test "a bud takes the place of an eaten leaf" {
+  var game = game_of("POTATO CATSUP TOMATO PIGLET PIGEON BOBCAT PARSNIP", 'S', 3)
+  expect feed(edit game, "CATSUP")
+  expect game.leaves[1] == word("PARSNIP") and game.words_left() == 6
+}
+
+// The words in a text once the stones' letters are blanked out, worked out without `grind`.
+fn plain_harvest(letters: [u8], stones: [u8]) -> Int {
+  blanked = letters.map(letter => if stones.has(letter) { u8(' ') } else { letter })
+  blanked.words().list().filter(part => is_digestible(part)).sum(part => part.size * part.size)
+}
+
+test "in any game, letters are all accounted for and each offer really pays" (
+  seed: u16,
+  room: Room,
+  hardness: Hardness,
+) {
+  var rng = random.new(seed)
+  var game = Game(Setup { words: rng.sample(long_words, 9), stones: [], room, hardness })
+  var crushed = 0
+  while rng.choice(game.moves()) is some(move) {
+    for stone in game.offers { expect pays_off(game, stone) }
+    churn = game.play(move) else panic("a listed move was refused")
+    for piece in churn.pieces {
+      crushed += piece.letters.count(letter => churn.stones.any(stone => stone.letter == letter))
+    }
+
+    stomach = game.stomach
+    digested = stomach.digested.sum(piece => piece.letters.size)
+    expect crushed + digested + stomach.weight() == stomach.letters_eaten
+    expect stomach.stones.size <= room
+    expect Set.of(stomach.stone_letters()).size == stomach.stones.size
+  }
+}
+
+// Swallows the stone, and sees whether it nourishes at once or improves a word that can be eaten.
+fn pays_off(game: Game, stone: u8) -> Bool {
+  after = (game.try_move(:swallow(stone)) else return false).after
+  if after.stomach.nourishment() > game.stomach.nourishment() { return true }
+  (held, now_held) = (game.stomach.stone_letters(), after.stomach.stone_letters())
+  not after.stomach.is_full() and after.leaves.any(leaf => {
+    leaf is some(letters) and plain_harvest(letters, now_held) > plain_harvest(letters, held)
+  })
+}

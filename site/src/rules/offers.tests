@@ -1,0 +1,29 @@
+import ./words { spell, word }
+
+fn offered(held: Str, waiting: Str, uneaten: Str) -> Text {
+  spell(choose(held.bytes, waiting.words().map(word), uneaten.words().map(word)))
+}
+
+test "a stone is useful only if it frees more than the held ones would" {
+  expect usefully_splits('S', "CATSUP", "")
+  expect not usefully_splits('Z', "CATSUP", "") and not usefully_splits('P', "CATSUP", "")
+
+  // With an S stone, C would turn CAT into the poorer AT.
+  expect not usefully_splits('C', "CATSUP", "S")
+  expect not usefully_splits('S', "CATSUP", "S")
+}
+
+test "nothing is offered for scraps that hold no word" {
+  expect offered("", "T CH", "") == ""
+  expect offered("", "", "") == ""
+}
+
+test "every useful stone is offered if there are only a few" {
+  expect offered("", "HROOM", "") == "H"
+  expect offered("", "", "CATSUP") == "STU"
+}
+
+test "a stone that clears the backlog comes before those that only suit the tree" {
+  expect offered("", "", "CATSUP PARSNIP ARTICHOKE") == "IRS"
+  expect offered("", "GUP", "CATSUP PARSNIP ARTICHOKE").has('G')
+}
