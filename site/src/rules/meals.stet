@@ -1,0 +1,49 @@
+// What there is to play: twelve set meals, and a long graze through every word.
+import random
+import ./game { Game, Hardness, Room, Setup }
+import ./stomach { Stone }
+import ./words { long_words, word }
+
+// A stone is written as its letter and the grinds that it has left. `best` is the most nourishment
+// that a meal can give with nothing left over, which a test checks by trying every way to eat it.
+pub table Meal | title: Str        | stones: Str | hardness: Hardness | best: Int | words: Str {
+  snack        | "First Bites"     | "S2"        | 2                  | 67        | "CATSUP PARSNIP PANTHER"
+  garden       | "The Garden"      | "N1"        | 2                  | 62        | "PUMPKIN CHICKPEA PARSNIP"
+  zoo          | "Zoo Lunch"       | "G1 K1"     | 2                  | 80        | "PIGLET PANTHER MUSKRAT BOBCAT"
+  birds        | "Bird Table"      | "P1 T2"     | 2                  | 70        | "SPARROW MAGPIE WAGTAIL PARTRIDGE"
+  sea          | "Seafood"         | "H2 S2"     | 2                  | 81        | "SEASHORE SANDBOX FLAGSHIP SHIPMATE"
+  house        | "House and Home"  | "D2 M2"     | 2                  | 102       | "DOORMAT WINDOW ARMCHAIR WARDROBE BATHTUB"
+  woods        | "Forest Floor"    | "L1 S2"     | 2                  | 106       | "FOXGLOVE COWSLIP TOADSTOOL MARIGOLD BRACKEN"
+  sky          | "Pie in the Sky"  | "N2 T2 W1"  | 3                  | 127       | "SNOWFLAKE TORNADO HAILSTONE MOONBEAM AIRPLANE"
+  town         | "Out on the Town" | "C2 I2 M1"  | 3                  | 82        | "TAXICAB DENTIST LOLLIPOP MUSTACHE MASCOT"
+  castle       | "Royal Banquet"   | "E3 L2 M2"  | 3                  | 91        | "PALACE HELMET MERMAID DUNGEON RAMPART COSTUME"
+  rocks        | "Stone Soup"      | "H1 N2 P3"  | 3                  | 124       | "LIMESTONE ASPHALT CANYON WISHBONE FURNACE TOMBSTONE"
+  feast        | "Midnight Feast"  | "D3 S2 U1"  | 3                  | 111       | "AWESOME PARADOX THOUSAND PASTIME BANDAGE TEMPLATE"
+}
+
+pub fn Meal.number(self) -> Int { Int(self) + 1 }
+
+pub fn Meal.next(self) -> Meal? { Meal.all.get(@number()) }
+
+pub fn Meal.start(self) -> Game { start_with(@words.words().map(word), @stones, @hardness) }
+
+// The same seed always gives the same graze, so that one can be resumed.
+pub fn start_graze(seed: Int) -> Game {
+  var rng = random.new(seed)
+  start_with(rng.sample(long_words, long_words.size), "B1 P2 S3", 3)
+}
+
+// The stomach has room for as many stones as it starts with.
+fn start_with(take words: List<List<u8>>, stones_text: Str, hardness: Hardness) -> Game {
+  stones = stones_text.words().map(text => Stone { letter: text[0], grinds_left: text[1] - '0' })
+  room = Room.of(stones.size) else panic("a stomach starts with one to three stones")
+  Game(Setup { words, stones, room, hardness })
+}
+
+// One star is for eating everything, two for leaving nothing over too, and three for doing that
+// with the most nourishment that's possible.
+pub fn Meal.stars(self, game: Game) -> Int {
+  if game.phase() != :over or game.words_left() > 0 { return 0 }
+  if not game.is_clean() { return 1 }
+  if game.stomach.nourishment() < @best { 2 } else { 3 }
+}
