@@ -15,3 +15,30 @@
 
 .scene { position: relative; overflow: hidden; }
 .scene canvas { position: absolute; width: 100%; height: 100%; }
+.scene:focus { outline: none; }
+
+.over { position: absolute; display: grid; pointer-events: none; }
+.over > * { pointer-events: auto; }
+
+.target { width: 100%; height: 100%; min-height: 0; border-radius: 1.4em; background: none; cursor: pointer; -webkit-tap-highlight-color: transparent; }
+.target:hover, .target:active { background: none; }
+.target:focus-visible { outline: 3px solid #fff; box-shadow: 0 0 0 6px #17351f; outline-offset: 0; }
+.target[aria-disabled="true"] { cursor: not-allowed; opacity: 1; }
+
+.tally { display: flex; gap: 1.25rem; margin: 0; white-space: nowrap; }
+.tally dt { font-size: 0.72rem; color: var(--muted-foreground); }
+.tally dd { margin: 0; font-size: 1.35rem; font-weight: bold; line-height: 1.1; font-variant-numeric: tabular-nums; }
+.tally small { font-size: 0.8rem; font-weight: normal; }
+
+.digested {
+  display: flex;
+  flex: 1;
+  gap: 0.3rem;
+  min-width: 0;
+  margin: 0;
+  padding: 0;
+  overflow: hidden;
+  list-style: none;
+  mask-image: linear-gradient(to left, transparent, #000 3rem);
+}
+.digested li { margin: 0; padding: 0.15rem 0.5rem; font-size: 0.85rem; font-weight: bold; color: #4a3200; background: #ffe873; border-radius: 8px; }

@@ -1,8 +1,48 @@
+import icons { Icon }
+import ./play
+import ./rules/stomach { full_weight }
+import ./rules/words { spell }
 import ./stage { Stage }
 
 view Page() {
   <main class="game">
     <header class="bar"><h1>"The Stomach Stones"</h1></header>
     <Stage/>
+    <footer class="bar">
+      <Tally/>
+      <button disabled={not play.sitting.can_undo()} on.click={play.undo()}>
+        <Icon name={icons.undo_2}/><span>"Undo"</span>
+      </button>
+      <button disabled={play.sitting.moves.is_empty()} on.click={play.start_over()}>
+        <Icon name={icons.rotate_ccw}/><span>"Start over"</span>
+      </button>
+    </footer>
   </main>
+}
+
+view Tally() {
+  live stomach = play.sitting.game.stomach
+
+  <dl class="tally">
+    <div><dt>"Nourishment"</dt><dd id="nourishment">"{@stomach.nourishment()}"</dd></div>
+    <div class.danger={@stomach.is_full()}>
+      <dt>"Waiting"</dt>
+      <dd id="weight">"{@stomach.weight()}" <small>" / {full_weight}"</small></dd>
+    </div>
+  </dl>
+  <ul class="digested" aria-label="Digested words, newest first">
+    for piece in @stomach.digested.reversed() key piece.start { <li>{spell(piece.letters)}</li> }
+  </ul>
+
+  // The canvas shows these to anyone who can see it.
+  <ul class="sr-only" aria-label="In the stomach">
+    for stone in @stomach.stones key stone.letter {
+      <li class="stone">
+        "{Char(stone.letter)} stone, {stone.grinds_left.with_noun("grind", "grinds")} left"
+      </li>
+    }
+    for piece in @stomach.waiting key piece.start {
+      <li class="waiting">{spell(piece.letters)}</li>
+    }
+  </ul>
 }

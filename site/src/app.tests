@@ -1,11 +1,44 @@
-import test_tabs { TestColor, css, open_tab, wait }
+import test_tabs { css, wait }
+import ./helpers { open_game, play, text_of }
 
 with test_tabs
 
-test "the dinosaur is drawn" {
-  tab = open_tab("/")
-  wait(100ms)
-  canvas = tab.bounding_box(css("canvas"))
-  flank = tab.color_at(css("canvas"), canvas.width * 0.6, canvas.height * 0.6)
-  expect flank == TestColor { r: 0xf4, g: 0xa6, b: 0x59, a: 255 }
+test "CATSUP is ground into CAT and UP, which wears the stone" {
+  tab = open_game()
+  expect text_of(tab, ".stone") == "S stone, 2 grinds left"
+  play(tab, "CATSUP")
+  expect text_of(tab, ".digested li") == "UP|CAT" and text_of(tab, "#nourishment") == "13"
+  expect text_of(tab, ".stone") == "S stone, 1 grind left" and text_of(tab, "#weight") == "0 / 12"
+  expect not tab.is_visible("Feed CATSUP") and tab.is_visible("Feed PARSNIP")
+}
+
+test "a word that no stone cracks waits until a replacement does" {
+  tab = open_game()
+  play(tab, "PANTHER CATSUP PARSNIP")
+  expect text_of(tab, ".waiting") == "PANTHER" and text_of(tab, "#weight") == "7 / 12"
+  expect text_of(tab, "#nourishment") == "31" and text_of(tab, ".stone") == ""
+  play(tab, "T")
+  expect text_of(tab, ".waiting") == "" and text_of(tab, "#nourishment") == "49"
+  expect text_of(tab, ".digested li") == "HER|PAN|NIP|PAR|UP|CAT"
+}
+
+test "no word can be fed while stones are on offer" {
+  tab = open_game()
+  play(tab, "CATSUP PARSNIP")
+  expect tab.is_disabled("Feed PANTHER")
+  expect ["H", "P", "T"].all(letter => tab.is_enabled("Swallow {letter}"))
+  play(tab, "T")
+  expect tab.is_enabled("Feed PANTHER") and not tab.is_visible("Swallow P")
+}
+
+test "undoing a word and feeding it again doesn't nourish twice" {
+  tab = open_game()
+  expect tab.is_disabled("Undo") and tab.is_disabled("Start over")
+  play(tab, "CATSUP PARSNIP")
+  tab.click("Undo")
+  expect text_of(tab, "#nourishment") == "13" and not tab.is_visible("Swallow T")
+  play(tab, "PARSNIP")
+  expect text_of(tab, "#nourishment") == "31"
+  tab.click("Start over")
+  expect text_of(tab, "#nourishment") == "0" and tab.is_visible("Feed CATSUP")
 }

@@ -1,7 +1,12 @@
-// The canvas, which is kept the size of its box and redrawn on every frame.
+// The canvas, and the clear buttons that lie over its leaves and stones. They're real buttons so
+// that a keyboard and a screen reader can play too.
 import browser
+import ./play
+import ./rules/game { Move }
+import ./rules/words { spell }
+import ./scene/geometry { Box }
 import ./scene/layout { Fit, fit_to }
-import ./scene/picture
+import ./scene/picture { Frame }
 
 var fit = Fit {}
 
@@ -14,7 +19,13 @@ fn animate(canvas: HTMLCanvasElement) {
     density = match_screen(canvas)
     scale = @fit.scale * density
     pen.set_transform(scale, 0, 0, scale, @fit.corner.x * density, @fit.corner.y * density)
-    picture.draw(pen, @fit, :morning, now / 1000.0)
+    picture.draw(pen, Frame {
+      fit: @fit,
+      sky: :morning,
+      game: play.sitting.game,
+      considered: play.considered,
+      time: now / 1000.0,
+    })
   }
 }
 
@@ -29,11 +40,58 @@ fn match_screen(canvas: HTMLCanvasElement) -> F64 {
 }
 
 pub view Stage() {
-  <div class="scene">
+  live game = play.sitting.game
+
+  <div class="scene" tabindex="-1">
     <canvas
       role="img"
       aria-label="A long-necked dinosaur"
       on.mount={await animate(element)}
     ></canvas>
+    for place, leaf in @game.leaves key place {
+      if leaf is some(letters) {
+        <Target
+          move={:feed(letters)}
+          label="Feed {spell(letters)}"
+          box={@fit.stage.leaf(place, @game.leaves.size)}
+        />
+      }
+    }
+    for place, letter in @game.offers key letter {
+      <Target
+        move={:swallow(letter)}
+        label="Swallow {Char(letter)}"
+        box={@fit.stage.offer(place, @game.offers.size)}
+      />
+    }
+  </div>
+}
+
+view Target(move: Move, label: Str, box: Box) {
+  <Over box={box}>
+    <button
+      class="plain target"
+      aria-label={label}
+      aria-disabled={not play.sitting.game.moves().has(move)}
+      on.click={play.make_move(move)}
+      on.pointermove={play.consider(move)}
+      on.pointerleave={play.stop_considering(move)}
+      on.focus={play.consider(move)}
+      on.blur={play.stop_considering(move)}
+    ></button>
+  </Over>
+}
+
+// Lays markup over a part of the stage. Inside it, 1em is 20 of the stage's units.
+view Over(box: Box, children: view()) {
+  <div
+    class="over"
+    style.left="{@fit.corner.x + box.left() * @fit.scale}px"
+    style.top="{@fit.corner.y + box.top() * @fit.scale}px"
+    style.width="{box.width * @fit.scale}px"
+    style.height="{box.height * @fit.scale}px"
+    style.font-size="{20.0 * @fit.scale}px"
+  >
+    children()
   </div>
 }

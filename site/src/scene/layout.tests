@@ -1,5 +1,41 @@
+import random
+import ../rules/meals { start_graze }
+
 test "a laptop gets the wide stage and a phone the tall one, each centered" {
   expect fit_to(1400.0, 680.0) == Fit { stage: :wide, scale: 1.0, corner: at(100.0, 0.0) }
   expect fit_to(300.0, 600.0) == Fit { stage: :tall, scale: 0.5, corner: at(0.0, 50.0) }
   expect fit_to(300.0, 600.0).visible().top() == -100.0
+}
+
+fn overlap(a: Box, b: Box) -> Bool {
+  gap = a.center.minus(b.center)
+  gap.x.abs() < (a.width + b.width) / 2.0 and gap.y.abs() < (a.height + b.height) / 2.0
+}
+
+test "leaves and offers are all on the stage, and none covers another" {
+  (stage, count) = (each(Stage.all), each(1..=6))
+  boxes = List.filled_by(count, place => stage.leaf(place, count))
+    + List.filled_by(3, place => stage.offer(place, 3))
+  for box in boxes {
+    expect 0.0 <= box.left() <= stage.width - box.width
+    expect 0.0 <= box.top() <= stage.height - box.height
+    expect boxes.count(other => overlap(box, other)) == 1
+  }
+}
+
+test "whatever waits fits in the belly, with no piece on another" (seed: u16) {
+  var rng = random.new(seed), game = start_graze(seed)
+  while rng.choice(game.moves()) is some(move) {
+    _ = game.play(move)
+    pieces = game.stomach.waiting
+    centers = pile(pieces)
+    boxes = List.filled_by(pieces.size, place => {
+      Box { center: centers[place], width: F64(pieces[place].letters.size) * pitch, height: 36.0 }
+    })
+
+    for box in boxes {
+      expect box.center.x.abs() + box.width / 2.0 <= pile_width / 2.0
+      expect boxes.count(other => overlap(box, other)) == 1
+    }
+  }
 }

@@ -1,0 +1,19 @@
+import test_tabs { BrowserTab, css, open_tab, wait }
+
+// Few frames are drawn, so that a whole meal doesn't take long to test.
+pub fn open_game() -> BrowserTab {
+  tab = open_tab("/")
+  tab.set_frame_rate(4)
+  wait(500ms)
+  tab
+}
+
+// Feeds each word and swallows each letter in turn, and lets each move play out.
+pub fn play(tab: BrowserTab, moves: Str) {
+  for text in moves.words() {
+    tab.click(if text.size == 1 { "Swallow {text}" } else { "Feed {text}" })
+    wait(3s)
+  }
+}
+
+pub fn text_of(tab: BrowserTab, selector: Str) -> Text { tab.texts(css(selector)).join("|") }

@@ -1,0 +1,47 @@
+// A game together with the moves that led to it, so that they can be undone.
+import ./game { Game, Move, Turn }
+import ./meals { Meal, start_graze }
+
+pub type Outing = meal(Meal) | graze(seed: Int)
+
+pub fn Outing.title(self) -> Text {
+  match self {
+    :meal(meal) => "{meal.number()}. {meal.title}"
+    :graze(_) => "The Long Graze"
+  }
+}
+
+pub type Sitting {
+  pub readonly outing: Outing,
+  pub readonly game: Game,
+  // The game as it was before each of the moves.
+  pub readonly earlier: List<Game> = [],
+  pub readonly moves: List<Move> = [],
+}
+  claim @earlier.size == @moves.size
+
+pub fn Sitting.new(outing: Outing) -> Sitting {
+  game = match outing {
+    :meal(meal) => meal.start()
+    :graze(seed) => start_graze(seed)
+  }
+
+  Sitting { outing, game }
+}
+
+pub fn Sitting.play(edit self, move: Move) -> Turn? {
+  turn = try @game.try_move(move)
+  @earlier.push(turn.before)
+  @moves.push(move)
+  @game = turn.after
+  turn
+}
+
+// A graze is played for a high score, and undoing a move there would reveal the next word.
+pub fn Sitting.can_undo(self) -> Bool { @outing is :meal(_) and not @moves.is_empty() }
+
+pub fn Sitting.undo(edit self) {
+  if not @can_undo() { return }
+  @game = @earlier.pop() else panic("a move has no game before it")
+  _ = @moves.pop()
+}

@@ -1,0 +1,25 @@
+import ./words { word }
+
+test "undoing takes back one move at a time, and stops at the start" {
+  var sitting = Sitting(:meal(:snack))
+  _ = sitting.play(:feed(word("CATSUP")))
+  after_one = copy sitting
+  _ = sitting.play(:feed(word("PARSNIP")))
+  sitting.undo()
+  expect sitting == after_one
+  sitting.undo()
+  sitting.undo()
+  expect sitting == Sitting(:meal(:snack))
+}
+
+test "a refused move leaves nothing to undo" {
+  var sitting = Sitting(:meal(:snack))
+  expect sitting.play(:swallow('Q')) is none and not sitting.can_undo()
+}
+
+test "a graze can't be undone" {
+  var sitting = Sitting(:graze(7))
+  expect sitting.play(sitting.game.moves()[0]) is not none
+  sitting.undo()
+  expect sitting.moves.size == 1
+}

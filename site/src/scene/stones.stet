@@ -1,0 +1,31 @@
+// A lettered stone, whether it's in the belly or on offer.
+import math { tau }
+import ../rules/stomach { Stone }
+import ./geometry { Point, at, direction, scatter }
+import ./paint { Pen, disc, line, oval, placed, polygon, write }
+
+pub const stone_color = "#c3cde0"
+
+// A stone shrinks and cracks as it wears, and has a dot for each grind that it has left.
+pub fn draw_stone(pen: Pen, stone: Stone) {
+  radius = 31.0 + 3.5 * F64(stone.grinds_left)
+  placed(pen, at(1.0, 5.0), () => polygon(pen, "#6c7899", outline(stone.letter, radius)))
+  polygon(pen, stone_color, outline(stone.letter, radius))
+  oval(pen, "#ffffff70", at(-radius * 0.48, -radius * 0.5), 8.0, 4.0, tilt: -0.8)
+  if stone.grinds_left == 1 {
+    line(pen, "#6c7899", 2.0, "M22-24l-6 9l6 4l-4 7M-33 4l9 3l-2 7")
+  }
+
+  write(pen, "#232a45", "{Char(stone.letter)}", at(0.0, -6.0), 36.0)
+  for dot in 0..stone.grinds_left {
+    disc(pen, "#b3402e", at(F64(2 * dot + 1 - stone.grinds_left) * 6.5, 20.0), 4.5)
+  }
+}
+
+// Each letter's stone has a lumpy shape of its own.
+fn outline(letter: u8, radius: F64) -> List<Point> {
+  List.filled_by(11, corner => {
+    bump = 0.93 + 0.14 * scatter(Int(letter) * 11 + corner)
+    direction(tau * F64(corner) / 11.0 + F64(letter)).times(radius * bump)
+  })
+}
