@@ -21,7 +21,7 @@ view Page() {
 }
 
 view Tally() {
-  live stomach = play.sitting.game.stomach
+  live stomach = play.shown.stomach
 
   <dl class="tally">
     <div><dt>"Nourishment"</dt><dd id="nourishment">"{@stomach.nourishment()}"</dd></div>

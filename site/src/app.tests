@@ -42,3 +42,40 @@ test "undoing a word and feeding it again doesn't nourish twice" {
   tab.click("Start over")
   expect text_of(tab, "#nourishment") == "0" and tab.is_visible("Feed CATSUP")
 }
+
+test "the score waits for the stones to strike, and other clicks wait with it" {
+  tab = open_game()
+  tab.double_click("Feed CATSUP")
+  wait(500ms)
+  tab.click("Feed PARSNIP")
+  expect text_of(tab, "#nourishment") == "0"
+  wait(5s)
+  expect text_of(tab, "#nourishment") == "13" and tab.is_visible("Feed PARSNIP")
+}
+
+test "the next word can be fed while the last one is still floating away" {
+  tab = open_game()
+  tab.click("Feed CATSUP")
+  wait(1.3s)
+  tab.click("Feed PARSNIP")
+  wait(1s)
+  expect text_of(tab, "#nourishment") == "13"
+  wait(300ms)
+  expect text_of(tab, "#nourishment") == "31"
+}
+
+test "undoing or starting over in the middle of a bite leaves nothing of it" {
+  tab = open_game()
+  tab.click("Feed CATSUP")
+  wait(500ms)
+  tab.click(each("Undo", "Start over"))
+  play(tab, "PARSNIP")
+  expect text_of(tab, ".digested li") == "NIP|PAR" and tab.is_visible("Feed CATSUP")
+}
+
+test "someone who prefers less motion sees the result at once" {
+  tab = open_game()
+  tab.set_reduced_motion(true)
+  tab.click("Feed CATSUP")
+  expect text_of(tab, "#nourishment") == "13"
+}

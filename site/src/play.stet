@@ -1,29 +1,72 @@
 // The game that's being played, and everything that changes it.
-import ./rules/game { Move }
+import ./rules/game { Move, Turn }
 import ./rules/sitting { Sitting }
+import ./scene/timeline
 
 pub var sitting = Sitting(:meal(:snack))
 
 // The move that the pointer or the focus is on.
 pub var considered: Move? = none
 
-pub fn consider(move: Move) { @considered = move }
+// A move counts at once, and is then acted out. Nothing in the game depends on the acting.
+pub data Acting { turn: Turn, began: MonotonicTime }
+
+pub var acting: Acting? = none
+
+// No move is taken while this is true, so a double click can't land on whatever appears next.
+pub var is_chewing = false
+
+// The game as the player should see it, which is a move behind until the stones have struck.
+pub live shown = if @is_chewing and @acting is some(acting) {
+  acting.turn.before
+} else {
+  @sitting.game
+}
+
+pub fn prefers_stillness() -> Bool { Window.matches_media("(prefers-reduced-motion: reduce)") }
+
+pub fn consider(move: Move) {
+  if not @is_chewing and @considered != move { @considered = move }
+}
 
 pub fn stop_considering(move: Move) {
   if @considered == move { @considered = none }
 }
 
 pub fn make_move(move: Move) {
-  if @sitting.play(move) is none { return }
+  if @is_chewing { return }
+  turn = @sitting.play(move) else return
+  @considered = none
+  act_out(turn)
+}
+
+action act_out(turn: Turn) {
+  restart if running
+
+  @is_chewing = true
+  @acting = if prefers_stillness() { none } else { Acting { turn, began: Clock.monotonic() } }
+  await sleep(if @acting is none { 400ms } else { seconds(timeline.crack) })
+  @is_chewing = false
+  await sleep(seconds(timeline.end - timeline.crack))
+  @acting = none
+}
+
+fn seconds(count: F64) -> Duration { Duration.from_ms((count * 1000.0).to_int_clamped(0, 60_000)) }
+
+fn stop_acting() {
+  act_out.stop()
+  @acting = none
+  @is_chewing = false
   @considered = none
 }
 
 pub fn undo() {
+  if not @sitting.can_undo() { return }
+  stop_acting()
   @sitting.undo()
-  @considered = none
 }
 
 pub fn start_over() {
+  stop_acting()
   @sitting = Sitting(@sitting.outing)
-  @considered = none
 }

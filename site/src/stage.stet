@@ -1,6 +1,7 @@
 // The canvas, and the clear buttons that lie over its leaves and stones. They're real buttons so
 // that a keyboard and a screen reader can play too.
 import browser
+import ./scene/timeline { Showing }
 import ./play
 import ./rules/game { Move }
 import ./rules/words { spell }
@@ -19,14 +20,27 @@ fn animate(canvas: HTMLCanvasElement) {
     density = match_screen(canvas)
     scale = @fit.scale * density
     pen.set_transform(scale, 0, 0, scale, @fit.corner.x * density, @fit.corner.y * density)
-    picture.draw(pen, Frame {
-      fit: @fit,
-      sky: :morning,
-      game: play.sitting.game,
-      considered: play.considered,
-      time: now / 1000.0,
-    })
+    paint(pen, if play.prefers_stillness() { 0.0 } else { now / 1000.0 })
   }
+}
+
+fn paint(pen: CanvasRenderingContext2D, time: F64) {
+  var showing: Showing? = none
+  if play.acting is some(acting) {
+    showing = Showing {
+      turn: acting.turn,
+      seconds: F64((Clock.monotonic() - acting.began).ms()) / 1000.0,
+    }
+  }
+
+  picture.draw(pen, Frame {
+    fit: @fit,
+    sky: :morning,
+    game: play.shown,
+    showing,
+    considered: play.considered,
+    time,
+  })
 }
 
 // Gives the canvas a pixel for each of the screen's, and returns how many that is to a CSS pixel.
@@ -40,7 +54,7 @@ fn match_screen(canvas: HTMLCanvasElement) -> F64 {
 }
 
 pub view Stage() {
-  live game = play.sitting.game
+  live game = play.shown
 
   <div class="scene" tabindex="-1">
     <canvas
@@ -72,7 +86,7 @@ view Target(move: Move, label: Str, box: Box) {
     <button
       class="plain target"
       aria-label={label}
-      aria-disabled={not play.sitting.game.moves().has(move)}
+      aria-disabled={not play.shown.moves().has(move)}
       on.click={play.make_move(move)}
       on.pointermove={play.consider(move)}
       on.pointerleave={play.stop_considering(move)}

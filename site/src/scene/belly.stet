@@ -52,7 +52,7 @@ pub fn draw_sockets(pen: Pen, room: Int) {
 }
 
 pub fn draw_piece(pen: Pen, letters: [u8], tile: Tile, marked: [u8]) {
-  face = Box { center: at(0.0, 0.0), width: F64(letters.size) * pitch + 6.0, height: 34.0 }
+  face = Box { center: at(0.0, 0.0), width: F64(letters.size) * pitch + 8.0, height: 34.0 }
   slab(pen, tile.edge, Box { ..face, center: at(0.0, 4.0) }, 9.0)
   slab(pen, tile.face, face, 9.0)
   for place, letter in letters {

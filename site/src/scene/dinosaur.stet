@@ -37,6 +37,7 @@ pub fn draw_body(pen: Pen, mood: Mood, time: F64) {
   }
 
   oval(pen, skin, at(0.0, 0.0), 288.0, 176.0 + swell)
+  oval(pen, skin, at(0.0, 50.0), 276.0, 128.0)
   for x in [-165.0, 125.0] { placed(pen, at(x, 232.0), () => leg(pen, skin)) }
   for (x, y, size) in [
     (-40.0, -156.0, 13.0), (10.0, -160.0, 8.0), (62.0, -153.0, 12.0), (112.0, -147.0, 7.0),
@@ -63,7 +64,7 @@ fn neck_point(head: Point, body: Point, share: F64) -> Point {
   nape = head.plus(at(14.0, 4.0))
   reach = ((shoulder.x - nape.x - 120.0) / 200.0).clamp(0.0, 1.0)
   first_bend = nape.plus(at(36.0 + 110.0 * reach, 60.0 - 90.0 * reach))
-  second_bend = shoulder.plus(at(-22.0 - 40.0 * reach, -120.0))
+  second_bend = shoulder.plus(at(-30.0 - 40.0 * reach, -110.0))
   middle = first_bend.toward(second_bend, share)
   start = nape.toward(first_bend, share).toward(middle, share)
   start.toward(middle.toward(second_bend.toward(shoulder, share), share), share)

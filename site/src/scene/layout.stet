@@ -44,7 +44,7 @@ pub fn Stage.leaf(self, place: Int, count: Int) -> Box {
 
 // The flat rock on which stones are offered.
 pub fn Stage.ledge(self) -> Point {
-  if self == :wide { at(290.0, 600.0) } else { at(300.0, 925.0) }
+  if self == :wide { at(300.0, 604.0) } else { at(300.0, 930.0) }
 }
 
 pub fn Stage.offer(self, place: Int, count: Int) -> Box {

@@ -2,7 +2,7 @@
 import math { tau }
 import ../rules/stomach { Stone }
 import ./geometry { Point, at, direction, scatter }
-import ./paint { Pen, disc, line, oval, placed, polygon, write }
+import ./paint { Pen, disc, line, oval, placed, polygon, shape, write }
 
 pub const stone_color = "#c3cde0"
 
@@ -20,6 +20,14 @@ pub fn draw_stone(pen: Pen, stone: Stone) {
   for dot in 0..stone.grinds_left {
     disc(pen, "#b3402e", at(F64(2 * dot + 1 - stone.grinds_left) * 6.5, 20.0), 4.5)
   }
+}
+
+// The flat rock on which stones are offered.
+pub fn draw_ledge(pen: Pen) {
+  oval(pen, "#1d3a2a30", at(4.0, 58.0), 232.0, 13.0)
+  shape(pen, "#77717a", "M-226 20l-3 22l26 16l92 7l150 1l128-5l52-15l5-30z")
+  shape(pen, "#aaa3a0", "M-226 20l38-18l104-8l140-1l116 7l53 16l-42 22l-128 8l-146-2l-104-7z")
+  line(pen, "#5f5a66", 2.5, "M-91 45l6 9l-4 8M56 47l-5 8M150 41l7 8l-3 9")
 }
 
 // Each letter's stone has a lumpy shape of its own.

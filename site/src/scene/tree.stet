@@ -1,48 +1,65 @@
 // The tree, and the leaves that carry its words.
-import ./geometry { Box, at, scatter }
+import ./geometry { Box, Point, at, direction, scatter }
 import ./layout { Stage, pitch, spread }
-import ./paint { Pen, disc, line, placed, shape, slab, write }
+import ./paint { Pen, disc, line, oval, placed, shape, slab, write }
 import ./stones { stone_color }
 
+const bark = "#7a4f36"
+
 pub fn draw_tree(pen: Pen, stage: Stage, time: F64) {
-  crown = stage.crown()
   match stage {
     :wide => {
+      oval(pen, "#1d3a2a30", at(130.0, 566.0), 110.0, 11.0)
       shape(
         pen,
-        "#7a4f36",
-        "M18 600Q58 560 60 470Q62 380 110 300H190Q112 400 112 480Q110 560 140 600z",
+        bark,
+        "M56 568Q104 540 104 490Q104 440 80 400H190Q156 450 158 496Q160 544 204 568z",
       )
-      line(pen, "#7a4f36", 22.0, "M92 520Q150 490 230 420")
+      line(pen, bark, 18.0, "M140 520Q210 500 260 420")
     }
-    :tall => shape(pen, "#7a4f36", "M560 760Q590 500 540 200H610Q640 500 640 760z")
+    :tall => shape(pen, bark, "M560 760Q590 500 540 200H610Q640 500 640 760z")
   }
 
-  foliage(pen, "#1c5a40", Box { ..crown, width: crown.width + 10.0 }, 62.0, time)
-  foliage(
-    pen,
-    "#26704c",
-    Box { ..crown, center: crown.center.plus(at(-6.0, -12.0)) },
-    44.0,
-    time + 2.0,
+  crown = stage.crown()
+  boughs(pen, "#1b573e", crown, 0.0, time)
+  boughs(pen, "#256c4a", crown, 14.0, time)
+  for index in 0..70 {
+    sprig = in_crown(crown, F64(index) * 2.4, (F64(index) / 70.0).sqrt() * 1.14)
+    tilt = scatter(index) * 6.0 + 0.12 * (time + F64(index)).sin()
+    if index % 9 == 4 {
+      placed(pen, sprig, () => blossom(pen), tilt: tilt)
+    } else {
+      oval(pen, "#308056", sprig, 15.0, 6.0, tilt: tilt)
+    }
+  }
+}
+
+// `inset` leaves the layer below showing at the bottom, as shade.
+fn boughs(pen: Pen, color: Str, crown: Box, inset: F64, time: F64) {
+  lift = at(-0.3, -0.7).times(inset)
+  oval(pen, color, crown.center.plus(lift), crown.width / 2.0, crown.height / 2.0)
+  for index in 0..17 {
+    radius = 56.0 + 22.0 * scatter(index) + 1.5 * (time + F64(index)).sin() - inset
+    disc(pen, color, in_crown(crown, F64(index) * 0.37, 0.86).plus(lift), radius)
+  }
+}
+
+// `reach` is 1 at the crown's edge, which is a little squarer than an oval so that it holds its
+// leaves.
+fn in_crown(crown: Box, angle: F64, reach: F64) -> Point {
+  bulge = 1.0 + 0.1 * (2.0 * angle).sin().abs()
+  crown.center.plus(
+    at(angle.cos() * crown.width, angle.sin() * crown.height).times(reach * bulge / 2.0)
   )
 }
 
-fn foliage(pen: Pen, color: Str, crown: Box, size: F64, time: F64) {
-  slab(pen, color, Box { ..crown, width: crown.width - 30.0, height: crown.height - 30.0 }, 80.0)
-  for index in 0..22 {
-    angle = F64(index) * 0.2856
-    edge = at(
-      squarish(angle.cos()) * (crown.width / 2.0 - 24.0),
-      squarish(angle.sin()) * (crown.height / 2.0 - 24.0),
-    )
-    radius = size * (0.85 + 0.3 * scatter(index)) + 1.5 * (time + F64(index)).sin()
-    disc(pen, color, crown.center.plus(edge), radius)
+fn blossom(pen: Pen) {
+  for petal in 0..5 {
+    disc(pen, "#f5b5c4", direction(F64(petal) * 1.257).times(6.0), 4.5)
   }
-}
 
-// Pushes a circle's points out toward the corners of a square.
-fn squarish(value: F64) -> F64 { value * (1.35 - 0.35 * value * value) }
+  disc(pen, "#ffe873", at(0.0, 0.0), 3.5)
+}
 
 // The letters that `stones` would crush are drawn as stones, which shows where the word will break.
 pub fn draw_leaf(pen: Pen, letters: [u8], stones: [u8], is_lit: Bool) {

@@ -1,0 +1,152 @@
+// The inside of the stomach while a turn plays out.
+import ../rules/game { Turn }
+import ../rules/grinding { Piece }
+import ../rules/stomach { Stone }
+import ../rules/words { nourishment_of }
+import ./belly { Tile, bob, draw_piece, draw_sockets, draw_window }
+import ./geometry { Point, arch, at, direction, ease, progress, scatter }
+import ./layout { pile, pitch, spread, stone_place }
+import ./paint { Pen, disc, placed, write }
+import ./stones { draw_stone, stone_color }
+import ./timeline { Showing, arrival, crack }
+
+const gullet = at(-205.0, -75.0)
+const workbench = at(0.0, 6.0)
+
+pub fn draw(pen: Pen, showing: Showing, time: F64) {
+  (turn, now) = (showing.turn, showing.seconds)
+  (was, will_be) = (F64(turn.before.stomach.weight()), F64(turn.after.stomach.weight()))
+  draw_window(pen, was + (will_be - was) * ease(progress(now, crack + 0.3, crack + 1.0)), time)
+  draw_sockets(pen, turn.before.room)
+  if now < crack { whole_pieces(pen, turn, now) }
+  for place, stone in turn.churn.stones { striking_stone(pen, showing, place, stone, time) }
+  if now >= crack {
+    crushed_letters(pen, turn, now)
+    for part in turn.churn.parts { broken_part(pen, turn, part, now) }
+  }
+}
+
+// Where each piece lies when the stones strike. A new mouthful is the last of them.
+fn strike_places(turn: Turn) -> List<Point> {
+  waiting = pile(turn.before.stomach.waiting)
+  if turn.move is :feed(_) { waiting + [workbench] } else { waiting }
+}
+
+// Each letter that's in the stomach when the stones strike.
+data Spot { number: Int, letter: u8, center: Point }
+
+fn spots(turn: Turn) -> List<Spot> {
+  var found = List<Spot>()
+  centers = strike_places(turn)
+  for place, piece in turn.churn.pieces {
+    for offset, letter in piece.letters {
+      center = centers[place].plus(at(spread(offset, piece.letters.size, pitch), 0.0))
+      found.push(Spot { number: piece.start + offset, letter, center })
+    }
+  }
+
+  found
+}
+
+fn entrance(now: F64) -> F64 { ease(progress(now, arrival - 0.08, arrival + 0.17)) }
+
+fn whole_pieces(pen: Pen, turn: Turn, now: F64) {
+  marked = if now < arrival { List<u8>() } else { turn.churn.stones.map(stone => stone.letter) }
+  centers = strike_places(turn)
+  for place, piece in turn.churn.pieces {
+    is_new = place == turn.before.stomach.waiting.size
+    (tile, share) = if is_new { (Tile.fresh, entrance(now)) } else { (Tile.heavy, 1.0) }
+    center = gullet.toward(centers[place], share)
+    placed(pen, center, () => draw_piece(pen, piece.letters, tile, marked), scale: share)
+  }
+}
+
+fn striking_stone(pen: Pen, showing: Showing, place: Int, stone: Stone, time: F64) {
+  (turn, now) = (showing.turn, showing.seconds)
+  stones_after = turn.after.stomach.stones
+  new_place = stones_after.find_where(other => other.letter == stone.letter)
+  sway = bob(stone.letter, time)
+  home = stone_place(place, turn.before.room)
+    .toward(
+      stone_place(new_place else place, turn.before.room),
+      ease(progress(now, crack + 0.7, crack + 1.1)),
+    )
+    .plus(at(0.0, 3.0 * sway))
+
+  entered = if place == turn.before.stomach.stones.size { entrance(now) } else { 1.0 }
+  var center = gullet.toward(home, entered)
+  if spots(turn).first_where(spot => spot.letter == stone.letter) is some(spot) {
+    center = center.toward(spot.center.plus(at(0.0, -42.0)), lunge(now))
+  }
+
+  crumbled = if new_place is none { progress(now, crack + 0.35, crack + 0.5) } else { 0.0 }
+  drawn = if now >= crack and new_place is some(index) { stones_after[index] } else { stone }
+  placed(
+    pen,
+    center,
+    () => draw_stone(pen, drawn),
+    scale: entered * (1.0 - crumbled),
+    tilt: 0.06 * sway,
+  )
+  if new_place is none {
+    grit(pen, home, place, 2.0, progress(now, crack + 0.35, crack + 1.1))
+  }
+}
+
+// How far a stone is toward its letter. It draws back a little, strikes, and drifts home.
+fn lunge(now: F64) -> F64 {
+  if now >= crack { return 1.0 - ease(progress(now, crack, crack + 0.35)) }
+  swing = progress(now, crack - 0.3, crack)
+  swing * swing * (3.0 * swing - 2.0)
+}
+
+fn crushed_letters(pen: Pen, turn: Turn, now: F64) {
+  for spot in spots(turn) {
+    if turn.churn.stones.any(stone => stone.letter == spot.letter) {
+      grit(pen, spot.center, spot.number, 1.0, progress(now, crack, crack + 0.6))
+    }
+  }
+}
+
+fn grit(pen: Pen, center: Point, seed: Int, size: F64, age: F64) {
+  if age <= 0.0 or age >= 1.0 { return }
+  for speck in 0..14 {
+    distance = (25.0 + 40.0 * scatter(seed + speck)) * age.sqrt() * size.sqrt()
+    offset = direction(F64(speck) * 2.4).times(distance).plus(at(0.0, 30.0 * age * age))
+    disc(pen, stone_color, center.plus(offset), (2.5 + 3.0 * scatter(speck)) * size * (1.0 - age))
+  }
+}
+
+// A scrap sinks to its place in the pile, and a word glows and floats away.
+fn broken_part(pen: Pen, turn: Turn, part: Piece, now: F64) {
+  first =
+    spots(turn).first_where(spot => spot.number == part.start) else panic("a part has no source")
+  struck = first.center.plus(at(-spread(0, part.letters.size, pitch), 0.0))
+
+  // The parts of a new mouthful have room to spring apart.
+  is_fresh = part.start >= turn.before.stomach.letters_eaten
+  spring = if is_fresh { 0.3 * progress(now, crack, crack + 0.2).sqrt() } else { 0.0 }
+  origin = struck.plus(at(struck.x * spring, 0.0))
+  waiting = turn.after.stomach.waiting
+  if waiting.find(part) is some(place) {
+    center = origin.toward(pile(waiting)[place], ease(progress(now, crack + 0.3, crack + 0.75)))
+    placed(pen, center, () => draw_piece(pen, part.letters, :heavy, []))
+    return
+  }
+
+  rise = progress(now, crack + 0.7, timeline.end)
+  swell = 1.0 + 0.14 * arch(progress(now, crack, crack + 0.35)) + 0.2 * rise
+  center = origin.plus(at(origin.x * 0.2 * rise, -190.0 * rise * rise))
+  placed(
+    pen,
+    center,
+    () => nourishing_word(pen, part),
+    scale: swell,
+    opacity: 1.0 - progress(rise, 0.7, 1.0),
+  )
+}
+
+fn nourishing_word(pen: Pen, part: Piece) {
+  draw_piece(pen, part.letters, :nourishing, [])
+  write(pen, "#fff6c2", "+{nourishment_of(part.letters)}", at(0.0, -32.0), 21.0)
+}

@@ -1,0 +1,16 @@
+// When each part of a turn is shown, in seconds from the click.
+import ../rules/game { Turn }
+
+// The jaws close on the leaf or the stone.
+pub const bite = 0.3
+
+// It has gone down the neck.
+pub const arrival = 0.68
+
+// The stones strike. The page shows the turn's result from here on, and takes the next move.
+pub const crack = 1.15
+
+// The last digested word has floated away.
+pub const end = 2.7
+
+pub data Showing { turn: read Turn, seconds: F64 }
