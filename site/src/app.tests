@@ -79,3 +79,22 @@ test "someone who prefers less motion sees the result at once" {
   tab.click("Feed CATSUP")
   expect text_of(tab, "#nourishment") == "13"
 }
+
+test "pointing at a leaf forecasts it, and feeding it gives just that" {
+  tab = open_game()
+  expect text_of(tab, ".bubble strong") == "I'm hungry! Pick a leaf."
+  tab.hover("Feed PARSNIP")
+  expect text_of(tab, ".bubble strong") == "PARSNIP would give me PAR and NIP, for 18."
+  tab.hover(css("h1"))
+  expect text_of(tab, ".bubble strong") == "I'm hungry! Pick a leaf."
+  play(tab, "PARSNIP")
+  expect text_of(tab, ".bubble strong") == "PAR and NIP! That's 18 nourishment."
+}
+
+test "each offer is labeled with what it frees, and a leaf says why it has to wait" {
+  tab = open_game()
+  play(tab, "CATSUP PARSNIP")
+  expect text_of(tab, ".frees") == "PANT|ANTHER|PAN + HER"
+  tab.hover("Feed PANTHER")
+  expect text_of(tab, ".bubble strong") == "I need a new stone first."
+}

@@ -1,4 +1,5 @@
 // The game that's being played, and everything that changes it.
+import ./narration { Speech }
 import ./rules/game { Move, Turn }
 import ./rules/sitting { Sitting }
 import ./scene/timeline
@@ -23,6 +24,16 @@ pub live shown = if @is_chewing and @acting is some(acting) {
   @sitting.game
 }
 
+pub live speech: Speech = if @is_chewing and @sitting.moves.last() is some(move) {
+  narration.chewing(move)
+} else if @considered is some(move) {
+  narration.forecast(@sitting.game, move)
+} else if @sitting.last_turn() is some(turn) {
+  narration.report(turn)
+} else {
+  narration.greeting(@sitting.game)
+}
+
 pub fn prefers_stillness() -> Bool { Window.matches_media("(prefers-reduced-motion: reduce)") }
 
 pub fn consider(move: Move) {
@@ -35,6 +46,9 @@ pub fn stop_considering(move: Move) {
 
 pub fn make_move(move: Move) {
   if @is_chewing { return }
+
+  // If the move is refused, its forecast is left showing, and says why.
+  @considered = move
   turn = @sitting.play(move) else return
   @considered = none
   act_out(turn)

@@ -2,6 +2,7 @@
 // that a keyboard and a screen reader can play too.
 import browser
 import ./scene/timeline { Showing }
+import ./narration { words_freed }
 import ./play
 import ./rules/game { Move }
 import ./rules/words { spell }
@@ -59,41 +60,44 @@ pub view Stage() {
   <div class="scene" tabindex="-1">
     <canvas
       role="img"
-      aria-label="A long-necked dinosaur"
+      aria-label="A long-necked dinosaur, with a window into its stomach"
       on.mount={await animate(element)}
     ></canvas>
+    <Over box={@fit.stage.bubble()}>
+      <div class="bubble" role="status">
+        <strong>{play.speech.headline}</strong>
+        <span>{play.speech.detail}</span>
+      </div>
+    </Over>
     for place, leaf in @game.leaves key place {
       if leaf is some(letters) {
-        <Target
-          move={:feed(letters)}
-          label="Feed {spell(letters)}"
-          box={@fit.stage.leaf(place, @game.leaves.size)}
-        />
+        <Over box={@fit.stage.leaf(place, @game.leaves.size)}>
+          <Target move={:feed(letters)} label="Feed {spell(letters)}"/>
+        </Over>
       }
     }
     for place, letter in @game.offers key letter {
-      <Target
-        move={:swallow(letter)}
-        label="Swallow {Char(letter)}"
-        box={@fit.stage.offer(place, @game.offers.size)}
-      />
+      <Over box={@fit.stage.offer(place, @game.offers.size)}>
+        <Target move={:swallow(letter)} label="Swallow {Char(letter)}"/>
+        if not play.is_chewing {
+          <span class="frees">{words_freed(@game, letter).join(" + ")}</span>
+        }
+      </Over>
     }
   </div>
 }
 
-view Target(move: Move, label: Str, box: Box) {
-  <Over box={box}>
-    <button
-      class="plain target"
-      aria-label={label}
-      aria-disabled={not play.shown.moves().has(move)}
-      on.click={play.make_move(move)}
-      on.pointermove={play.consider(move)}
-      on.pointerleave={play.stop_considering(move)}
-      on.focus={play.consider(move)}
-      on.blur={play.stop_considering(move)}
-    ></button>
-  </Over>
+view Target(move: Move, label: Str) {
+  <button
+    class="plain target"
+    aria-label={label}
+    aria-disabled={not play.shown.moves().has(move)}
+    on.click={play.make_move(move)}
+    on.pointermove={play.consider(move)}
+    on.pointerleave={play.stop_considering(move)}
+    on.focus={play.consider(move)}
+    on.blur={play.stop_considering(move)}
+  ></button>
 }
 
 // Lays markup over a part of the stage. Inside it, 1em is 20 of the stage's units.

@@ -37,6 +37,8 @@ pub fn Sitting.play(edit self, move: Move) -> Turn? {
   turn
 }
 
+pub fn Sitting.last_turn(self) -> Turn? { (try @earlier.last()).try_move(try @moves.last()) }
+
 // A graze is played for a high score, and undoing a move there would reveal the next word.
 pub fn Sitting.can_undo(self) -> Bool { @outing is :meal(_) and not @moves.is_empty() }
 

@@ -42,6 +42,14 @@ pub fn Stage.leaf(self, place: Int, count: Int) -> Box {
   }
 }
 
+// The speech bubble, whose tail points left to the head.
+pub fn Stage.bubble(self) -> Box {
+  match self {
+    :wide => Box { center: at(860.0, 118.0), width: 500.0, height: 170.0 }
+    :tall => Box { center: at(392.0, 342.0), width: 392.0, height: 170.0 }
+  }
+}
+
 // The flat rock on which stones are offered.
 pub fn Stage.ledge(self) -> Point {
   if self == :wide { at(300.0, 604.0) } else { at(300.0, 930.0) }

@@ -1,0 +1,154 @@
+// What the dinosaur says. Each forecast comes from the same rules that will play the move.
+import ./rules/game { Game, Move, Turn }
+import ./rules/grinding { Piece }
+import ./rules/offers { harvest, usefully_splits }
+import ./rules/stomach { full_weight }
+import ./rules/words { Word, is_digestible, spell }
+
+pub data Speech { headline: Text, detail: Text }
+
+// Joins names as a sentence would, as in "A, B and C".
+fn listed(names: [Text]) -> Text {
+  if names.size <= 1 { return names.join("") }
+  "{names[..names.size - 1].join(", ")} and {names[names.size - 1]}"
+}
+
+fn spelled(pieces: [Piece]) -> Text { listed(pieces.map(piece => spell(piece.letters))) }
+
+fn digested_in(turn: Turn) -> List<Piece> {
+  turn.after.stomach.digested[turn.before.stomach.digested.size..]
+}
+
+fn scraps_from(turn: Turn) -> List<Piece> {
+  turn.after.stomach.waiting.filter(piece => not turn.before.stomach.waiting.has(piece))
+}
+
+fn gain_in(turn: Turn) -> Int {
+  turn.after.stomach.nourishment() - turn.before.stomach.nourishment()
+}
+
+fn worn_out_in(turn: Turn) -> List<Text> {
+  kept = turn.after.stomach.stone_letters()
+  turn.churn.stones.filter(stone => not kept.has(stone.letter)).map(stone => spell([stone.letter]))
+}
+
+pub fn greeting(game: Game) -> Speech {
+  letters = game.stomach.stones.map(stone => spell([stone.letter]))
+  stones = if letters.size == 1 { "stone breaks" } else { "stones break" }
+  Speech {
+    headline: "I'm hungry! Pick a leaf.",
+    detail: "My {listed(letters)} {stones} words at {if letters.size == 1 { "that letter" } else { "those letters" }}. I can only digest short words.",
+  }
+}
+
+pub fn chewing(move: Move) -> Speech {
+  Speech { headline: if move is :feed(_) { "Munch, munch…" } else { "Gulp!" }, detail: "" }
+}
+
+pub fn report(turn: Turn) -> Speech {
+  (words, scraps) = (digested_in(turn), scraps_from(turn))
+  headline = if not words.is_empty() {
+    "{spelled(words)}! That's {gain_in(turn)} nourishment."
+  } else if turn.move is :swallow(letter) {
+    "My new {Char(letter)} stone is ready."
+  } else {
+    "Oof. I can't digest any of that."
+  }
+
+  var sentences = List<Text>()
+  if not scraps.is_empty() {
+    sentences.push("{spelled(scraps)} {if scraps.size == 1 { "sits" } else { "sit" }} heavily.")
+  }
+
+  worn = worn_out_in(turn)
+  if not worn.is_empty() {
+    sentences.push("My {listed(worn)} {if worn.size == 1 { "stone" } else { "stones" }} wore away.")
+  }
+
+  sentences.push(prompt(turn.after))
+  Speech { headline, detail: sentences.join(" ") }
+}
+
+fn prompt(game: Game) -> Text {
+  match game.phase() {
+    :choosing => "Pick a new stone from the rock."
+    :feeding if game.stomach.stones.size < game.room =>
+      "No new stone would help yet, so pick a leaf."
+    :feeding => "Pick another leaf."
+    :over if game.is_clean() => "Delicious, and not a scrap left!"
+    :over if game.words_left() > 0 => "I'm too full to eat any more."
+    :over => "That's all that I can digest."
+  }
+}
+
+pub fn forecast(game: Game, move: Move) -> Speech {
+  turn = game.try_move(move) else return refusal(game)
+  match move {
+    :feed(letters) => word_forecast(turn, spell(letters))
+    :swallow(letter) => stone_forecast(turn, letter)
+  }
+}
+
+fn refusal(game: Game) -> Speech {
+  if game.phase() == :choosing {
+    Speech { headline: "I need a new stone first.", detail: "Pick one from the rock." }
+  } else {
+    Speech {
+      headline: "I'm too full.",
+      detail: "I can't eat with {full_weight} or more letters waiting.",
+    }
+  }
+}
+
+fn word_forecast(turn: Turn, name: Str) -> Speech {
+  words = digested_in(turn)
+  headline = if not words.is_empty() {
+    "{name} would give me {spelled(words)}, for {gain_in(turn)}."
+  } else if scraps_from(turn).any(scrap => spell(scrap.letters) == name) {
+    "None of my stones would crack {name}."
+  } else {
+    "{name} would give me no words."
+  }
+
+  Speech { headline, detail: leftovers(turn) }
+}
+
+fn leftovers(turn: Turn) -> Text {
+  scraps = scraps_from(turn)
+  if scraps.is_empty() { return "It would leave no scraps." }
+  "{spelled(scraps)} would sit heavily{if turn.after.stomach.is_full() { ", and I'd be full" } else { "" }}."
+}
+
+fn stone_forecast(turn: Turn, stone: u8) -> Speech {
+  words = digested_in(turn)
+  if not words.is_empty() {
+    headline = "{Char(stone)} would free {spelled(words)} right now, for {gain_in(turn)}."
+    return Speech { headline, detail: leftovers(turn) }
+  }
+
+  target = spell(best_use(turn.before, stone))
+  Speech {
+    headline: "{Char(stone)} would free {listed(words_freed(turn.before, stone))} from {target}.",
+    detail: "The gray letters show where words would break.",
+  }
+}
+
+// The waiting piece that an offered stone does the most for, or failing that the word on the tree.
+fn best_use(game: Game, stone: u8) -> Word {
+  held = game.stomach.stone_letters()
+  waiting = game.stomach.waiting.map(piece => piece.letters)
+  is_for_waiting = waiting.any(letters => usefully_splits(stone, letters, held))
+  targets = if is_for_waiting { waiting } else { game.leaves.filter_map(leaf => leaf) }
+  targets.max_by(letters => harvest(letters, held + [stone]) - harvest(letters, held))
+    else panic("an offered stone has no use")
+}
+
+// The words that an offered stone frees in its best use, and that the held stones alone wouldn't.
+pub fn words_freed(game: Game, stone: u8) -> List<Text> {
+  held = game.stomach.stone_letters()
+  target = Piece { start: 0, letters: best_use(game, stone) }
+  already = target.grind(held)
+  target.grind(held + [stone])
+    .filter(part => is_digestible(part.letters) and not already.has(part))
+    .map(part => spell(part.letters))
+}

@@ -1,0 +1,50 @@
+import random
+import ./rules/helpers { history_of, played }
+import ./rules/meals { Meal, start_graze }
+import ./rules/words { word }
+
+fn said(speech: Speech) -> Text { "{speech.headline} / {speech.detail}" }
+
+fn report_of(meal: Meal, moves: Str, move: Move) -> Text {
+  said(report(played(meal, moves).try_move(move) else panic("the move was refused")))
+}
+
+test "the greeting names the stones" {
+  expect greeting(Meal.snack.start()).detail.starts_with("My S stone breaks words at that letter.")
+  expect greeting(Meal.sky.start()).detail.starts_with("My N, T and W stones break words at those")
+}
+
+test "a report gives the words, the scraps, the wear and what to do next" {
+  expect report_of(:snack, "", :feed(word("CATSUP")))
+    == "CAT and UP! That's 13 nourishment. / Pick another leaf."
+  expect report_of(:garden, "", :feed(word("PARSNIP")))
+    == "PARS! That's 16 nourishment. / IP sits heavily. My N stone wore away. Pick a new stone from the rock."
+  expect report_of(:snack, "CATSUP PARSNIP", :swallow('T'))
+    == "My new T stone is ready. / Pick another leaf."
+  expect report_of(:garden, "CHICKPEA", :feed(word("PUMPKIN")))
+    == "Oof. I can't digest any of that. / PUMPKI sits heavily. My N stone wore away. Pick a new stone from the rock."
+}
+
+test "a word's forecast says what would be digested, and what would wait" {
+  expect said(forecast(Meal.snack.start(), :feed(word("PARSNIP"))))
+    == "PARSNIP would give me PAR and NIP, for 18. / It would leave no scraps."
+  expect said(forecast(Meal.snack.start(), :feed(word("PANTHER"))))
+    == "None of my stones would crack PANTHER. / PANTHER would sit heavily."
+  expect said(forecast(played(:garden, "CHICKPEA"), :feed(word("PUMPKIN"))))
+    == "PUMPKIN would give me no words. / PUMPKI would sit heavily, and I'd be full."
+}
+
+test "a stone's forecast is about the backlog if it helps there, and otherwise about the tree" {
+  expect forecast(played(:snack, "PANTHER CATSUP PARSNIP"), :swallow('T')).headline
+    == "T would free PAN and HER right now, for 18."
+  expect forecast(played(:snack, "CATSUP PARSNIP"), :swallow('T')).headline
+    == "T would free PAN and HER from PANTHER."
+}
+
+test "every stone on offer has words to show for itself" (seed: u16) {
+  var rng = random.new(seed), game = start_graze(seed)
+  while rng.choice(game.moves()) is some(move) {
+    for stone in game.offers { expect not words_freed(game, stone).is_empty() }
+    _ = game.play(move)
+  }
+}
