@@ -67,6 +67,44 @@
   translate: 0 -30%;
 }
 
+.outcome {
+  display: grid;
+  gap: 0.45em;
+  place-self: center;
+  justify-items: center;
+  padding: 0.8em 1em 1em;
+  text-align: center;
+  line-height: 1.25;
+  color: var(--foreground);
+  background: var(--card);
+  border-radius: 1.1em;
+  box-shadow: 0 0.4em 1.5em #0006;
+  animation: appear 500ms;
+}
+.outcome h2 { margin: 0; font-size: 1.35em; }
+.outcome p { margin: 0; }
+.outcome .stars { font-size: 2.2em; }
+.choices { display: flex; gap: 0.5em; margin-top: 0.3em; }
+.choices button { height: auto; min-height: 2.3em; padding: 0 0.9em; font-size: 0.95em; }
+
+.stars { display: flex; gap: 0.1em; color: #9a938880; }
+.stars span { display: flex; }
+.stars svg { width: 1em; height: 1em; }
+.stars .earned { color: #d9980f; }
+.stars .earned svg { fill: #ffd43b; }
+
+dialog.menu { width: min(44rem, 100vw - 1.5rem); max-width: none; }
+dialog > header { display: flex; align-items: center; gap: 1rem; }
+dialog > header h2 { margin: 0 auto 0 0; }
+.meals { display: grid; grid-template-columns: repeat(auto-fill, minmax(9rem, 1fr)); gap: 0.5rem; }
+.meal { display: grid; justify-content: stretch; justify-items: start; align-content: space-between; gap: 0.2rem; padding: 0.6rem 0.75rem; text-align: start; white-space: normal; background: var(--muted); border-radius: var(--radius); }
+.meal:hover { background: color-mix(in srgb, var(--primary) 18%, var(--muted)); }
+.meal[aria-current="true"] { box-shadow: inset 0 0 0 2px var(--primary); }
+.meal .stars { font-size: 1.2rem; }
+.meal.graze { grid-column: 1 / -1; color: #fff; background: #256c4a; }
+.meal.graze:hover { background: #1b573e; }
+.meal.graze small { color: #ffe873; }
+
 @keyframes appear { from { opacity: 0; } }
 
 .tally { display: flex; gap: 1.25rem; margin: 0; white-space: nowrap; }

@@ -1,12 +1,27 @@
 import icons { Icon }
+import widgets/dialog
+import ./menu { Menu }
 import ./play
+import ./progress
 import ./rules/stomach { full_weight }
 import ./rules/words { spell }
 import ./stage { Stage }
 
 view Page() {
+  var is_choosing_meal = false
+
   <main class="game">
-    <header class="bar"><h1>"The Stomach Stones"</h1></header>
+    <header class="bar">
+      <h1>"The Stomach Stones"</h1>
+      <button
+        id="meals"
+        aria-haspopup="dialog"
+        title="Choose a meal"
+        on.click={@is_choosing_meal = true}
+      >
+        {play.sitting.outing.title()}<Icon name={icons.chevron_down}/>
+      </button>
+    </header>
     <Stage/>
     <footer class="bar">
       <Tally/>
@@ -17,14 +32,25 @@ view Page() {
         <Icon name={icons.rotate_ccw}/><span>"Start over"</span>
       </button>
     </footer>
+    if @is_choosing_meal { <Menu on.close={@is_choosing_meal = false}/> }
+    <dialog.ConfirmDialog/>
   </main>
 }
 
 view Tally() {
   live stomach = play.shown.stomach
+  live goal = match play.sitting.outing {
+    :meal(meal) => " / {meal.best}"
+    :graze(_) => " best {progress.records.best_graze}"
+  }
 
   <dl class="tally">
-    <div><dt>"Nourishment"</dt><dd id="nourishment">"{@stomach.nourishment()}"</dd></div>
+    <div>
+      <dt>"Nourishment"</dt>
+      <dd>
+        <span id="nourishment">"{@stomach.nourishment()}"</span> <small id="goal">{@goal}</small>
+      </dd>
+    </div>
     <div class.danger={@stomach.is_full()}>
       <dt>"Waiting"</dt>
       <dd id="weight">"{@stomach.weight()}" <small>" / {full_weight}"</small></dd>

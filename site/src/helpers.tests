@@ -3,7 +3,7 @@ import test_tabs { BrowserTab, css, open_tab, wait }
 // Few frames are drawn, so that a whole meal doesn't take long to test.
 pub fn open_game() -> BrowserTab {
   tab = open_tab("/")
-  tab.set_frame_rate(4)
+  tab.set_frame_rate(2)
   wait(500ms)
   tab
 }
@@ -12,7 +12,7 @@ pub fn open_game() -> BrowserTab {
 pub fn play(tab: BrowserTab, moves: Str) {
   for text in moves.words() {
     tab.click(if text.size == 1 { "Swallow {text}" } else { "Feed {text}" })
-    wait(3s)
+    wait(1.5s)
   }
 }
 

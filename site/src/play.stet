@@ -1,10 +1,13 @@
 // The game that's being played, and everything that changes it.
+import widgets/dialog
 import ./narration { Speech }
 import ./rules/game { Move, Turn }
-import ./rules/sitting { Sitting }
+import ./progress
+import ./rules/meals { Meal }
+import ./rules/sitting { Outing, Sitting }
 import ./scene/timeline
 
-pub var sitting = Sitting(:meal(:snack))
+pub var sitting = progress.resumed()
 
 // The move that the pointer or the focus is on.
 pub var considered: Move? = none
@@ -51,6 +54,7 @@ pub fn make_move(move: Move) {
   @considered = move
   turn = @sitting.play(move) else return
   @considered = none
+  progress.save(@sitting)
   act_out(turn)
 }
 
@@ -78,9 +82,42 @@ pub fn undo() {
   if not @sitting.can_undo() { return }
   stop_acting()
   @sitting.undo()
+  progress.save(@sitting)
 }
 
+pub fn new_graze() -> Outing { :graze(Random.below(1_000_000_000)) }
+
 pub fn start_over() {
+  leave_for(if @sitting.outing is :graze(_) { new_graze() } else { @sitting.outing })
+}
+
+pub fn go_on_from(meal: Meal) {
+  leave_for(if meal.next() is some(next) { :meal(next) } else { new_graze() })
+}
+
+// Choosing what's already being played carries on with it.
+pub fn choose(outing: Outing) {
+  is_same = outing == @sitting.outing or (outing is :graze(_) and @sitting.outing is :graze(_))
+  if not is_same or @sitting.game.phase() == :over { leave_for(outing) }
+}
+
+// A meal takes a minute to play again, but a graze can't be got back.
+action leave_for(outing: Outing) {
+  skip if running
+
+  if @sitting.outing is :graze(_)
+      and not @sitting.moves.is_empty()
+      and @sitting.game.phase() != :over {
+    is_sure = await dialog.confirm(
+      "End this graze?",
+      detail: "Its score so far still counts.",
+      accept: "End it",
+      decline: "Keep grazing",
+    )
+    if not is_sure { return }
+  }
+
   stop_acting()
-  @sitting = Sitting(@sitting.outing)
+  @sitting = Sitting(outing)
+  progress.save(@sitting)
 }

@@ -2,6 +2,8 @@
 // that a keyboard and a screen reader can play too.
 import browser
 import ./scene/timeline { Showing }
+import ./menu { Outcome }
+import ./scene/backdrop { sky_for }
 import ./narration { words_freed }
 import ./play
 import ./rules/game { Move }
@@ -36,7 +38,7 @@ fn paint(pen: CanvasRenderingContext2D, time: F64) {
 
   picture.draw(pen, Frame {
     fit: @fit,
-    sky: :morning,
+    sky: sky_for(play.sitting.outing),
     game: play.shown,
     showing,
     considered: play.considered,
@@ -83,6 +85,9 @@ pub view Stage() {
           <span class="frees">{words_freed(@game, letter).join(" + ")}</span>
         }
       </Over>
+    }
+    if @game.phase() == :over {
+      <Over box={@fit.stage.card()}><Outcome game={@game}/></Over>
     }
   </div>
 }

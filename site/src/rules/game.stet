@@ -1,4 +1,5 @@
 // One meal from start to finish: the words on the tree, the stomach, and the stones on offer.
+import json { Json }
 import ./offers { usefully_splits }
 import ./stomach { Churn, Stomach, Stone }
 import ./words { Word }
@@ -15,6 +16,7 @@ pub type Hardness = Int where 2 <= it <= 3
 pub data Setup { words: List<Word>, stones: List<Stone>, room: Room, hardness: Hardness }
 
 pub type Move = feed(Word) | swallow(u8)
+Move is Json
 
 pub type Phase = feeding | choosing | over
 

@@ -1,4 +1,5 @@
 // What there is to play: twelve set meals, and a long graze through every word.
+import json { Json }
 import random
 import ./game { Game, Hardness, Room, Setup }
 import ./stomach { Stone }
@@ -12,7 +13,7 @@ pub table Meal | title: Str        | stones: Str | hardness: Hardness | best: In
   zoo          | "Zoo Lunch"       | "G1 K1"     | 2                  | 80        | "PIGLET PANTHER MUSKRAT BOBCAT"
   birds        | "Bird Table"      | "P1 T2"     | 2                  | 70        | "SPARROW MAGPIE WAGTAIL PARTRIDGE"
   sea          | "Seafood"         | "H2 S2"     | 2                  | 81        | "SEASHORE SANDBOX FLAGSHIP SHIPMATE"
-  house        | "House and Home"  | "D2 M2"     | 2                  | 102       | "DOORMAT WINDOW ARMCHAIR WARDROBE BATHTUB"
+  house        | "Home Cooking"    | "D2 M2"     | 2                  | 102       | "DOORMAT WINDOW ARMCHAIR WARDROBE BATHTUB"
   woods        | "Forest Floor"    | "L1 S2"     | 2                  | 106       | "FOXGLOVE COWSLIP TOADSTOOL MARIGOLD BRACKEN"
   sky          | "Pie in the Sky"  | "N2 T2 W1"  | 3                  | 127       | "SNOWFLAKE TORNADO HAILSTONE MOONBEAM AIRPLANE"
   town         | "Out on the Town" | "C2 I2 M1"  | 3                  | 82        | "TAXICAB DENTIST LOLLIPOP MUSTACHE MASCOT"
@@ -20,6 +21,8 @@ pub table Meal | title: Str        | stones: Str | hardness: Hardness | best: In
   rocks        | "Stone Soup"      | "H1 N2 P3"  | 3                  | 124       | "LIMESTONE ASPHALT CANYON WISHBONE FURNACE TOMBSTONE"
   feast        | "Midnight Feast"  | "D3 S2 U1"  | 3                  | 111       | "AWESOME PARADOX THOUSAND PASTIME BANDAGE TEMPLATE"
 }
+
+Meal is Json
 
 pub fn Meal.number(self) -> Int { Int(self) + 1 }
 
@@ -40,9 +43,11 @@ fn start_with(take words: List<List<u8>>, stones_text: Str, hardness: Hardness) 
   Game(Setup { words, stones, room, hardness })
 }
 
+pub type Stars = Int where 0 <= it <= 3
+
 // One star is for eating everything, two for leaving nothing over too, and three for doing that
 // with the most nourishment that's possible.
-pub fn Meal.stars(self, game: Game) -> Int {
+pub fn Meal.stars(self, game: Game) -> Stars {
   if game.phase() != :over or game.words_left() > 0 { return 0 }
   if not game.is_clean() { return 1 }
   if game.stomach.nourishment() < @best { 2 } else { 3 }

@@ -1,8 +1,10 @@
 // A game together with the moves that led to it, so that they can be undone.
+import json { Json }
 import ./game { Game, Move, Turn }
 import ./meals { Meal, start_graze }
 
 pub type Outing = meal(Meal) | graze(seed: Int)
+Outing is Json
 
 pub fn Outing.title(self) -> Text {
   match self {
@@ -46,4 +48,20 @@ pub fn Sitting.undo(edit self) {
   if not @can_undo() { return }
   @game = @earlier.pop() else panic("a move has no game before it")
   _ = @moves.pop()
+}
+
+// Only the moves are saved. Replaying them means that no saved text can put a game in a state that
+// its rules wouldn't reach.
+pub data Bookmark { outing: Outing = :meal(:snack), moves: List<Move> = [] }
+Bookmark is Json
+
+pub fn Sitting.bookmark(self) -> Bookmark { Bookmark { outing: @outing, moves: @moves } }
+
+pub fn Sitting.resume(bookmark: Bookmark) -> Sitting {
+  var sitting = Sitting(bookmark.outing)
+  for move in bookmark.moves {
+    if sitting.play(move) is none { break }
+  }
+
+  sitting
 }

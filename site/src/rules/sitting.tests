@@ -23,3 +23,9 @@ test "a graze can't be undone" {
   sitting.undo()
   expect sitting.moves.size == 1
 }
+
+test "a bookmark that repeats a word resumes from before the repeat" {
+  moves = ["CATSUP", "CATSUP", "PARSNIP"].map(text => Move.feed(word(text)))
+  sitting = Sitting.resume(Bookmark { outing: :meal(:snack), moves })
+  expect sitting.moves.size == 1 and sitting.game.stomach.nourishment() == 13
+}

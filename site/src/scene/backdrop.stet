@@ -1,5 +1,7 @@
 // The landscape behind the dinosaur.
 import browser
+import ../rules/meals { Meal }
+import ../rules/sitting { Outing }
 import ./geometry { Box, Point, at, scatter }
 import ./layout { Stage }
 import ./paint { Pen, disc, line, oval, placed, polygon, shape }
@@ -9,6 +11,12 @@ pub table Sky | high: Str | low: Str  | sun: Str  | cloud: Str  | far: Str  | ne
   noon        | "#5db4ee" | "#d3f1f6" | "#fff3a6" | "#ffffffdd" | "#8db9d6" | "#66ae86" | "#8fc463"
   dusk        | "#6a63b0" | "#ffc49b" | "#ffe2a8" | "#ffd9d080" | "#a580ab" | "#5d8384" | "#749a62"
   night       | "#131a42" | "#46559a" | "#f3f0d8" | "#8f9bd633" | "#323f7a" | "#274f62" | "#366a5c"
+}
+
+// The day goes by as the meals do.
+pub fn sky_for(outing: Outing) -> Sky {
+  :meal(meal) = outing else return :noon
+  Sky.all[Int(meal) * Sky.all.size / Meal.all.size]
 }
 
 pub fn draw(pen: Pen, sky: Sky, stage: Stage, visible: Box, time: F64) {

@@ -50,6 +50,14 @@ pub fn Stage.bubble(self) -> Box {
   }
 }
 
+// The card that sums up a meal covers the tree, and leaves the stomach in view.
+pub fn Stage.card(self) -> Box {
+  match self {
+    :wide => Box { center: at(215.0, 270.0), width: 370.0, height: 400.0 }
+    :tall => Box { center: at(300.0, 132.0), width: 570.0, height: 260.0 }
+  }
+}
+
 // The flat rock on which stones are offered.
 pub fn Stage.ledge(self) -> Point {
   if self == :wide { at(300.0, 604.0) } else { at(300.0, 930.0) }
@@ -71,7 +79,7 @@ pub fn stone_place(place: Int, room: Int) -> Point { at(spread(place, room, 112.
 pub const pitch = 26.0
 
 const pile_width = 436.0
-const piece_gap = 11.0
+const piece_gap = 15.0
 
 // Where the middle of each waiting piece lies. They fill the lower of two rows first.
 pub fn pile(pieces: [Piece]) -> List<Point> {

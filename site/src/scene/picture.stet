@@ -11,7 +11,7 @@ import ./layout { Fit }
 import ./paint { Pen, oval, placed }
 import ./stones { draw_ledge, draw_stone }
 import ./timeline { Showing, bite, crack }
-import ./tree { draw_leaf, draw_tree }
+import ./tree { draw_celebration, draw_leaf, draw_tree }
 
 pub data Frame {
   fit: Fit,
@@ -44,6 +44,14 @@ pub fn draw(pen: Pen, frame: Frame) {
   if not frame.is_chewing() { offers(pen, frame) }
   if frame.showing is some(showing) { mouthful(pen, frame, showing, pose) }
   dinosaur.draw_head(pen, pose, time)
+  if frame.game.is_clean() {
+    placed(
+      pen,
+      at(0.0, 0.0),
+      () => draw_celebration(pen, frame.fit.visible(), time),
+      opacity: frame.growth(),
+    )
+  }
 }
 
 fn Frame.considered_stone(self) -> List<u8> {

@@ -85,3 +85,19 @@ pub fn draw_marked(pen: Pen, letter: u8, x: F64) {
   slab(pen, "#4b5678", Box { center: at(x, 0.0), width: pitch - 2.0, height: 32.0 }, 9.0)
   write(pen, stone_color, "{Char(letter)}", at(x, 0.0), 21.0, widest: pitch - 6.0)
 }
+
+// Blossom falls on a meal that's been finished cleanly.
+pub fn draw_celebration(pen: Pen, visible: Box, time: F64) {
+  for index in 0..36 {
+    fall = time * (0.07 + 0.06 * scatter(index)) + scatter(index + 50)
+    x = visible.left() + visible.width * scatter(index + 90) + 26.0 * (time + F64(index)).sin()
+    y = visible.top() - 20.0 + (visible.height + 40.0) * (fall - fall.floor())
+    placed(
+      pen,
+      at(x, y),
+      () => blossom(pen),
+      scale: 0.7 + 0.7 * scatter(index),
+      tilt: time + F64(index),
+    )
+  }
+}

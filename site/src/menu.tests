@@ -1,0 +1,107 @@
+import test_tabs { BrowserTab, css, wait }
+import ./helpers { open_game, play, text_of }
+
+with test_tabs
+
+fn stars_at(tab: BrowserTab, selector: Str) -> Text? {
+  tab.attribute(css("{selector} .stars"), "aria-label")
+}
+
+test "the result gives the stars that were earned, and says what's missing" {
+  (stone, stars, advice) = each(
+    ("H", 1, "2 letters are still waiting. Leave none for a second star."),
+    ("T", 2, "You got 49 nourishment. Longer words can make it 67."),
+    ("P", 3, "You got 67 nourishment, and left nothing over."),
+  )
+
+  tab = open_game()
+  play(tab, "CATSUP PARSNIP {stone}")
+  expect tab.count(css(".outcome")) == 0
+  play(tab, "PANTHER")
+  expect stars_at(tab, ".outcome") == "{stars} of 3 stars" and text_of(tab, ".outcome p") == advice
+}
+
+test "the next meal starts afresh, and the best stars outlast a worse try and a reload" {
+  tab = open_game()
+  play(tab, "CATSUP PARSNIP T PANTHER")
+  tab.click("Try again")
+  play(tab, "CATSUP PARSNIP H PANTHER")
+  tab.click("Next meal")
+  tab.reload()
+  expect text_of(tab, "#meals") == "2. The Garden" and text_of(tab, "#goal") == "/ 62"
+  expect text_of(tab, "#nourishment") == "0" and text_of(tab, ".stone") == "N stone, 1 grind left"
+  tab.click(css("#meals"))
+  expect stars_at(tab, "[aria-label='First Bites']") == "2 of 3 stars"
+  expect stars_at(tab, "[aria-label='The Garden']") == "0 of 3 stars"
+  expect text_of(tab, "#total-stars") == "2 of 36 stars"
+}
+
+test "a reload in the middle of a bite keeps that move, once, and it can still be undone" {
+  tab = open_game()
+  play(tab, "CATSUP")
+  tab.click("Feed PARSNIP")
+  tab.reload()
+  expect text_of(tab, "#nourishment") == "31" and tab.is_visible("Swallow T")
+  tab.click("Undo")
+  tab.reload()
+  expect text_of(tab, "#nourishment") == "13"
+}
+
+test "choosing the meal that's under way carries on with it" {
+  tab = open_game()
+  play(tab, "CATSUP")
+  tab.click(css("#meals"))
+  tab.click("First Bites")
+  expect text_of(tab, "#nourishment") == "13" and tab.count(css("dialog")) == 0
+}
+
+test "saved text that makes no sense gives the first meal" {
+  tab = open_game()
+  tab.store(:local, "bookmark", "nonsense")
+  tab.store(:local, "records", `{"stars": {"snack": 9}}`)
+  tab.reload()
+  expect text_of(tab, "#meals") == "1. First Bites" and tab.is_visible("Feed CATSUP")
+}
+
+test "two tabs that play at once both keep their stars" {
+  (first, second) = (open_game(), open_game())
+  second.click(css("#meals"))
+  second.click("The Garden")
+  play(first, "CATSUP PARSNIP T")
+  play(second, "CHICKPEA PARSNIP K PUMPKIN")
+  first.click("Feed PANTHER")
+  play(second, "P")
+  first.click(css("#meals"))
+  expect text_of(first, "#total-stars") == "5 of 36 stars"
+}
+
+fn take_first_move(tab: BrowserTab) {
+  label = tab.name_of(css(".over:nth-child(1 of :has(.target[aria-disabled=false])) .target"))
+  tab.click(label)
+  wait(1.5s)
+}
+
+test "a graze has no undo, asks before it's abandoned, and ends with its score kept" {
+  tab = open_game()
+  tab.click(css("#meals"))
+  tab.click("The Long Graze")
+  take_first_move(tab)
+  expect tab.count(css(".target[aria-label^=Feed]")) == 6 and tab.is_disabled("Undo")
+  before = tab.screen()
+  tab.click("Start over")
+  tab.click("Keep grazing")
+  expect tab.screen() == before
+
+  while tab.count(css(".outcome")) == 0 { take_first_move(tab) }
+  score = text_of(tab, "#nourishment")
+  expect score == "{tab.texts(css(".digested li")).sum(word => word.size * word.size)}"
+  expect text_of(tab, ".outcome p").starts_with("You got {score} nourishment from ")
+  tab.click("Graze again")
+  expect text_of(tab, "#nourishment") == "0" and text_of(tab, "#goal") == "best {score}"
+
+  take_first_move(tab)
+  tab.click(css("#meals"))
+  tab.click("Seafood")
+  tab.click("End it")
+  expect text_of(tab, "#meals") == "5. Seafood"
+}

@@ -1,0 +1,26 @@
+// The best that the player has done.
+import json { Json }
+import ./meals { Meal, Stars }
+import ./sitting { Sitting }
+
+pub data Records { stars: Map<Text, Stars> = Map(), best_graze: Int = 0 }
+Records is Json
+
+pub fn Records.stars_for(self, meal: Meal) -> Stars { @stars.get(meal.name) else 0 }
+
+pub fn Records.total_stars(self) -> Int { Meal.all.sum(meal => @stars_for(meal)) }
+
+// A graze counts as it goes, so that leaving one early doesn't lose its score.
+pub fn Records.note(edit self, sitting: Sitting) {
+  // Playing worse never takes a record away.
+  claim every meal: Meal { @stars_for(meal) >= (old self).stars_for(meal) }
+  claim @best_graze >= old @best_graze
+
+  match sitting.outing {
+    :meal(meal) => {
+      stars = meal.stars(sitting.game)
+      if stars > @stars_for(meal) { @stars[meal.name] = stars }
+    }
+    :graze(_) => @best_graze = max(@best_graze, sitting.game.stomach.nourishment())
+  }
+}
