@@ -105,6 +105,15 @@ dialog > header h2 { margin: 0 auto 0 0; }
 .meal.graze:hover { background: #1b573e; }
 .meal.graze small { color: #ffe873; }
 
+dialog.help { width: min(36rem, 100vw - 1.5rem); max-width: none; }
+.help ol { display: grid; gap: 0.5rem; padding-inline-start: 1.4rem; }
+.help li { margin: 0; }
+.example { display: flex; justify-content: center; align-items: center; gap: 0.5rem; padding: 1rem 0; font-size: 1.3rem; color: #fcd9a0; background: #431f3d; border-radius: var(--radius); }
+.example b { padding: 0.15rem 0.5rem; color: #4a3200; background: #ffe873; border-radius: 8px; }
+.example .leaf { color: #17351f; background: #bfe676; }
+.example i { margin: 0 0.1rem; padding: 0 0.25rem; font-style: normal; color: #c3cde0; background: #4b5678; border-radius: 6px; }
+@media (hover: none) { .help .keys { display: none; } }
+
 @keyframes appear { from { opacity: 0; } }
 
 .tally { display: flex; gap: 1.25rem; margin: 0; white-space: nowrap; }

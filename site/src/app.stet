@@ -1,5 +1,7 @@
 import icons { Icon }
 import widgets/dialog
+import ./help { Help }
+import ./keys
 import ./menu { Menu }
 import ./play
 import ./progress
@@ -9,8 +11,9 @@ import ./stage { Stage }
 
 view Page() {
   var is_choosing_meal = false
+  var is_reading_help = false
 
-  <main class="game">
+  <main class="game" on.keydown={keys.press(event)}>
     <header class="bar">
       <h1>"The Stomach Stones"</h1>
       <button
@@ -21,10 +24,16 @@ view Page() {
       >
         {play.sitting.outing.title()}<Icon name={icons.chevron_down}/>
       </button>
+      <button class="ghost end" on.click={@is_reading_help = true}>
+        <Icon name={icons.book_open}/><span>"How to play"</span>
+      </button>
     </header>
     <Stage/>
     <footer class="bar">
       <Tally/>
+      <button disabled={not play.can_hint} on.click={play.ask_for_hint()}>
+        <Icon name={icons.lightbulb}/><span>"Hint"</span>
+      </button>
       <button disabled={not play.sitting.can_undo()} on.click={play.undo()}>
         <Icon name={icons.undo_2}/><span>"Undo"</span>
       </button>
@@ -33,6 +42,7 @@ view Page() {
       </button>
     </footer>
     if @is_choosing_meal { <Menu on.close={@is_choosing_meal = false}/> }
+    if @is_reading_help { <Help on.close={@is_reading_help = false}/> }
     <dialog.ConfirmDialog/>
   </main>
 }

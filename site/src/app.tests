@@ -98,3 +98,38 @@ test "each offer is labeled with what it frees, and a leaf says why it has to wa
   tab.hover("Feed PANTHER")
   expect text_of(tab, ".bubble strong") == "I need a new stone first."
 }
+
+test "a hint names the next move, or says how far to undo" {
+  tab = open_game()
+  play(tab, "CATSUP PARSNIP T PANTHER")
+  tab.click("Hint")
+  expect text_of(tab, ".bubble strong") == "Try undoing 2 moves."
+  tab.click("Undo")
+  expect text_of(tab, ".bubble strong") == "My new T stone is ready."
+  tab.click("Undo")
+  tab.click("Hint")
+  expect text_of(tab, ".bubble strong") == "Try the P stone."
+  play(tab, "P PANTHER")
+  expect tab.is_visible("A perfect meal!") and tab.is_disabled("Hint")
+}
+
+test "a whole meal can be played from the keyboard" {
+  tab = open_game()
+  for key in ["2", "ctrl+z", "1", "1", "z", "t", "1"] {
+    tab.press(key)
+    wait(1.5s)
+  }
+
+  expect text_of(tab, ".digested li") == "HER|PAN|NIP|PAR|UP|CAT"
+  tab.press("enter")
+  expect text_of(tab, "#meals") == "2. The Garden"
+}
+
+test "keys make no moves while the help is open" {
+  tab = open_game()
+  tab.click("How to play")
+  tab.press("1")
+  tab.press("escape")
+  wait(1.5s)
+  expect tab.count(css("dialog")) == 0 and tab.is_visible("Feed CATSUP")
+}

@@ -1,6 +1,7 @@
 // What the dinosaur says. Each forecast comes from the same rules that will play the move.
 import ./rules/game { Game, Move, Turn }
 import ./rules/grinding { Piece }
+import ./rules/hints { Hint }
 import ./rules/offers { harvest, usefully_splits }
 import ./rules/stomach { full_weight }
 import ./rules/words { Word, is_digestible, spell }
@@ -43,6 +44,24 @@ pub fn greeting(game: Game) -> Speech {
 
 pub fn chewing(move: Move) -> Speech {
   Speech { headline: if move is :feed(_) { "Munch, munch…" } else { "Gulp!" }, detail: "" }
+}
+
+pub fn advice(hint: Hint) -> Speech {
+  on_track = "That leads to three stars."
+  match hint {
+    :play(:feed(letters)) => Speech {
+      headline: "Try feeding me {spell(letters)}.",
+      detail: on_track,
+    }
+    :play(:swallow(letter)) => Speech {
+      headline: "Try the {Char(letter)} stone.",
+      detail: on_track,
+    }
+    :undo(count) => Speech {
+      headline: "Try undoing {count.with_noun("move", "moves")}.",
+      detail: "There's no way to three stars from here.",
+    }
+  }
 }
 
 pub fn report(turn: Turn) -> Speech {

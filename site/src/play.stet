@@ -3,6 +3,7 @@ import widgets/dialog
 import ./narration { Speech }
 import ./rules/game { Move, Turn }
 import ./progress
+import ./rules/hints { Hint }
 import ./rules/meals { Meal }
 import ./rules/sitting { Outing, Sitting }
 import ./scene/timeline
@@ -11,6 +12,16 @@ pub var sitting = progress.resumed()
 
 // The move that the pointer or the focus is on.
 pub var considered: Move? = none
+
+// The hint that was asked for since the last move.
+var hint: Hint? = none
+
+// The move that the picture lights up.
+pub live highlighted: Move? = if @considered is none and @hint is some(:play(move)) {
+  move
+} else {
+  @considered
+}
 
 // A move counts at once, and is then acted out. Nothing in the game depends on the acting.
 pub data Acting { turn: Turn, began: MonotonicTime }
@@ -31,6 +42,8 @@ pub live speech: Speech = if @is_chewing and @sitting.moves.last() is some(move)
   narration.chewing(move)
 } else if @considered is some(move) {
   narration.forecast(@sitting.game, move)
+} else if @hint is some(hint) {
+  narration.advice(hint)
 } else if @sitting.last_turn() is some(turn) {
   narration.report(turn)
 } else {
@@ -54,6 +67,7 @@ pub fn make_move(move: Move) {
   @considered = move
   turn = @sitting.play(move) else return
   @considered = none
+  @hint = none
   progress.save(@sitting)
   act_out(turn)
 }
@@ -76,6 +90,14 @@ fn stop_acting() {
   @acting = none
   @is_chewing = false
   @considered = none
+  @hint = none
+}
+
+pub live can_hint = @sitting.outing is :meal(meal) and meal.stars(@shown) < 3
+
+pub fn ask_for_hint() {
+  @considered = none
+  @hint = @sitting.hint()
 }
 
 pub fn undo() {

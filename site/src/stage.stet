@@ -41,7 +41,7 @@ fn paint(pen: CanvasRenderingContext2D, time: F64) {
     sky: sky_for(play.sitting.outing),
     game: play.shown,
     showing,
-    considered: play.considered,
+    considered: play.highlighted,
     time,
   })
 }

@@ -1,6 +1,7 @@
 // A game together with the moves that led to it, so that they can be undone.
 import json { Json }
 import ./game { Game, Move, Turn }
+import ./hints { Hint }
 import ./meals { Meal, start_graze }
 
 pub type Outing = meal(Meal) | graze(seed: Int)
@@ -40,6 +41,11 @@ pub fn Sitting.play(edit self, move: Move) -> Turn? {
 }
 
 pub fn Sitting.last_turn(self) -> Turn? { (try @earlier.last()).try_move(try @moves.last()) }
+
+pub fn Sitting.hint(self) -> Hint? {
+  :meal(meal) = @outing else return none
+  hints.hint(@earlier + [@game], meal.best)
+}
 
 // A graze is played for a high score, and undoing a move there would reveal the next word.
 pub fn Sitting.can_undo(self) -> Bool { @outing is :meal(_) and not @moves.is_empty() }

@@ -1,0 +1,50 @@
+// The rules, in the player's words.
+import icons { Icon }
+import widgets/dialog
+import widgets/shortcuts { KeyCaps }
+import ./rules/stomach { full_weight }
+
+pub view Help(on.close) {
+  <dialog.Dialog class="help" aria-label="How to play" on.close={on.close()}>
+    <header>
+      <h2>"How to play"</h2>
+      <button class="ghost icon" aria-label="Close" on.click={on.close()}>
+        <Icon name={icons.x}/>
+      </button>
+    </header>
+    <p class="example" role="img" aria-label="An S stone grinds CATSUP into CAT and UP">
+      <b class="leaf">"CAT" <i>"S"</i> "UP"</b>
+      "→"
+      <b>"CAT"</b>
+      <b>"UP"</b>
+    </p>
+    <ol>
+      <li>
+        <strong>"Feed the dinosaur a leaf. "</strong>
+        "Each stone in its stomach crushes its own letter, and the word breaks there."
+      </li>
+      <li>
+        <strong>"Pieces that are words nourish it. "</strong>
+        "A word is worth its length times itself, so UP gives 4 and CHOKE gives 25. A whole leaf is too big to digest."
+      </li>
+      <li>
+        <strong>"The other pieces wait "</strong>
+        "until a new stone breaks them further. With {full_weight} or more letters waiting, it's too full to eat."
+      </li>
+      <li>
+        <strong>"Stones wear away. "</strong>
+        "The dots count the grinds that each has left. You choose its replacement, from stones that can each free a word."
+      </li>
+    </ol>
+    <p>
+      "A meal earns a star for eating every leaf, two for also leaving nothing waiting, and three for doing that with the most nourishment possible."
+    </p>
+    <p class="muted keys">
+      <KeyCaps keys="1"/>
+      " to "
+      <KeyCaps keys="6"/>
+      " feed the leaves in order, a stone's letter swallows it, "
+      <KeyCaps keys="mod+z"/> " undoes and " <KeyCaps keys="?"/> " gives a hint."
+    </p>
+  </dialog.Dialog>
+}

@@ -1,0 +1,42 @@
+// Playing from the keyboard.
+import widgets/shortcuts { Command, Listener }
+import ./play
+import ./rules/game { Game, Move }
+import ./rules/words { spell }
+
+type Action = make(Move) | undo | hint
+
+var listener = Listener()
+
+// A leaf's number is its place among those that are left, as the player would count them.
+fn commands(game: Game) -> List<Command<Action>> {
+  var all: List<Command<Action>> = [
+    Command { id: Action.undo, label: "Undo", keys: "mod+z" },
+    Command { id: Action.hint, label: "Hint", keys: "?" },
+  ]
+
+  for place, letters in game.leaves.filter_map(leaf => leaf) {
+    all.push(Command {
+      id: Action.make(:feed(letters)),
+      label: spell(letters),
+      keys: "{place + 1}",
+    })
+  }
+
+  for letter in game.offers {
+    name = spell([letter])
+    all.push(Command { id: Action.make(:swallow(letter)), label: name, keys: name.lower_ascii() })
+  }
+
+  all
+}
+
+pub fn press(event: KeyEvent) {
+  if event.repeat { return }
+  chosen = @listener.press(event, commands(play.shown)) else return
+  match chosen {
+    :make(move) => play.make_move(move)
+    :undo => play.undo()
+    :hint => play.ask_for_hint()
+  }
+}
