@@ -7,6 +7,7 @@ import ./play
 import ./progress
 import ./rules/stomach { full_weight }
 import ./rules/words { spell }
+import ./sound
 import ./stage { Stage }
 
 view Page() {
@@ -26,6 +27,14 @@ view Page() {
       </button>
       <button class="ghost end" on.click={@is_reading_help = true}>
         <Icon name={icons.book_open}/><span>"How to play"</span>
+      </button>
+      <button
+        class="ghost icon"
+        aria-label="Sound"
+        aria-pressed={sound.is_on}
+        on.click={sound.toggle()}
+      >
+        <Icon name={if sound.is_on { icons.volume_2 } else { icons.volume_x }}/>
       </button>
     </header>
     <Stage/>

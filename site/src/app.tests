@@ -133,3 +133,11 @@ test "keys make no moves while the help is open" {
   wait(1.5s)
   expect tab.count(css("dialog")) == 0 and tab.is_visible("Feed CATSUP")
 }
+
+test "the sound can be turned off, and stays off" {
+  tab = open_game()
+  expect tab.attribute("Sound", "aria-pressed") == "true"
+  tab.click("Sound")
+  tab.reload()
+  expect tab.attribute("Sound", "aria-pressed") == "false"
+}

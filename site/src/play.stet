@@ -7,6 +7,7 @@ import ./rules/hints { Hint }
 import ./rules/meals { Meal }
 import ./rules/sitting { Outing, Sitting }
 import ./scene/timeline
+import ./sound
 
 pub var sitting = progress.resumed()
 
@@ -77,8 +78,10 @@ action act_out(turn: Turn) {
 
   @is_chewing = true
   @acting = if prefers_stillness() { none } else { Acting { turn, began: Clock.monotonic() } }
+  sound.gulp(if @acting is none { 0.0 } else { timeline.bite })
   await sleep(if @acting is none { 400ms } else { seconds(timeline.crack) })
   @is_chewing = false
+  sound.grind(turn)
   await sleep(seconds(timeline.end - timeline.crack))
   @acting = none
 }
