@@ -11,13 +11,14 @@
 .game { display: grid; grid-template: auto minmax(0, 1fr) auto / minmax(0, 1fr); height: 100dvh; }
 
 .bar { display: flex; align-items: center; gap: 0.5rem 1rem; padding: 0.45rem 1rem; }
+.bar .ghost[aria-pressed]:not(:hover) { background: none; }
 .bar h1 { margin: 0; font-size: 1.25rem; white-space: nowrap; }
 
 .scene { position: relative; overflow: hidden; }
 .scene canvas { position: absolute; width: 100%; height: 100%; }
 .scene:focus { outline: none; }
 
-.over { position: absolute; display: grid; pointer-events: none; }
+.over { position: absolute; display: grid; grid-template: 100% / 100%; pointer-events: none; }
 .over > * { pointer-events: auto; }
 
 .target { width: 100%; height: 100%; min-height: 0; border-radius: 1.4em; background: none; cursor: pointer; -webkit-tap-highlight-color: transparent; }
@@ -33,7 +34,10 @@
   padding: 0.1em 0.5em;
   font-size: 0.85em;
   font-weight: bold;
-  white-space: nowrap;
+  width: max-content;
+  max-width: 8em;
+  line-height: 1.2;
+  text-align: center;
   color: #4a3200;
   background: #ffe873;
   border-radius: 0.5em;
@@ -45,7 +49,9 @@
   position: relative;
   display: grid;
   gap: 0.2em;
-  place-self: center start;
+  place-self: safe center start;
+  font-size: max(1em, 11px);
+  pointer-events: none;
   padding: 0.7em 1em;
   line-height: 1.25;
   color: #33261f;
@@ -85,7 +91,7 @@
 .outcome p { margin: 0; }
 .outcome .stars { font-size: 2.2em; }
 .choices { display: flex; gap: 0.5em; margin-top: 0.3em; }
-.choices button { height: auto; min-height: 2.3em; padding: 0 0.9em; font-size: 0.95em; }
+.choices button { height: auto; min-height: max(2.3em, 2.4rem); padding: 0 0.9em; font-size: max(0.95em, 0.85rem); }
 
 .stars { display: flex; gap: 0.1em; color: #9a938880; }
 .stars span { display: flex; }
@@ -94,7 +100,8 @@
 .stars .earned svg { fill: #ffd43b; }
 
 dialog.menu { width: min(44rem, 100vw - 1.5rem); max-width: none; }
-dialog > header { display: flex; align-items: center; gap: 1rem; }
+dialog > header { display: flex; flex-wrap: nowrap; align-items: center; gap: 0.5rem; }
+#total-stars { font-size: 0.85rem; white-space: nowrap; }
 dialog > header h2 { margin: 0 auto 0 0; }
 .meals { display: grid; grid-template-columns: repeat(auto-fill, minmax(9rem, 1fr)); gap: 0.5rem; }
 .meal { display: grid; justify-content: stretch; justify-items: start; align-content: space-between; gap: 0.2rem; padding: 0.6rem 0.75rem; text-align: start; white-space: normal; background: var(--muted); border-radius: var(--radius); }
@@ -133,3 +140,28 @@ dialog.help { width: min(36rem, 100vw - 1.5rem); max-width: none; }
   mask-image: linear-gradient(to left, transparent, #000 3rem);
 }
 .digested li { margin: 0; padding: 0.15rem 0.5rem; font-size: 0.85rem; font-weight: bold; color: #4a3200; background: #ffe873; border-radius: 8px; }
+
+/* On a small screen the buttons keep their words only for a screen reader. */
+@media (max-width: 44rem) {
+  .bar { gap: 0.35rem; padding-inline: 0.6rem; }
+  .bar h1 { font-size: 0.8rem; line-height: 1.1; white-space: normal; width: min-content; min-width: 5.8rem; }
+  .bar button span { position: absolute; width: 1px; height: 1px; overflow: hidden; clip-path: inset(50%); }
+  footer.bar button { min-width: 2.75rem; min-height: 2.75rem; }
+  header.bar .ghost { padding-inline: 0.5rem; }
+  #meals { flex: 0 1 auto; min-width: 0; overflow: hidden; padding-inline: 0.5rem; }
+  .tally { gap: 0.8rem; }
+  .meal strong { font-size: 0.85rem; }
+  .digested { mask-image: linear-gradient(to left, transparent, #000 1rem); }
+}
+
+@media (max-width: 30rem) {
+  .digested { opacity: 0; }
+}
+
+@media (max-height: 30rem) {
+  .bar { padding-block: 0.15rem; }
+}
+
+@media (prefers-reduced-motion: reduce) {
+  .frees, .outcome { animation: none; }
+}

@@ -17,7 +17,11 @@ pub fn draw_tree(pen: Pen, stage: Stage, time: F64) {
       )
       line(pen, bark, 18.0, "M140 520Q210 500 260 420")
     }
-    :tall => shape(pen, bark, "M560 760Q590 500 540 200H610Q640 500 640 760z")
+    :tall => shape(
+      pen,
+      bark,
+      "M520 770Q566 740 568 640Q574 420 530 200H600Q628 420 624 640Q626 740 668 770z",
+    )
   }
 
   crown = stage.crown()

@@ -1,0 +1,112 @@
+// These read the canvas back, since the markup could be right while the picture is wrong.
+import test_tabs { BrowserTab, css, open_blank_tab, wait }
+import ./helpers { open_game, play }
+import ./scene/geometry { Point, at }
+
+with test_tabs
+
+const leaf_green = "bfe676"
+const marked_gray = "4b5678"
+const scrap_brown = "c9a985"
+const wear_red = "b3402e"
+
+// With less motion nothing sways or bobs, so each thing is on the same pixels every time.
+fn open_still_game() -> BrowserTab {
+  tab = open_game()
+  tab.set_reduced_motion(true)
+  wait(1s)
+  tab
+}
+
+// The color at a point that's given in the stage's units.
+fn color(tab: BrowserTab, point: Point) -> Text {
+  canvas = tab.bounding_box(css("canvas"))
+  placing = fit_to(canvas.width, canvas.height)
+  pixel = placing.corner.plus(point.times(placing.scale))
+  found = tab.color_at(css("canvas"), pixel.x, pixel.y)
+  "{found.r.hex(2)}{found.g.hex(2)}{found.b.hex(2)}"
+}
+
+// The top edge of each letter of CATSUP, which is centered on (191, 173).
+fn catsup_colors(tab: BrowserTab) -> List<Text> {
+  List.filled_by(6, place => color(tab, at(126.0 + 26.0 * F64(place), 160.0)))
+}
+
+test "a leaf marks just the letters that a stone would crush, and goes when it's eaten" {
+  tab = open_still_game()
+  expect catsup_colors(tab).map(found => found == marked_gray)
+    == [false, false, false, true, false, false]
+  expect color(tab, at(191.0, 194.0)) == leaf_green
+  play(tab, "CATSUP")
+  expect color(tab, at(191.0, 194.0)) != leaf_green and not catsup_colors(tab).has(marked_gray)
+}
+
+test "pointing at an offered stone marks its letter on the tree" {
+  tab = open_still_game()
+  play(tab, "CATSUP PARSNIP")
+  above_the_t = at(191.0, 324.0)
+  expect color(tab, above_the_t) != marked_gray
+  tab.hover("Swallow T")
+  wait(1s)
+  expect color(tab, above_the_t) == marked_gray
+}
+
+// Whether there's a dot to the left, in the middle and to the right of a lone S stone.
+fn dots(tab: BrowserTab) -> List<Bool> {
+  [807.0, 814.0, 820.0].map(x => color(tab, at(x, 360.0)) == wear_red)
+}
+
+test "a stone has a dot for each grind that it has left" {
+  tab = open_still_game()
+  expect dots(tab) == [true, false, true]
+  play(tab, "CATSUP")
+  expect dots(tab) == [false, true, false]
+  play(tab, "PARSNIP")
+  expect dots(tab) == [false, false, false]
+}
+
+// Whether a piece lies in the middle of the pile, and whether it reaches as far as seven letters
+// would.
+fn pile_extent(tab: BrowserTab) -> List<Bool> {
+  [815.0, 895.0].map(x => color(tab, at(x, 493.0)) == scrap_brown)
+}
+
+test "the belly shows what's waiting, at its length" {
+  tab = open_still_game()
+  expect pile_extent(tab) == [false, false]
+  play(tab, "PANTHER")
+  expect pile_extent(tab) == [true, true]
+  play(tab, "CATSUP PARSNIP H")
+  expect pile_extent(tab) == [true, false]
+}
+
+test "a phone fits the page, and a finger plays it" {
+  tab = open_blank_tab()
+  tab.add_touch_screen()
+  tab.resize(360, 640)
+  tab.visit("/")
+  tab.set_frame_rate(2)
+  wait(1s)
+
+  // The first leaf is centered on (154, 89) of the tall stage, and its button lies over it.
+  expect color(tab, at(154.0, 111.0)) == leaf_green
+  (canvas, button) = (tab.bounding_box(css("canvas")), tab.bounding_box("Feed CATSUP"))
+  middle = button.y + button.height / 2.0 - canvas.y
+  expect (middle - 89.0 * canvas.height / 1000.0).abs() < 2.0
+
+  tab.tap("Feed CATSUP")
+  wait(1.5s)
+  expect tab.is_visible("CAT and UP! That's 13 nourishment.")
+  tab.tap(css("#meals"))
+  tab.tap("Out on the Town")
+  for control in tab.bounding_boxes(css(".bar button")) {
+    expect control.x + control.width <= 360.0
+  }
+
+  expect not tab.overflows_horizontally(css("html"))
+}
+
+test "clicking about at random breaks nothing" {
+  set_time_limit(2m)
+  open_game().run_random_steps(60)
+}
