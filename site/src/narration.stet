@@ -2,7 +2,7 @@
 import ./rules/game { Game, Move, Turn }
 import ./rules/grinding { Piece }
 import ./rules/hints { Hint }
-import ./rules/offers { harvest, usefully_splits }
+import ./rules/offers { extra_harvest, usefully_splits }
 import ./rules/stomach { full_weight }
 import ./rules/words { Word, is_digestible, spell }
 
@@ -158,7 +158,7 @@ fn best_use(game: Game, stone: u8) -> Word {
   waiting = game.stomach.waiting.map(piece => piece.letters)
   is_for_waiting = waiting.any(letters => usefully_splits(stone, letters, held))
   targets = if is_for_waiting { waiting } else { game.leaves.filter_map(leaf => leaf) }
-  targets.max_by(letters => harvest(letters, held + [stone]) - harvest(letters, held))
+  targets.max_by(letters => extra_harvest(stone, letters, held))
     else panic("an offered stone has no use")
 }
 

@@ -84,6 +84,10 @@ pub fn Game.play(edit self, move: Move) -> Churn? {
   claim (result is not none) == (old self).moves().has(move)
   claim if result is none { identical(self, old self) }
 
+  // A word that's eaten leaves the tree, so it can't be fed again.
+  claim @words_left()
+    == old @words_left() - (if result is not none and move is :feed(_) { 1 } else { 0 })
+
   // What has been digested stays digested.
   claim (old @stomach.digested).is_prefix_of(@stomach.digested)
 

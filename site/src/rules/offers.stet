@@ -7,14 +7,20 @@ pub const most_offers = 3
 const alphabet: List<u8> = "ABCDEFGHIJKLMNOPQRSTUVWXYZ".bytes.list()
 
 // The nourishment that these stones would get out of a word or a piece.
-pub fn harvest(letters: [u8], stones: [u8]) -> Int {
+fn harvest(letters: [u8], stones: [u8]) -> Int {
   Piece { start: 0, letters }.grind(stones).sum(part => nourishment_of(part.letters))
+}
+
+// How much more a stone would get out of a word or a piece than the held ones do, which can be
+// negative.
+pub fn extra_harvest(stone: u8, letters: [u8], held: [u8]) -> Int {
+  harvest(letters, held + [stone]) - harvest(letters, held)
 }
 
 // A split is useful if it frees more nourishment than the stones that are held would alone. So a
 // stone doesn't count if those would crush the words that it frees.
 pub fn usefully_splits(stone: u8, letters: [u8], held: [u8]) -> Bool {
-  letters.has(stone) and harvest(letters, held + [stone]) > harvest(letters, held)
+  letters.has(stone) and extra_harvest(stone, letters, held) > 0
 }
 
 // Picks the most helpful stones, and lists them from A to Z so as not to give away which is best.
@@ -48,5 +54,5 @@ fn relief(waiting: [Word], stones: [u8]) -> Int {
 }
 
 fn gain(stone: u8, targets: [Word], held: [u8]) -> Int {
-  targets.sum(letters => max(0, harvest(letters, held + [stone]) - harvest(letters, held)))
+  targets.sum(letters => max(0, extra_harvest(stone, letters, held)))
 }
