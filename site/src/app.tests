@@ -107,7 +107,7 @@ test "a hint names the next move, or says how far to undo" {
   tab.click("Undo")
   expect text_of(tab, ".bubble strong") == "My new T stone is ready."
   tab.click("Undo")
-  tab.click("Hint")
+  tab.press("?")
   expect text_of(tab, ".bubble strong") == "Try the P stone."
   play(tab, "P PANTHER")
   expect tab.is_visible("A perfect meal!") and tab.is_disabled("Hint")

@@ -19,6 +19,17 @@ test "the result gives the stars that were earned, and says what's missing" {
   expect tab.count(css(".outcome")) == 0
   play(tab, "PANTHER")
   expect stars_at(tab, ".outcome") == "{stars} of 3 stars" and text_of(tab, ".outcome p") == advice
+  expect tab.count(css(".outcome .earned")) == stars
+}
+
+test "a dinosaur that fills up with words still on the tree earns no star" {
+  tab = open_game()
+  tab.click(css("#meals"))
+  tab.click("Forest Floor")
+  play(tab, "FOXGLOVE I BRACKEN")
+  expect text_of(tab, "#weight") == "14 / 12" and tab.is_disabled("Feed COWSLIP")
+  expect stars_at(tab, ".outcome") == "0 of 3 stars" and tab.is_visible("Too full to finish")
+  expect text_of(tab, ".outcome p").starts_with("3 words are still on the tree.")
 }
 
 test "the next meal starts afresh, and the best stars outlast a worse try and a reload" {
@@ -75,31 +86,39 @@ test "two tabs that play at once both keep their stars" {
   expect text_of(first, "#total-stars") == "5 of 36 stars"
 }
 
-fn take_first_move(tab: BrowserTab) {
+// Returns whether the move was to feed a word.
+fn take_first_move(tab: BrowserTab) -> Bool {
   label = tab.name_of(css(".over:nth-child(1 of :has(.target[aria-disabled=false])) .target"))
   tab.click(label)
   wait(1.5s)
+  label.starts_with("Feed")
 }
 
 test "a graze has no undo, asks before it's abandoned, and ends with its score kept" {
+  set_time_limit(2m)
   tab = open_game()
   tab.click(css("#meals"))
   tab.click("The Long Graze")
-  take_first_move(tab)
+  expect take_first_move(tab)
   expect tab.count(css(".target[aria-label^=Feed]")) == 6 and tab.is_disabled("Undo")
   before = tab.screen()
   tab.click("Start over")
   tab.click("Keep grazing")
   expect tab.screen() == before
 
-  while tab.count(css(".outcome")) == 0 { take_first_move(tab) }
+  var eaten = 1
+  while tab.count(css(".outcome")) == 0 {
+    if take_first_move(tab) { eaten += 1 }
+  }
+
   score = text_of(tab, "#nourishment")
   expect score == "{tab.texts(css(".digested li")).sum(word => word.size * word.size)}"
-  expect text_of(tab, ".outcome p").starts_with("You got {score} nourishment from ")
+  expect text_of(tab, ".outcome p")
+    == "You got {score} nourishment from {eaten} words. That's your best yet."
   tab.click("Graze again")
   expect text_of(tab, "#nourishment") == "0" and text_of(tab, "#goal") == "best {score}"
 
-  take_first_move(tab)
+  expect take_first_move(tab)
   tab.click(css("#meals"))
   tab.click("Seafood")
   tab.click("End it")

@@ -8,6 +8,7 @@ with test_tabs
 const leaf_green = "bfe676"
 const marked_gray = "4b5678"
 const scrap_brown = "c9a985"
+const word_gold = "ffe873"
 const wear_red = "b3402e"
 
 // With less motion nothing sways or bobs, so each thing is on the same pixels every time.
@@ -65,6 +66,12 @@ test "a stone has a dot for each grind that it has left" {
   expect dots(tab) == [false, false, false]
 }
 
+test "a stone on offer has the dots of a new one" {
+  tab = open_still_game()
+  play(tab, "CATSUP PARSNIP")
+  expect [153.5, 160.0, 166.5].map(x => color(tab, at(x, 602.0)) == wear_red) == [true, false, true]
+}
+
 // Whether a piece lies in the middle of the pile, and whether it reaches as far as seven letters
 // would.
 fn pile_extent(tab: BrowserTab) -> List<Bool> {
@@ -78,6 +85,17 @@ test "the belly shows what's waiting, at its length" {
   expect pile_extent(tab) == [true, true]
   play(tab, "CATSUP PARSNIP H")
   expect pile_extent(tab) == [true, false]
+}
+
+test "once the stones have struck, words turn gold and scraps sink to the pile" {
+  tab = open_game()
+  tab.set_frame_rate(10)
+  tab.click("Feed CATSUP")
+  wait(1.7s)
+  expect color(tab, at(764.0, 407.0)) == word_gold and pile_extent(tab) == [false, false]
+  tab.click("Feed PANTHER")
+  wait(2.2s)
+  expect pile_extent(tab) == [true, true]
 }
 
 test "a phone fits the page, and a finger plays it" {

@@ -20,6 +20,11 @@ pub fn extra_harvest(stone: u8, letters: [u8], held: [u8]) -> Int {
 // A split is useful if it frees more nourishment than the stones that are held would alone. So a
 // stone doesn't count if those would crush the words that it frees.
 pub fn usefully_splits(stone: u8, letters: [u8], held: [u8]) -> Bool {
+  // Whatever else it means, a useful stone leaves a word that can be digested.
+  claim if result {
+    Piece { start: 0, letters }.grind(held + [stone]).any(part => is_digestible(part.letters))
+  }
+
   letters.has(stone) and extra_harvest(stone, letters, held) > 0
 }
 
