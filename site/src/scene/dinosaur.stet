@@ -37,7 +37,7 @@ pub fn draw_body(pen: Pen, mood: Mood, time: F64) {
   }
 
   oval(pen, skin, at(0.0, 0.0), 288.0, 176.0 + swell)
-  oval(pen, skin, at(0.0, 50.0), 276.0, 128.0)
+  shape(pen, skin, "M-250-100Q-290-60-290 10C-290 140-180 178 0 178S288 130 288 0z")
   for x in [-165.0, 125.0] { placed(pen, at(x, 232.0), () => leg(pen, skin)) }
   for (x, y, size) in [
     (-40.0, -156.0, 13.0), (10.0, -160.0, 8.0), (62.0, -153.0, 12.0), (112.0, -147.0, 7.0),
@@ -60,7 +60,7 @@ fn leg(pen: Pen, color: Str) {
 
 // The neck stretches to wherever the head is. `share` goes from 0 at the head to 1 at the shoulder.
 fn neck_point(head: Point, body: Point, share: F64) -> Point {
-  shoulder = body.plus(at(-203.0, -8.0))
+  shoulder = body.plus(at(-198.0, -8.0))
   nape = head.plus(at(14.0, 4.0))
   reach = ((shoulder.x - nape.x - 120.0) / 200.0).clamp(0.0, 1.0)
   first_bend = nape.plus(at(36.0 + 110.0 * reach, 60.0 - 90.0 * reach))
