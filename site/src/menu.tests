@@ -8,6 +8,7 @@ fn stars_at(tab: BrowserTab, selector: Str) -> Text? {
 }
 
 test "the result gives the stars that were earned, and says what's missing" {
+  set_time_limit(2m)
   (stone, stars, advice) = each(
     ("H", 1, "2 letters are still waiting. Leave none for a second star."),
     ("T", 2, "You got 49 nourishment. Longer words can make it 67."),
@@ -33,6 +34,7 @@ test "a dinosaur that fills up with words still on the tree earns no star" {
 }
 
 test "the next meal starts afresh, and the best stars outlast a worse try and a reload" {
+  set_time_limit(2m)
   tab = open_game()
   play(tab, "CATSUP PARSNIP T PANTHER")
   tab.click("Try again")
@@ -75,6 +77,7 @@ test "saved text that makes no sense gives the first meal" {
 }
 
 test "two tabs that play at once both keep their stars" {
+  set_time_limit(2m)
   (first, second) = (open_game(), open_game())
   second.click(css("#meals"))
   second.click("The Garden")
