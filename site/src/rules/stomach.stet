@@ -1,6 +1,6 @@
 // What's inside the dinosaur: its stones, the pieces that wait, and the ones that it has digested.
 import ./grinding { Piece, grind_all, holders }
-import ./words { is_digestible, nourishment_of }
+import ./words { is_digestible, nourishment_of, worth }
 
 // The dinosaur won't eat while this many letters are waiting.
 pub const full_weight = 12
@@ -36,11 +36,21 @@ pub fn Stomach.new(take stones: List<Stone>) -> Stomach { Stomach { stones } }
 
 pub fn Stomach.stone_letters(self) -> List<u8> { @stones.map(stone => stone.letter) }
 
-pub fn Stomach.nourishment(self) -> Int { @digested.sum(piece => nourishment_of(piece.letters)) }
+pub fn Stomach.nourishment(self) -> Int {
+  // Each digested piece scores once, and nothing else scores.
+  claim result == @digested.sum(piece => worth(piece.letters))
+
+  @digested.sum(piece => nourishment_of(piece.letters))
+}
 
 pub fn Stomach.weight(self) -> Int { @waiting.sum(piece => piece.letters.size) }
 
-pub fn Stomach.is_full(self) -> Bool { @weight() >= full_weight }
+pub fn Stomach.is_full(self) -> Bool {
+  // The number is written out, so that the limit can't be changed unnoticed.
+  claim result == (@waiting.sum(piece => piece.letters.size) >= 12)
+
+  @weight() >= full_weight
+}
 
 // What one turn of the stomach did, for the page to show.
 pub data Churn { stones: List<Stone>, pieces: List<Piece>, parts: List<Piece> }
@@ -62,12 +72,14 @@ pub fn Stomach.swallow(edit self, stone: Stone) -> Churn {
   @churn(@stones + [stone], none)
 }
 
-// Every piece is ground by every stone. The parts that are words are digested, and the rest wait.
+// Every piece is ground by every stone. The parts that are words are digested and scored, and the
+// rest wait.
 spec fn follows(before: Stomach, churn: Churn, after: Stomach) -> Bool {
   churn.parts
       == churn.pieces.flat_map(piece => piece.grind(churn.stones.map(stone => stone.letter)))
     and after.digested == before.digested + churn.parts.filter(part => is_digestible(part.letters))
     and after.waiting == churn.parts.filter(part => not is_digestible(part.letters))
+    and after.nourishment() == before.nourishment() + churn.parts.sum(part => worth(part.letters))
 }
 
 fn Stomach.churn(edit self, take stones: List<Stone>, mouthful: [u8]?) -> Churn {

@@ -14,8 +14,15 @@ const short_words: Set<Word> = Set.of(short_text.words().map(word => word.list()
 
 pub fn is_digestible(letters: [u8]) -> Bool { short_words.has(letters) }
 
+// What the claims take a piece to be worth: its length times itself if it's in the word list.
+pub spec fn worth(letters: [u8]) -> Int {
+  if short_words.has(letters) { letters.size * letters.size } else { 0 }
+}
+
 // Long words are worth far more than short ones, so a careful crack beats grinding to dust.
 pub fn nourishment_of(letters: [u8]) -> Int {
+  claim result == worth(letters)
+
   if is_digestible(letters) { letters.size * letters.size } else { 0 }
 }
 
