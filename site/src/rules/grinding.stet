@@ -19,10 +19,24 @@ pub spec fn holders(pieces: [Piece], number: Int) -> Int {
   pieces.count(piece => piece.start <= number < piece.start + piece.letters.size)
 }
 
+// How often a letter occurs among the pieces.
+pub spec fn copies_in(pieces: [Piece], letter: u8) -> Int {
+  pieces.sum(piece => piece.letters.count(other => other == letter))
+}
+
+pub spec fn is_clear_of(letters: [u8], stones: [u8]) -> Bool {
+  every letter in letters { not stones.has(letter) }
+}
+
 // Breaks a piece wherever it has one of the stones' letters.
 pub fn Piece.grind(self, stones: [u8]) -> List<Piece> {
   // Exactly the letters that match a stone are removed, and the others stay in order.
   claim result.flat_map(part => part.letters) == @letters.filter(letter => not stones.has(letter))
+
+  claim every part in result { is_clear_of(part.letters, stones) }
+  claim every letter: u8 {
+    copies_in(result, letter) == (if stones.has(letter) { 0 } else { copies_in([self], letter) })
+  }
 
   // No piece is empty or joins letters that weren't neighbors.
   claim every part in result { part.letters.size > 0 and part.is_part_of(self) }
@@ -40,6 +54,11 @@ pub fn Piece.grind(self, stones: [u8]) -> List<Piece> {
     invariant 0 <= from <= at
     invariant parts.flat_map(part => part.letters) + @letters[from..at]
       == @letters[..at].filter(kept => not stones.has(kept))
+    invariant every kept: u8 {
+      copies_in(parts, kept) + @letters[from..at].count(other => other == kept)
+        == (if stones.has(kept) { 0 } else { @letters[..at].count(other => other == kept) })
+    }
+
     invariant every number: Int {
       holders(parts, number) <= (if @start <= number < @start + from { 1 } else { 0 })
     }
@@ -61,6 +80,10 @@ fn Piece.slice(self, from: Int, to: Int) -> Piece {
 pub fn grind_all(pieces: [Piece], stones: [u8]) -> List<Piece> {
   claim result == pieces.flat_map(piece => piece.grind(stones))
   claim every number: Int { holders(result, number) <= holders(pieces, number) }
+  claim every part in result { is_clear_of(part.letters, stones) }
+  claim every letter: u8 {
+    copies_in(result, letter) == (if stones.has(letter) { 0 } else { copies_in(pieces, letter) })
+  }
 
   var parts = List<Piece>()
   for at, piece in pieces {

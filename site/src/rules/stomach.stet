@@ -1,5 +1,5 @@
 // What's inside the dinosaur: its stones, the pieces that wait, and the ones that it has digested.
-import ./grinding { Piece, grind_all, holders }
+import ./grinding { Piece, copies_in, grind_all, holders, is_clear_of }
 import ./words { is_digestible, nourishment_of, worth }
 
 // The dinosaur won't eat while this many letters are waiting.
@@ -10,9 +10,35 @@ pub data Stone { letter: u8, grinds_left: Int } where grinds_left >= 1
 // A stone wears by one grind if it has any letters to crush, however many. None means that it's
 // gone.
 fn Stone.after_grinding(self, pieces: [Piece]) -> Stone? {
+  claim (result is none) == (grinds_after(self, pieces) == 0)
+  claim if result is some(worn) {
+    worn.letter == @letter and worn.grinds_left == grinds_after(self, pieces)
+  }
+
   if not pieces.any(piece => piece.letters.has(@letter)) { return self }
   if @grinds_left == 1 { return none }
   Stone { letter: @letter, grinds_left: @grinds_left - 1 }
+}
+
+fn wear(stones: [Stone], pieces: [Piece]) -> List<Stone> {
+  claim is_worn_from(result, stones, pieces)
+  claim every kept in result {
+    any stone in stones { stone.letter == kept.letter }
+  }
+
+  stones.filter_map(stone => stone.after_grinding(pieces))
+}
+
+// Whether `kept` are just the stones that have grinds left once they've ground these pieces.
+spec fn is_worn_from(kept: [Stone], stones: [Stone], pieces: [Piece]) -> Bool {
+  lasting = stones.filter(stone => grinds_after(stone, pieces) > 0)
+  kept.size == lasting.size and every place, stone in lasting {
+    kept[place].letter == stone.letter and kept[place].grinds_left == grinds_after(stone, pieces)
+  }
+}
+
+spec fn grinds_after(stone: Stone, pieces: [Piece]) -> Int {
+  stone.grinds_left - (if copies_in(pieces, stone.letter) > 0 { 1 } else { 0 })
 }
 
 pub type Stomach {
@@ -31,8 +57,16 @@ pub type Stomach {
   // Only words are digested, and no word is left waiting.
   claim every piece in @digested { is_digestible(piece.letters) }
   claim every piece in @waiting { not is_digestible(piece.letters) }
+  // Nothing waits that a held stone could break further.
+  claim every piece in @waiting {
+    is_clear_of(piece.letters, @stones.map(stone => stone.letter))
+  }
 
-pub fn Stomach.new(take stones: List<Stone>) -> Stomach { Stomach { stones } }
+pub fn Stomach.new(take stones: List<Stone>) -> Stomach {
+  claim result.stones == stones and result.waiting == [] and result.digested == []
+
+  Stomach { stones }
+}
 
 pub fn Stomach.stone_letters(self) -> List<u8> { @stones.map(stone => stone.letter) }
 
@@ -57,19 +91,44 @@ pub data Churn { stones: List<Stone>, pieces: List<Piece>, parts: List<Piece> }
 
 // Grinds a new word, together with whatever is waiting.
 pub fn Stomach.eat(edit self, letters: [u8]) -> Churn {
-  claim result.stones == old @stones
-  claim result.pieces == old @waiting + [Piece { start: old @letters_eaten, letters }]
-  claim follows(old self, result, self)
+  claim (old self).eats(letters, result, self)
+
+  // A letter that matches no stone is never lost or doubled.
+  claim every letter: u8 {
+    if not (old self).stone_letters().has(letter) {
+      @copies_of(letter) == (old self).copies_of(letter) + letters.count(other => other == letter)
+    }
+  }
 
   @churn(copy @stones, letters)
 }
 
 // Grinds whatever is waiting with one more stone.
 pub fn Stomach.swallow(edit self, stone: Stone) -> Churn {
-  claim result.stones == old @stones + [stone] and result.pieces == old @waiting
-  claim follows(old self, result, self)
+  claim (old self).swallows(stone, result, self)
+
+  // A new stone takes nothing but its own letter.
+  claim every letter: u8 {
+    if letter != stone.letter { @copies_of(letter) == (old self).copies_of(letter) }
+  }
 
   @churn(@stones + [stone], none)
+}
+
+// Whether eating just these letters, with the stones that are held, leads to `after`.
+pub spec fn Stomach.eats(self, letters: [u8], churn: Churn, after: Stomach) -> Bool {
+  churn.stones == @stones
+    and churn.pieces == @waiting + [Piece { start: @letters_eaten, letters }]
+    and after.letters_eaten == @letters_eaten + letters.size
+    and follows(self, churn, after)
+}
+
+// Whether adding just this stone to those that are held leads to `after`.
+pub spec fn Stomach.swallows(self, stone: Stone, churn: Churn, after: Stomach) -> Bool {
+  churn.stones == @stones + [stone]
+    and churn.pieces == @waiting
+    and after.letters_eaten == @letters_eaten
+    and follows(self, churn, after)
 }
 
 // Every piece is ground by every stone. The parts that are words are digested and scored, and the
@@ -80,9 +139,32 @@ spec fn follows(before: Stomach, churn: Churn, after: Stomach) -> Bool {
     and after.digested == before.digested + churn.parts.filter(part => is_digestible(part.letters))
     and after.waiting == churn.parts.filter(part => not is_digestible(part.letters))
     and after.nourishment() == before.nourishment() + churn.parts.sum(part => worth(part.letters))
+    and is_worn_from(after.stones, churn.stones, churn.pieces)
+}
+
+// How often a letter occurs among the pieces, digested or waiting.
+pub spec fn Stomach.copies_of(self, letter: u8) -> Int {
+  copies_in(@digested, letter) + copies_in(@waiting, letter)
 }
 
 fn Stomach.churn(edit self, take stones: List<Stone>, mouthful: [u8]?) -> Churn {
+  claim result.stones == stones and follows(old self, result, self)
+  claim match mouthful {
+    some(letters) => result.pieces == old @waiting + [Piece { start: old @letters_eaten, letters }]
+      and @letters_eaten == old @letters_eaten + letters.size
+    none => result.pieces == old @waiting and @letters_eaten == old @letters_eaten
+  }
+
+  claim every letter: u8 {
+    @copies_of(letter)
+      == copies_in(old @digested, letter)
+        + (if stones.map(stone => stone.letter).has(letter) {
+          0
+        } else {
+          copies_in(result.pieces, letter)
+        })
+  }
+
   var pieces = copy @waiting
   if mouthful is some(letters) {
     pieces.push(Piece { start: @letters_eaten, letters })
@@ -90,8 +172,20 @@ fn Stomach.churn(edit self, take stones: List<Stone>, mouthful: [u8]?) -> Churn 
   }
 
   parts = grind_all(pieces, stones.map(stone => stone.letter))
-  @stones = stones.filter_map(stone => stone.after_grinding(pieces))
+  @stones = wear(stones, pieces)
   @digested += parts.filter(part => is_digestible(part.letters))
   @waiting = parts.filter(part => not is_digestible(part.letters))
+  prove every letter: u8 {
+    @copies_of(letter) == copies_in(old @digested, letter) + copies_in(parts, letter)
+  } by {
+    sorting_keeps_letters(old @digested, parts, letter)
+  }
+
   Churn { stones, pieces, parts }
+}
+
+proof fn sorting_keeps_letters(digested: [Piece], parts: [Piece], letter: u8) {
+  claim copies_in(digested + parts.filter(part => is_digestible(part.letters)), letter)
+      + copies_in(parts.filter(part => not is_digestible(part.letters)), letter)
+    == copies_in(digested, letter) + copies_in(parts, letter)
 }
