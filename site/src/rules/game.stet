@@ -51,6 +51,12 @@ fn offers_for(leaves: [Word?], stomach: Stomach, room: Room) -> List<u8> {
 }
 
 pub fn Game.new(setup: Setup) -> Game {
+  claim result.stomach == Stomach(setup.stones)
+  claim result.room == setup.room and result.hardness == setup.hardness
+  claim every word: Word {
+    result.uneaten_copies_of(word) == setup.words.count(other => other == word)
+  }
+
   count = min(setup.words.size, most_leaves)
   leaves = setup.words[..count].map(letters => some(letters))
   stomach = Stomach(setup.stones)
@@ -66,27 +72,84 @@ pub fn Game.new(setup: Setup) -> Game {
 
 pub fn Game.words_left(self) -> Int { @leaves.count(leaf => leaf is not none) + @buds.size }
 
+pub spec fn Game.uneaten_copies_of(self, word: Word) -> Int {
+  @leaves.count(leaf => leaf == word) + @buds.count(bud => bud == word)
+}
+
+// The moves that the player may make.
+pub spec fn Game.allows(self, move: Move) -> Bool {
+  match move {
+    :feed(letters) => @offers.is_empty() and not @stomach.is_full() and @leaves.has(some(letters))
+    :swallow(letter) => @offers.has(letter)
+  }
+}
+
 // A worn stone has to be replaced before the next mouthful, unless no stone would be useful.
 pub fn Game.moves(self) -> List<Move> {
+  claim every move: Move { result.has(move) == @allows(move) }
+
   if not @offers.is_empty() { return @offers.map(letter => Move.swallow(letter)) }
   edible_words(@leaves, @stomach).map(letters => Move.feed(letters))
 }
 
 pub fn Game.phase(self) -> Phase {
+  // A game ends just when there's no move left.
+  claim (result == :over) == every move: Move { not @allows(move) }
+  claim (result == :choosing) == not @offers.is_empty()
+
+  prove if @offers.first() is some(letter) { @allows(:swallow(letter)) }
   if not @offers.is_empty() { :choosing } else if @moves().is_empty() { :over } else { :feeding }
 }
 
 // Whether everything has been eaten, and nothing is left waiting.
 pub fn Game.is_clean(self) -> Bool { @words_left() == 0 and @stomach.waiting.is_empty() }
 
+// Whether this move, and nothing else, turns the game into `after`.
+pub spec fn Game.leads_to(self, move: Move, churn: Churn, after: Game) -> Bool {
+  after.room == @room and after.hardness == @hardness and match move {
+    :feed(letters) => @stomach.eats(letters, churn, after.stomach) and @sheds(letters, after)
+    :swallow(letter) => @stomach.swallows(
+      Stone { letter, grinds_left: @hardness },
+      churn,
+      after.stomach,
+    )
+      and after.leaves == @leaves
+      and after.buds == @buds
+  }
+}
+
+// Whether a leaf with this word has made way for the next bud, while the others stay where they
+// are.
+spec fn Game.sheds(self, letters: Word, after: Game) -> Bool {
+  after.buds == @buds[..max(@buds.size - 1, 0)] and any place, leaf in @leaves {
+    leaf == letters and after.leaves == @leaves.with_item_at(place, @buds.last())
+  }
+}
+
 // Returns none, and changes nothing, if the move isn't allowed now.
 pub fn Game.play(edit self, move: Move) -> Churn? {
   claim (result is not none) == (old self).moves().has(move)
   claim if result is none { identical(self, old self) }
+  claim if result is some(churn) { (old self).leads_to(move, churn, self) }
 
   // A word that's eaten leaves the tree, so it can't be fed again.
   claim @words_left()
     == old @words_left() - (if result is not none and move is :feed(_) { 1 } else { 0 })
+  claim every word: Word {
+    @uneaten_copies_of(word)
+      == (old self).uneaten_copies_of(word)
+        - (if result is not none and move == :feed(word) { 1 } else { 0 })
+  }
+
+  // No letter is lost or doubled on its way from the tree, unless it matches a stone.
+  claim if result is not none and move is :feed(letters) {
+    every letter: u8 {
+      if not (old @stomach).stone_letters().has(letter) {
+        @stomach.copies_of(letter)
+          == (old @stomach).copies_of(letter) + letters.count(other => other == letter)
+      }
+    }
+  }
 
   // What has been digested stays digested.
   claim (old @stomach.digested).is_prefix_of(@stomach.digested)
@@ -109,6 +172,11 @@ pub fn Game.play(edit self, move: Move) -> Churn? {
 pub data Turn { before: Game, move: Move, churn: Churn, after: Game }
 
 pub fn Game.try_move(self, move: Move) -> Turn? {
+  claim (result is not none) == @allows(move)
+  claim if result is some(turn) {
+    turn.before == self and turn.move == move and @leads_to(move, turn.churn, turn.after)
+  }
+
   var after = copy self
   churn = try after.play(move)
   Turn { before: self, move, churn, after }
