@@ -1,6 +1,6 @@
 // One meal from start to finish: the words on the tree, the stomach, and the stones on offer.
 import json { Json }
-import ./offers { usefully_splits }
+import ./offers { is_useful }
 import ./stomach { Churn, Stomach, Stone }
 import ./words { Word }
 
@@ -33,8 +33,8 @@ pub type Game {
   // Every stone on offer can usefully split at least one uneaten word or waiting piece.
   claim every stone in @offers {
     held = @stomach.stone_letters()
-    @stomach.waiting.any(piece => usefully_splits(stone, piece.letters, held))
-      or @leaves.any(leaf => leaf is some(letters) and usefully_splits(stone, letters, held))
+    @stomach.waiting.any(piece => is_useful(stone, piece.letters, held))
+      or @leaves.any(leaf => leaf is some(letters) and is_useful(stone, letters, held))
   }
   claim @offers.is_empty() or @stomach.stones.size < @room
 

@@ -1,5 +1,5 @@
 // How stones break a word into pieces.
-import ./words { Word }
+import ./words { Word, worth }
 
 // Letters are numbered in the order that they're swallowed, and `start` is the number of a piece's
 // first one. So two pieces that are spelled alike can still be told apart.
@@ -28,6 +28,18 @@ pub spec fn is_clear_of(letters: [u8], stones: [u8]) -> Bool {
   every letter in letters { not stones.has(letter) }
 }
 
+// What lies between the stones' letters. The claims use this plain version in place of `grind`.
+pub spec fn stretches(letters: [u8], stones: [u8]) -> [Word] {
+  letters.split_where(letter => stones.has(letter)).filter(stretch => stretch.size > 0)
+}
+
+// The nourishment that these stones get out of a word or a piece.
+pub spec fn yield_of(letters: [u8], stones: [u8]) -> Int {
+  claim result >= 0
+
+  stretches(letters, stones).sum(stretch => worth(stretch))
+}
+
 // Breaks a piece wherever it has one of the stones' letters.
 pub fn Piece.grind(self, stones: [u8]) -> List<Piece> {
   // Exactly the letters that match a stone are removed, and the others stay in order.
@@ -37,6 +49,9 @@ pub fn Piece.grind(self, stones: [u8]) -> List<Piece> {
   claim every letter: u8 {
     copies_in(result, letter) == (if stones.has(letter) { 0 } else { copies_in([self], letter) })
   }
+
+  claim result.map(part => part.letters) == stretches(@letters, stones)
+  claim result.sum(part => worth(part.letters)) == yield_of(@letters, stones)
 
   // No piece is empty or joins letters that weren't neighbors.
   claim every part in result { part.letters.size > 0 and part.is_part_of(self) }
@@ -52,6 +67,9 @@ pub fn Piece.grind(self, stones: [u8]) -> List<Piece> {
   var parts = List<Piece>(), from = 0
   for at, letter in @letters {
     invariant 0 <= from <= at
+    invariant is_clear_of(@letters[from..at], stones)
+    invariant parts.map(part => part.letters) + stretches(@letters[from..], stones)
+      == stretches(@letters, stones)
     invariant parts.flat_map(part => part.letters) + @letters[from..at]
       == @letters[..at].filter(kept => not stones.has(kept))
     invariant every kept: u8 {
@@ -64,11 +82,13 @@ pub fn Piece.grind(self, stones: [u8]) -> List<Piece> {
     }
 
     if stones.has(letter) {
+      proof first_stretch(@letters[from..], stones, at - from)
       if from < at { parts.push(@slice(from, at)) }
       from = at + 1
     }
   }
 
+  proof only_stretch(@letters[from..], stones)
   if from < @letters.size { parts.push(@slice(from, @letters.size)) }
   parts
 }
@@ -85,6 +105,9 @@ pub fn grind_all(pieces: [Piece], stones: [u8]) -> List<Piece> {
     copies_in(result, letter) == (if stones.has(letter) { 0 } else { copies_in(pieces, letter) })
   }
 
+  claim result.sum(part => worth(part.letters))
+    == pieces.sum(piece => yield_of(piece.letters, stones))
+
   var parts = List<Piece>()
   for at, piece in pieces {
     invariant every number: Int { holders(parts, number) <= holders(pieces[..at], number) }
@@ -93,4 +116,19 @@ pub fn grind_all(pieces: [Piece], stones: [u8]) -> List<Piece> {
   }
 
   parts
+}
+
+proof fn first_stretch(letters: [u8], stones: [u8], at: Int) {
+  require 0 <= at < letters.size, stones.has(letters[at]), is_clear_of(letters[..at], stones)
+  claim stretches(letters, stones)
+    == (if at == 0 { [] } else { [letters[..at]] }) + stretches(letters[at + 1..], stones)
+
+  find_at(letters, letter => stones.has(letter), at)
+  prove letters.split_where(letter => stones.has(letter))
+    == [letters[..at]] + letters[at + 1..].split_where(letter => stones.has(letter))
+}
+
+pub proof fn only_stretch(letters: [u8], stones: [u8]) {
+  require is_clear_of(letters, stones)
+  claim stretches(letters, stones) == (if letters.is_empty() { [] } else { [letters] })
 }
