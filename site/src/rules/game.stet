@@ -1,5 +1,6 @@
 // One meal from start to finish: the words on the tree, the stomach, and the stones on offer.
 import json { Json }
+import ./grinding { Piece, only_stretch, yield_of }
 import ./offers { is_useful }
 import ./stomach { Churn, Stomach, Stone }
 import ./words { Word }
@@ -14,6 +15,7 @@ pub type Room = Int where 1 <= it <= 3
 pub type Hardness = Int where 2 <= it <= 3
 
 pub data Setup { words: List<Word>, stones: List<Stone>, room: Room, hardness: Hardness }
+  where stones.size <= room
 
 pub type Move = feed(Word) | swallow(u8)
 Move is Json
@@ -37,6 +39,17 @@ pub type Game {
       or @leaves.any(leaf => leaf is some(letters) and is_useful(stone, letters, held))
   }
   claim @offers.is_empty() or @stomach.stones.size < @room
+  // Whenever there's room, the useful stones are on offer. A full dinosaur only has a use for those
+  // that suit what's waiting.
+  claim if @stomach.stones.size < @room {
+    offers.are_right(
+      @offers,
+      @stomach.stone_letters(),
+      @stomach.waiting.map(piece => piece.letters),
+      if @stomach.is_full() { [] } else { @leaves.filter_map(leaf => leaf) },
+    )
+  }
+  claim @stomach.stones.size <= @room and @leaves.size <= most_leaves
 
 fn waiting_words(stomach: Stomach) -> List<Word> { stomach.waiting.map(piece => piece.letters) }
 
@@ -180,4 +193,18 @@ pub fn Game.try_move(self, move: Move) -> Turn? {
   var after = copy self
   churn = try after.play(move)
   Turn { before: self, move, churn, after }
+}
+
+// A backlog never ends the game while there's room for a stone that would get a word out of it.
+pub proof fn backlog_gets_an_offer(game: Game, piece: Piece, stone: u8) {
+  require game.stomach.stones.size < game.room, game.stomach.waiting.has(piece)
+  require 'A' <= stone <= 'Z',
+    piece.letters.has(stone),
+    yield_of(piece.letters, game.stomach.stone_letters() + [stone]) > 0
+  claim game.phase() == :choosing
+
+  held = game.stomach.stone_letters()
+  only_stretch(piece.letters, held)
+  prove is_useful(stone, piece.letters, held)
+  prove game.stomach.waiting.map(other => other.letters).has(piece.letters)
 }

@@ -1,5 +1,5 @@
 // How stones break a word into pieces.
-import ./words { Word, worth }
+import ./words { Word, is_digestible, worth }
 
 // Letters are numbered in the order that they're swallowed, and `start` is the number of a piece's
 // first one. So two pieces that are spelled alike can still be told apart.
@@ -40,6 +40,11 @@ pub spec fn yield_of(letters: [u8], stones: [u8]) -> Int {
   stretches(letters, stones).sum(stretch => worth(stretch))
 }
 
+// How many letters these stones leave in stretches that aren't words.
+pub spec fn scraps_of(letters: [u8], stones: [u8]) -> Int {
+  stretches(letters, stones).sum(stretch => if is_digestible(stretch) { 0 } else { stretch.size })
+}
+
 // Breaks a piece wherever it has one of the stones' letters.
 pub fn Piece.grind(self, stones: [u8]) -> List<Piece> {
   // Exactly the letters that match a stone are removed, and the others stay in order.
@@ -52,6 +57,8 @@ pub fn Piece.grind(self, stones: [u8]) -> List<Piece> {
 
   claim result.map(part => part.letters) == stretches(@letters, stones)
   claim result.sum(part => worth(part.letters)) == yield_of(@letters, stones)
+  claim result.sum(part => if is_digestible(part.letters) { 0 } else { part.letters.size })
+    == scraps_of(@letters, stones)
 
   // No piece is empty or joins letters that weren't neighbors.
   claim every part in result { part.letters.size > 0 and part.is_part_of(self) }

@@ -1,5 +1,5 @@
 // Which stones are offered when one has worn away.
-import ./grinding { Piece, yield_of }
+import ./grinding { Piece, scraps_of, yield_of }
 import ./words { Word, is_digestible, nourishment_of }
 
 pub const most_offers = 3
@@ -9,7 +9,38 @@ const alphabet: List<u8> = "ABCDEFGHIJKLMNOPQRSTUVWXYZ".bytes.list()
 // What the claims mean by useful: with this stone too, the word or piece gives more nourishment
 // than it does with the held ones alone. It calls none of the code that picks the offers.
 pub spec fn is_useful(stone: u8, letters: [u8], held: [u8]) -> Bool {
+  opaque
+
   letters.has(stone) and yield_of(letters, held + [stone]) > yield_of(letters, held)
+}
+
+pub spec fn is_useful_for_any(stone: u8, targets: [Word], held: [u8]) -> Bool {
+  targets.any(letters => is_useful(stone, letters, held))
+}
+
+// Whether these are the stones to offer: three useful ones, or all of them if there are fewer.
+pub spec fn are_right(offers: [u8], held: [u8], waiting: [Word], uneaten: [Word]) -> Bool {
+  offers.size <= 3
+    and (every later in 0..offers.size {
+      every earlier in 0..later { offers[earlier] < offers[later] }
+    })
+    and (every stone in offers { is_useful_for_any(stone, waiting + uneaten, held) })
+    and every stone: u8 {
+      if 'A' <= stone <= 'Z'
+          and is_useful_for_any(stone, waiting + uneaten, held)
+          and not offers.has(stone) {
+        offers.size == 3 and every offer in offers {
+          backlog_after(waiting, held + [offer]) <= backlog_after(waiting, held + [stone])
+        }
+      }
+    }
+}
+
+// How many letters would still wait once these stones had ground the pieces.
+pub spec fn backlog_after(pieces: [Word], stones: [u8]) -> Int {
+  opaque
+
+  pieces.sum(letters => scraps_of(letters, stones))
 }
 
 // The nourishment that these stones would get out of a word or a piece.
@@ -48,17 +79,63 @@ pub fn choose(held: [u8], waiting: [Word], uneaten: [Word]) -> List<u8> {
     most_offers,
     alphabet.count(stone => (waiting + uneaten).any(letters => is_useful(stone, letters, held))),
   )
+  claim are_right(result, held, waiting, uneaten)
 
   targets = waiting + uneaten
-  var useful =
-    alphabet.filter(stone => targets.any(letters => usefully_splits(stone, letters, held)))
-  useful.sort_by(stone => (-relief(waiting, held + [stone]), -gain(stone, targets, held)))
+  var useful = useful_stones(targets, held)
+  rank(edit useful, waiting, targets, held)
+  spec ranked = useful
+  prove ranked.all_distinct(stone => stone)
+  prove every stone: u8 {
+    if 'A' <= stone <= 'Z' and is_useful_for_any(stone, targets, held) { ranked.has(stone) }
+  }
+
   useful.truncate(most_offers)
-  useful.sorted()
+  prove useful.all_distinct(stone => stone)
+  prove every stone in ranked {
+    useful.has(stone)
+      or useful.size == 3 and every offer in useful {
+        backlog_after(waiting, held + [offer]) <= backlog_after(waiting, held + [stone])
+      }
+  }
+
+  spec best = useful
+  chosen = useful.sorted()
+  prove every stone: u8 { chosen.has(stone) == best.has(stone) }
+  chosen
+}
+
+fn useful_stones(targets: [Word], held: [u8]) -> List<u8> {
+  claim result == alphabet.filter(stone => targets.any(letters => is_useful(stone, letters, held)))
+  claim result.all_distinct(stone => stone)
+  claim every stone: u8 {
+    result.has(stone) == ('A' <= stone <= 'Z' and is_useful_for_any(stone, targets, held))
+  }
+
+  prove every stone: u8 { alphabet.has(stone) == ('A' <= stone <= 'Z') }
+  prove alphabet.all_distinct(stone => stone)
+  useful = alphabet.filter(stone => targets.any(letters => usefully_splits(stone, letters, held)))
+  prove useful == alphabet.filter(stone => is_useful_for_any(stone, targets, held))
+  useful
+}
+
+// Puts first the stones that clear the most waiting letters, and among those the most nourishing.
+fn rank(edit stones: List<u8>, waiting: [Word], targets: [Word], held: [u8]) {
+  claim is_permutation(stones, old stones)
+  claim every later in 0..stones.size {
+    every earlier in 0..later {
+      backlog_after(waiting, held + [stones[earlier]])
+        <= backlog_after(waiting, held + [stones[later]])
+    }
+  }
+
+  stones.sort_by(stone => (-relief(waiting, held + [stone]), -gain(stone, targets, held)))
 }
 
 // How many waiting letters these stones would crush or free to be digested.
 fn relief(waiting: [Word], stones: [u8]) -> Int {
+  claim result == waiting.sum(letters => letters.size) - backlog_after(waiting, stones)
+
   waiting.sum(letters => {
     parts = Piece { start: 0, letters }.grind(stones)
     letters.size
