@@ -2,7 +2,7 @@
 import json { Json }
 import ./grinding { Piece, only_stretch, yield_of }
 import ./offers { is_useful }
-import ./stomach { Churn, Stomach, Stone }
+import ./stomach { Churn, Stomach, Stone, swallowing_does_no_harm }
 import ./words { Word }
 
 pub const most_leaves = 6
@@ -46,7 +46,7 @@ pub type Game {
       @offers,
       @stomach.stone_letters(),
       @stomach.waiting.map(piece => piece.letters),
-      if @stomach.is_full() { [] } else { @leaves.filter_map(leaf => leaf) },
+      if @stomach.can_eat() { @leaves.filter_map(leaf => leaf) } else { [] },
     )
   }
   claim @stomach.stones.size <= @room and @leaves.size <= most_leaves
@@ -92,7 +92,7 @@ pub spec fn Game.uneaten_copies_of(self, word: Word) -> Int {
 // The moves that the player may make.
 pub spec fn Game.allows(self, move: Move) -> Bool {
   match move {
-    :feed(letters) => @offers.is_empty() and not @stomach.is_full() and @leaves.has(some(letters))
+    :feed(letters) => @offers.is_empty() and @stomach.can_eat() and @leaves.has(some(letters))
     :swallow(letter) => @offers.has(letter)
   }
 }
@@ -207,4 +207,39 @@ pub proof fn backlog_gets_an_offer(game: Game, piece: Piece, stone: u8) {
   only_stretch(piece.letters, held)
   prove is_useful(stone, piece.letters, held)
   prove game.stomach.waiting.map(other => other.letters).has(piece.letters)
+}
+
+// Taking an offered stone is never a waste. Either it nourishes at once, or it's still there for a
+// leaf that then gives more, and the dinosaur isn't too full to eat that.
+pub proof fn offered_stone_pays(game: Game, stone: u8, churn: Churn, after: Game) {
+  require game.offers.has(stone), game.leads_to(:swallow(stone), churn, after)
+  claim after.stomach.nourishment() > game.stomach.nourishment()
+    or (after.stomach.can_eat() and any leaf in after.leaves {
+      leaf is some(letters)
+        and yield_of(letters, after.stomach.stone_letters())
+          > yield_of(letters, game.stomach.stone_letters())
+    })
+
+  swallowing_does_no_harm(
+    game.stomach,
+    Stone { letter: stone, grinds_left: game.hardness },
+    churn,
+    after.stomach,
+  )
+  held = game.stomach.stone_letters()
+  prove offers.is_useful_for_any(
+    stone,
+    game.stomach.waiting.map(piece => piece.letters)
+      + (if game.stomach.can_eat() { game.leaves.filter_map(leaf => leaf) } else { [] }),
+    held,
+  )
+  if game.stomach.waiting.first_where(piece => is_useful(stone, piece.letters, held))
+      is some(piece) {
+    prove yield_of(piece.letters, held + [stone]) > 0
+    prove after.stomach.nourishment() > game.stomach.nourishment()
+  } else {
+    prove game.stomach.can_eat()
+    prove after.stomach.stone_letters() == held + [stone]
+    prove after.stomach.can_eat()
+  }
 }

@@ -30,6 +30,8 @@ pub spec fn is_clear_of(letters: [u8], stones: [u8]) -> Bool {
 
 // What lies between the stones' letters. The claims use this plain version in place of `grind`.
 pub spec fn stretches(letters: [u8], stones: [u8]) -> [Word] {
+  opaque
+
   letters.split_where(letter => stones.has(letter)).filter(stretch => stretch.size > 0)
 }
 
@@ -112,8 +114,8 @@ pub fn grind_all(pieces: [Piece], stones: [u8]) -> List<Piece> {
     copies_in(result, letter) == (if stones.has(letter) { 0 } else { copies_in(pieces, letter) })
   }
 
-  claim result.sum(part => worth(part.letters))
-    == pieces.sum(piece => yield_of(piece.letters, stones))
+  claim result.map(part => part.letters)
+    == pieces.flat_map(piece => stretches(piece.letters, stones))
 
   var parts = List<Piece>()
   for at, piece in pieces {
@@ -138,4 +140,26 @@ proof fn first_stretch(letters: [u8], stones: [u8], at: Int) {
 pub proof fn only_stretch(letters: [u8], stones: [u8]) {
   require is_clear_of(letters, stones)
   claim stretches(letters, stones) == (if letters.is_empty() { [] } else { [letters] })
+}
+
+proof fn stretches_fit(letters: [u8], stones: [u8]) {
+  claim stretches(letters, stones).sum(stretch => stretch.size) <= letters.size
+
+  if letters.find_where(letter => stones.has(letter)) is some(at) {
+    first_stretch(letters, stones, at)
+    stretches_fit(letters[at + 1..], stones)
+  } else {
+    only_stretch(letters, stones)
+  }
+}
+
+pub proof fn stretches_add_up(pieces: [Piece], stones: [u8]) {
+  spec all = pieces.flat_map(piece => stretches(piece.letters, stones))
+  claim all.sum(stretch => worth(stretch)) == pieces.sum(piece => yield_of(piece.letters, stones))
+  claim all.sum(stretch => stretch.size) <= pieces.sum(piece => piece.letters.size)
+
+  if pieces.last() is some(piece) {
+    stretches_add_up(pieces[..pieces.size - 1], stones)
+    stretches_fit(piece.letters, stones)
+  }
 }

@@ -1,5 +1,7 @@
 // What's inside the dinosaur: its stones, the pieces that wait, and the ones that it has digested.
-import ./grinding { Piece, copies_in, grind_all, holders, is_clear_of }
+import ./grinding {
+  Piece, copies_in, grind_all, holders, is_clear_of, stretches, stretches_add_up, yield_of,
+}
 import ./words { is_digestible, nourishment_of, worth }
 
 // The dinosaur won't eat while this many letters are waiting.
@@ -79,9 +81,11 @@ pub fn Stomach.nourishment(self) -> Int {
 
 pub fn Stomach.weight(self) -> Int { @waiting.sum(piece => piece.letters.size) }
 
+// The number is written out, so that the limit can't be changed unnoticed.
+pub spec fn Stomach.can_eat(self) -> Bool { @waiting.sum(piece => piece.letters.size) < 12 }
+
 pub fn Stomach.is_full(self) -> Bool {
-  // The number is written out, so that the limit can't be changed unnoticed.
-  claim result == (@waiting.sum(piece => piece.letters.size) >= 12)
+  claim result == not @can_eat()
 
   @weight() >= full_weight
 }
@@ -136,6 +140,9 @@ pub spec fn Stomach.swallows(self, stone: Stone, churn: Churn, after: Stomach) -
 spec fn follows(before: Stomach, churn: Churn, after: Stomach) -> Bool {
   churn.parts
       == churn.pieces.flat_map(piece => piece.grind(churn.stones.map(stone => stone.letter)))
+    and churn.parts.map(part => part.letters) == churn.pieces.flat_map(
+      piece => stretches(piece.letters, churn.stones.map(stone => stone.letter))
+    )
     and after.digested == before.digested + churn.parts.filter(part => is_digestible(part.letters))
     and after.waiting == churn.parts.filter(part => not is_digestible(part.letters))
     and after.nourishment() == before.nourishment() + churn.parts.sum(part => worth(part.letters))
@@ -188,4 +195,30 @@ proof fn sorting_keeps_letters(digested: [Piece], parts: [Piece], letter: u8) {
   claim copies_in(digested + parts.filter(part => is_digestible(part.letters)), letter)
       + copies_in(parts.filter(part => not is_digestible(part.letters)), letter)
     == copies_in(digested, letter) + copies_in(parts, letter)
+}
+
+// A new stone frees all that it can from the backlog, and never adds to that or costs a stone.
+pub proof fn swallowing_does_no_harm(before: Stomach, stone: Stone, churn: Churn, after: Stomach) {
+  require before.swallows(stone, churn, after)
+
+  spec stones = before.stone_letters() + [stone.letter]
+  claim after.nourishment()
+    == before.nourishment() + before.waiting.sum(piece => yield_of(piece.letters, stones))
+  claim after.waiting.sum(piece => piece.letters.size)
+    <= before.waiting.sum(piece => piece.letters.size)
+  claim if stone.grinds_left > 1 { after.stone_letters() == stones }
+
+  prove churn.stones.map(held => held.letter) == stones
+  stretches_add_up(before.waiting, stones)
+  prove churn.parts.sum(part => worth(part.letters))
+    == churn.parts.map(part => part.letters).sum(stretch => worth(stretch))
+  prove churn.parts.sum(part => part.letters.size)
+    == churn.parts.map(part => part.letters).sum(stretch => stretch.size)
+  prove after.waiting.sum(piece => piece.letters.size) <= churn.parts.sum(part => part.letters.size)
+  prove churn.parts.sum(part => part.letters.size)
+    <= before.waiting.sum(piece => piece.letters.size)
+  prove every held in before.stones { copies_in(before.waiting, held.letter) == 0 }
+  prove if stone.grinds_left > 1 {
+    churn.stones.filter(held => grinds_after(held, churn.pieces) > 0) == churn.stones
+  }
 }
