@@ -48,6 +48,11 @@ pub type Stars = Int where 0 <= it <= 3
 // One star is for eating everything, two for leaving nothing over too, and three for doing that
 // with the most nourishment that's possible.
 pub fn Meal.stars(self, game: Game) -> Stars {
+  spec has_eaten_all = game.leaves.all(leaf => leaf is none) and game.buds.is_empty()
+  claim (result >= 1) == (has_eaten_all and game.offers.is_empty())
+  claim (result >= 2) == (has_eaten_all and game.stomach.waiting.is_empty())
+  claim (result == 3) == (result >= 2 and game.stomach.nourishment() >= @best)
+
   if game.phase() != :over or game.words_left() > 0 { return 0 }
   if not game.is_clean() { return 1 }
   if game.stomach.nourishment() < @best { 2 } else { 3 }

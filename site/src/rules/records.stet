@@ -16,6 +16,21 @@ pub fn Records.note(edit self, sitting: Sitting) {
   claim every meal: Meal { @stars_for(meal) >= (old self).stars_for(meal) }
   claim @best_graze >= old @best_graze
 
+  // Playing better sets the record for what was played, and for nothing else.
+  claim every meal: Meal {
+    @stars_for(meal) == max(
+      (old self).stars_for(meal),
+      if sitting.outing == :meal(meal) { meal.stars(sitting.game) } else { 0 },
+    )
+  }
+
+  claim @best_graze
+    == (if sitting.outing is :graze(_) {
+      max(old @best_graze, sitting.game.stomach.nourishment())
+    } else {
+      old @best_graze
+    })
+
   match sitting.outing {
     :meal(meal) => {
       stars = meal.stars(sitting.game)

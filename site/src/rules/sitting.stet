@@ -14,6 +14,13 @@ pub fn Outing.title(self) -> Text {
   }
 }
 
+fn Outing.start(self) -> Game {
+  match self {
+    :meal(meal) => meal.start()
+    :graze(seed) => start_graze(seed)
+  }
+}
+
 pub type Sitting {
   pub readonly outing: Outing,
   pub readonly game: Game,
@@ -22,17 +29,23 @@ pub type Sitting {
   pub readonly moves: List<Move> = [],
 }
   claim @earlier.size == @moves.size
-
-pub fn Sitting.new(outing: Outing) -> Sitting {
-  game = match outing {
-    :meal(meal) => meal.start()
-    :graze(seed) => start_graze(seed)
+  // The game is what these moves make of the outing's start, however many others were undone.
+  claim (@earlier.first() else @game) == @outing.start()
+  claim every at, move in @moves {
+    @earlier[at].try_move(move) is some(turn) and turn.after == (@earlier.get(at + 1) else @game)
   }
 
-  Sitting { outing, game }
+pub fn Sitting.new(outing: Outing) -> Sitting {
+  claim result.outing == outing and result.moves == []
+
+  Sitting { outing, game: outing.start() }
 }
 
 pub fn Sitting.play(edit self, move: Move) -> Turn? {
+  claim result == (old @game).try_move(move)
+  claim @outing == old @outing and @moves == old @moves + (if result is none { [] } else { [move] })
+  claim @game == (if result is some(turn) { turn.after } else { old @game })
+
   turn = try @game.try_move(move)
   @earlier.push(turn.before)
   @moves.push(move)
@@ -51,6 +64,13 @@ pub fn Sitting.hint(self) -> Hint? {
 pub fn Sitting.can_undo(self) -> Bool { @outing is :meal(_) and not @moves.is_empty() }
 
 pub fn Sitting.undo(edit self) {
+  claim @outing == old @outing
+  claim if @outing is :graze(_) or (old @moves).is_empty() {
+    identical(self, old self)
+  } else {
+    @moves == (old @moves)[..(old @moves).size - 1] and some(@game) == (old @earlier).last()
+  }
+
   if not @can_undo() { return }
   @game = @earlier.pop() else panic("a move has no game before it")
   _ = @moves.pop()
@@ -64,10 +84,37 @@ Bookmark is Json
 pub fn Sitting.bookmark(self) -> Bookmark { Bookmark { outing: @outing, moves: @moves } }
 
 pub fn Sitting.resume(bookmark: Bookmark) -> Sitting {
+  // It replays the saved moves up to the first that the rules refuse.
+  claim result.outing == bookmark.outing and result.moves.is_prefix_of(bookmark.moves)
+  claim if bookmark.moves.get(result.moves.size) is some(next) { not result.game.allows(next) }
+
   var sitting = Sitting(bookmark.outing)
-  for move in bookmark.moves {
+  for at, move in bookmark.moves {
+    invariant sitting.outing == bookmark.outing and sitting.moves == bookmark.moves[..at]
+
     if sitting.play(move) is none { break }
   }
 
   sitting
+}
+
+// Resuming a bookmark gives back the same game, with the same moves to undo.
+pub proof fn resuming_loses_nothing(sitting: Sitting) {
+  require Sitting.resume(sitting.bookmark()) returns _
+
+  spec resumed = Sitting.resume(sitting.bookmark())
+  claim resumed == sitting
+
+  same_so_far(resumed, sitting, resumed.moves.size)
+  prove resumed.moves == sitting.moves
+  prove every at in 0..sitting.earlier.size { resumed.earlier[at] == sitting.earlier[at] } by {
+    same_so_far(resumed, sitting, at)
+  }
+}
+
+proof fn same_so_far(a: Sitting, b: Sitting, count: Int) {
+  require a.outing == b.outing, a.moves.is_prefix_of(b.moves), 0 <= count <= a.moves.size
+  claim (a.earlier.get(count) else a.game) == (b.earlier.get(count) else b.game)
+
+  if count > 0 { same_so_far(a, b, count - 1) }
 }
