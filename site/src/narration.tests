@@ -41,6 +41,35 @@ test "a stone's forecast is about the backlog if it helps there, and otherwise a
     == "T would free PAN and HER from PANTHER."
 }
 
+test "a stone's label leaves out the words that the held stones would free anyway" {
+  // The W stone already frees FLAKE from SNOWFLAKE.
+  expect words_freed(played(:sky, "MOONBEAM HAILSTONE P TORNADO"), 'S') == ["NO"]
+}
+
+test "a stone's label is about the backlog, even if it would do more for a leaf" {
+  // IP is waiting, and P would get more than its I out of PUMPKIN or CHICKPEA.
+  expect words_freed(played(:garden, "PARSNIP"), 'P') == ["I"]
+}
+
+test "the dinosaur says why there's no stone to pick, or no move left" {
+  expect prompt(played(:town, "MUSTACHE T MASCOT M TAXICAB"))
+    == "No new stone would help yet, so pick a leaf."
+  expect prompt(played(:woods, "FOXGLOVE I BRACKEN")) == "I'm too full to eat any more."
+  expect prompt(played(:snack, "CATSUP PARSNIP H PANTHER")) == "That's all that I can digest."
+  expect prompt(played(:snack, "CATSUP PARSNIP T PANTHER")) == "Delicious, and not a scrap left!"
+}
+
+test "a leaf that a full dinosaur refuses says so" {
+  expect said(forecast(played(:woods, "FOXGLOVE I BRACKEN"), :feed(word("COWSLIP"))))
+    == "I'm too full. / I can't eat with 12 or more letters waiting."
+}
+
+test "advice names its word, its stone or how far to undo" {
+  expect advice(:play(:feed(word("CATSUP")))).headline == "Try feeding me CATSUP."
+  expect advice(:play(:swallow('P'))).headline == "Try the P stone."
+  expect said(advice(:undo(1))) == "Try undoing 1 move. / There's no way to three stars from here."
+}
+
 test "every stone on offer has words to show for itself" (seed: u16) {
   var rng = random.new(seed), game = start_graze(seed)
   while rng.choice(game.moves()) is some(move) {

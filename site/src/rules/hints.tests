@@ -1,3 +1,4 @@
+import random
 import ./helpers { history_of }
 import ./meals { Meal }
 
@@ -8,8 +9,20 @@ test "following the hints earns three stars" {
   expect meal.stars(game) == 3
 }
 
+// The most nourishment of any clean finish. Unlike `search`, it tries every route and remembers
+// none.
+fn best_finish(game: Game) -> Int? {
+  if game.words_left() == 0 and game.stomach.waiting.is_empty() {
+    return game.stomach.nourishment()
+  }
+
+  game.moves().filter_map(move => best_finish((try game.try_move(move)).after)).max()
+}
+
 test "no way of eating a meal cleanly beats its best" {
+  set_time_limit(2m)
   meal = each(Meal.all)
+  expect best_finish(meal.start()) == meal.best
   var dead_ends = Set<Position>()
   expect search(meal.start(), meal.best + 1, edit dead_ends) is none
 }
@@ -19,4 +32,23 @@ test "after a mistake, the hint is to undo just as far as the mistake" {
   expect hint(history_of(:snack, "CATSUP PARSNIP T"), 67) == :undo(1)
   expect hint(history_of(:snack, "CATSUP PARSNIP T PANTHER"), 67) == :undo(2)
   expect hint(history_of(:snack, "CATSUP PARSNIP P PANTHER"), 67) is none
+}
+
+test "wherever a player strays, the hint is the shortest way back to three stars" (
+  seed: u16,
+  meal: Meal,
+) {
+  set_time_limit(2m)
+  var rng = random.new(seed), game = meal.start(), history: List<Game> = [meal.start()]
+  for _ in 0..rng.below(12) {
+    _ = game.play(rng.choice(game.moves()) else break)
+    history.push(game)
+  }
+
+  last_hope = history.find_last_where(earlier => best_finish(earlier) == meal.best)
+  match hint(history, meal.best) {
+    some(:undo(count)) => expect count > 0 and last_hope == history.size - 1 - count
+    some(:play(move)) => expect game.play(move) is not none and best_finish(game) == meal.best
+    none => expect meal.stars(game) == 3
+  }
 }

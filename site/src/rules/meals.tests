@@ -25,3 +25,24 @@ test "a graze has every word, in an order that its seed decides" {
   expect start_graze(1).words_left() == long_words.size
   expect start_graze(1) == start_graze(1) and start_graze(1).leaves != start_graze(2).leaves
 }
+
+test "a graze deals each of the 174 words once, whatever seed was saved" (seed: Int) {
+  game = start_graze(seed)
+  dealt = game.leaves.filter_map(leaf => leaf) + game.buds
+  expect dealt.size == 174 and dealt.sorted() == long_words.sorted()
+}
+
+test "a meal starts with its words in order, and the stones that its row gives" {
+  game = Meal.sky.start()
+  expect game.leaves.filter_map(leaf => leaf)
+    == "SNOWFLAKE TORNADO HAILSTONE MOONBEAM AIRPLANE".words().map(word)
+  expect game.stomach.stones.map(stone => "{Char(stone.letter)}{stone.grinds_left}")
+    == ["N2", "T2", "W1"]
+  expect game.room == 3 and game.hardness == 3
+}
+
+test "no meal has a word or a stone twice" {
+  game = each(Meal.all).start()
+  expect Set.of(game.leaves).size == game.leaves.size
+  expect Set.of(game.stomach.stone_letters()).size == game.room
+}
