@@ -125,6 +125,24 @@ test "a whole meal can be played from the keyboard" {
   expect text_of(tab, "#meals") == "2. The Garden"
 }
 
+test "a hint is gone once a move has been made" {
+  tab = open_game()
+  tab.click("Hint")
+  expect text_of(tab, ".bubble strong") == "Try feeding me CATSUP."
+  play(tab, "CATSUP")
+  expect text_of(tab, ".bubble strong") == "CAT and UP! That's 13 nourishment."
+}
+
+test "holding a key down feeds only one leaf" {
+  tab = open_game()
+  tab.key_down("1")
+  wait(1.5s)
+  tab.key_repeat("1")
+  wait(1.5s)
+  tab.key_up("1")
+  expect text_of(tab, ".digested li") == "UP|CAT"
+}
+
 test "keys make no moves while the help is open" {
   tab = open_game()
   tab.click("How to play")

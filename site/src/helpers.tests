@@ -1,9 +1,21 @@
+import json
 import test_tabs { BrowserTab, css, open_tab, wait }
+import ./rules/sitting { Sitting }
 
 // Few frames are drawn, so that a whole meal doesn't take long to test.
 pub fn open_game() -> BrowserTab {
   tab = open_tab("/")
   tab.set_frame_rate(2)
+  wait(500ms)
+  tab
+}
+
+// Opens a game partway through, as if it had been saved on an earlier visit.
+pub fn open_saved(sitting: Sitting, records: Str = "\{}") -> BrowserTab {
+  tab = open_game()
+  tab.store(:local, "bookmark", json.encode(sitting.bookmark()))
+  tab.store(:local, "records", records)
+  tab.reload()
   wait(500ms)
   tab
 }

@@ -1,5 +1,6 @@
 import test_tabs { BrowserTab, css, wait }
-import ./helpers { open_game, play, text_of }
+import ./helpers { open_game, open_saved, play, text_of }
+import ./rules/helpers as games { grazed, sitting_after }
 
 with test_tabs
 
@@ -126,4 +127,68 @@ test "a graze has no undo, asks before it's abandoned, and ends with its score k
   tab.click("Seafood")
   tab.click("End it")
   expect text_of(tab, "#meals") == "5. Seafood"
+}
+
+test "choosing a meal that's finished starts it again" {
+  tab = open_saved(sitting_after(:snack, "CATSUP PARSNIP T PANTHER"))
+  expect text_of(tab, "#nourishment") == "49"
+  tab.click(css("#meals"))
+  tab.click("First Bites")
+  expect text_of(tab, "#nourishment") == "0" and tab.is_visible("Feed CATSUP")
+}
+
+test "the last meal leads on to the graze" {
+  var sitting = sitting_after(:feast, "")
+  while sitting.hint() is some(:play(move)) { _ = sitting.play(move) }
+  tab = open_saved(sitting)
+  tab.click("Go grazing")
+  expect text_of(tab, "#meals") == "The Long Graze"
+}
+
+fn leaves_of(tab: BrowserTab) -> List<Text> {
+  List.filled_by(
+    6,
+    place => tab.name_of(css(".over:nth-child({place + 1} of :has(.target)) .target")),
+  )
+}
+
+test "a graze outlasts a reload and being chosen again, but starting over deals a new one" {
+  tab = open_saved(grazed(0))
+  dealt = leaves_of(tab)
+  expect take_first_move(tab)
+  (leaves, screen) = (leaves_of(tab), text_of(tab, "footer"))
+  tab.reload()
+  tab.click(css("#meals"))
+  tab.click("The Long Graze")
+  expect tab.count(css("dialog")) == 0
+  expect leaves_of(tab) == leaves and text_of(tab, "footer") == screen
+  tab.click("Start over")
+  tab.click("End it")
+  expect text_of(tab, "#nourishment") == "0" and leaves_of(tab) != dealt
+}
+
+test "a graze that falls short of the best says so, and leaves the best standing" {
+  sitting = grazed(1000)
+  tab = open_saved(sitting, records: `{"stars": {"snack": 2}, "best_graze": 9000}`)
+  expect text_of(tab, ".outcome h2") == "Full at last"
+  expect text_of(tab, ".outcome p").ends_with(" words. Your best is 9000.")
+  tab.click("Graze again")
+  tab.click(css("#meals"))
+  expect text_of(tab, "#best-graze") == "Your best: 9000"
+}
+
+test "of two tabs, the one that moved last is resumed" {
+  (first, second) = (open_game(), open_game())
+  play(first, "CATSUP")
+  play(second, "PARSNIP")
+  expect text_of(first, "#nourishment") == "13"
+  first.reload()
+  expect text_of(first, ".digested li") == "NIP|PAR"
+}
+
+test "a browser with no room to save in can still be played" {
+  tab = open_game()
+  tab.set_storage_full(true)
+  play(tab, "CATSUP PARSNIP")
+  expect text_of(tab, "#nourishment") == "31" and tab.is_enabled("Swallow T")
 }

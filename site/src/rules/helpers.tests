@@ -1,13 +1,15 @@
 import ./game { Game, Move }
 import ./meals { Meal }
+import ./sitting { Sitting }
 import ./words { word }
+
+fn move_for(text: Str) -> Move { if text.size == 1 { :swallow(text[0]) } else { :feed(word(text)) } }
 
 // The game after each of these moves, which are words to feed and letters to swallow.
 pub fn history_of(meal: Meal, moves: Str) -> List<Game> {
   var game = meal.start(), history: List<Game> = [meal.start()]
   for text in moves.words() {
-    move: Move = if text.size == 1 { :swallow(text[0]) } else { :feed(word(text)) }
-    expect game.play(move) is not none
+    expect game.play(move_for(text)) is not none
     history.push(game)
   }
 
@@ -16,4 +18,17 @@ pub fn history_of(meal: Meal, moves: Str) -> List<Game> {
 
 pub fn played(meal: Meal, moves: Str) -> Game {
   history_of(meal, moves).last() else panic("a history begins with the start")
+}
+
+pub fn sitting_after(meal: Meal, moves: Str) -> Sitting {
+  var sitting = Sitting(:meal(meal))
+  for text in moves.words() { expect sitting.play(move_for(text)) is not none }
+  sitting
+}
+
+// A graze in which the first move on the list has been taken each time, up to a limit.
+pub fn grazed(most_moves: Int) -> Sitting {
+  var sitting = Sitting(:graze(7))
+  for _ in 0..most_moves { _ = sitting.play(sitting.game.moves().first() else break) }
+  sitting
 }
