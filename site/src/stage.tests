@@ -1,11 +1,15 @@
 // These read the canvas back, since the markup could be right while the picture is wrong.
 import test_tabs { BrowserTab, css, open_blank_tab, wait }
-import ./helpers { open_game, play }
+import ./helpers { open_game, open_saved, play }
+import ./rules/helpers as games { sitting_after }
+import ./rules/meals { Meal }
 import ./scene/geometry { Point, at }
+import ./scene/layout { pitch }
 
 with test_tabs
 
 const leaf_green = "bfe676"
+const lit_green = "e4f7a1"
 const marked_gray = "4b5678"
 const scrap_brown = "c9a985"
 const word_gold = "ffe873"
@@ -14,6 +18,13 @@ const wear_red = "b3402e"
 // With less motion nothing sways or bobs, so each thing is on the same pixels every time.
 fn open_still_game() -> BrowserTab {
   tab = open_game()
+  tab.set_reduced_motion(true)
+  wait(1s)
+  tab
+}
+
+fn open_still_meal(meal: Meal, moves: Str) -> BrowserTab {
+  tab = open_saved(sitting_after(meal, moves))
   tab.set_reduced_motion(true)
   wait(1s)
   tab
@@ -70,6 +81,75 @@ test "a stone on offer has the dots of a new one" {
   tab = open_still_game()
   play(tab, "CATSUP PARSNIP")
   expect [153.5, 160.0, 166.5].map(x => color(tab, at(x, 602.0)) == wear_red) == [true, false, true]
+}
+
+test "in a meal of harder stones, one on offer has three dots" {
+  tab = open_still_meal(:town, "MUSTACHE")
+  expect [147.0, 160.0, 173.0].all(x => color(tab, at(x, 602.0)) == wear_red)
+}
+
+// In a plain typeface, I and T have ink in the very middle, while C, D, O and U have none. So this
+// reads just those six, which shows whether letters are drawn in their places. Ink is dark, except
+// on a marked letter.
+fn expect_letters(tab: BrowserTab, text: Str, center: Point, is_marked: Bool = false) {
+  for place, letter in text.bytes {
+    if not "ITCDOU".has(letter) { continue }
+    x = (F64(place) - F64(text.size - 1) / 2.0) * pitch
+    red = color(tab, center.plus(at(x, 0.0)))[..2]
+    is_dark = red < "80"
+    expect (Char(letter), is_dark != is_marked) == (Char(letter), "IT".has(letter))
+  }
+}
+
+// The middle of a button, in the stage's units.
+fn middle_of(tab: BrowserTab, label: Str) -> Point {
+  (canvas, button) = (tab.bounding_box(css("canvas")), tab.bounding_box(label))
+  placing = fit_to(canvas.width, canvas.height)
+  at(button.x + button.width / 2.0 - canvas.x, button.y + button.height / 2.0 - canvas.y)
+    .minus(placing.corner)
+    .times(1.0 / placing.scale)
+}
+
+test "the leaf under each button spells the word that it feeds" {
+  tab = open_still_meal(:zoo, "")
+  for text in ["PIGLET", "PANTHER", "MUSKRAT", "BOBCAT"] {
+    expect_letters(tab, text, middle_of(tab, "Feed {text}"))
+  }
+}
+
+test "a letter that's marked for crushing can still be read" {
+  tab = open_still_meal(:town, "")
+  expect_letters(tab, "...IC..", middle_of(tab, "Feed TAXICAB"), is_marked: true)
+}
+
+test "the stone under each button bears the letter that it swallows" {
+  tab = open_still_meal(:town, "MASCOT B TAXICAB A LOLLIPOP")
+  for letter in ["C", "I", "T"] {
+    expect_letters(tab, letter, middle_of(tab, "Swallow {letter}").plus(at(0.0, -23.0)))
+  }
+}
+
+test "the stones and pieces in the belly show their letters" {
+  tab = open_still_meal(:town, "")
+  expect_letters(tab, "C", at(703.0, 331.0))
+  expect_letters(tab, "I", at(815.0, 331.0))
+  expect_letters(open_still_meal(:zoo, "BOBCAT"), "BOBCAT", at(815.0, 507.0))
+}
+
+test "pointing at an offered stone marks its letter in what's waiting" {
+  tab = open_still_meal(:snack, "PANTHER CATSUP PARSNIP")
+  above_the_t = at(815.0, 494.0)
+  expect color(tab, above_the_t) == scrap_brown
+  tab.hover("Swallow T")
+  wait(1s)
+  expect color(tab, above_the_t) == marked_gray
+}
+
+test "a hint lights up its leaf" {
+  tab = open_still_game()
+  tab.click("Hint")
+  wait(1s)
+  expect color(tab, at(191.0, 194.0)) == lit_green and color(tab, at(219.0, 276.0)) == leaf_green
 }
 
 // Whether a piece lies in the middle of the pile, and whether it reaches as far as seven letters
