@@ -1,5 +1,9 @@
-import test_tabs { css, wait }
-import ./helpers { open_game, play, text_of }
+import test_tabs { BrowserTab, css, wait }
+import ./helpers { open_game, open_saved, play, text_of }
+import ./rules/game { Game, Move }
+import ./rules/helpers as games { move_for }
+import ./rules/meals { Meal }
+import ./rules/sitting { Sitting }
 
 with test_tabs
 
@@ -158,4 +162,57 @@ test "the sound can be turned off, and stays off" {
   tab.click("Sound")
   tab.reload()
   expect tab.attribute("Sound", "aria-pressed") == "false"
+}
+
+fn label_of(move: Move) -> Text {
+  match move {
+    :feed(letters) => "Feed {spell(letters)}"
+    :swallow(letter) => "Swallow {Char(letter)}"
+  }
+}
+
+fn expect_showing(tab: BrowserTab, game: Game) {
+  stomach = game.stomach
+  expect tab.texts(css(".digested li")).reversed()
+    == stomach.digested.map(piece => spell(piece.letters))
+  expect tab.texts(css(".waiting")) == stomach.waiting.map(piece => spell(piece.letters))
+  expect tab.texts(css(".stone")).map(text => (text[0], Int(text[9] - '0')))
+    == stomach.stones.map(stone => (stone.letter, stone.grinds_left))
+  expect text_of(tab, "#nourishment") == "{stomach.nourishment()}"
+  expect text_of(tab, "#weight") == "{stomach.weight()} / 12"
+  expect tab.count(css(".target[aria-disabled=false]")) == game.moves().size
+  expect game.moves().all(move => tab.is_enabled(label_of(move)))
+  expect tab.count(css(".outcome")) == (if game.moves().is_empty() { 1 } else { 0 })
+}
+
+type Interruption = undo | reload | hint | start_over
+
+test "whatever interrupts a move, the page ends up showing the game that the rules give" {
+  set_time_limit(2m)
+  interruption = each(Interruption.all)
+  tab = open_saved(Sitting(:meal(:town)))
+  var game = Meal.town.start(), made = ""
+  for text in ["MUSTACHE", "T", "MASCOT", "M", "TAXICAB"] {
+    tab.click(label_of(move_for(text)))
+    wait(500ms)
+    match interruption {
+      :undo => {
+        tab.click("Undo")
+        expect_showing(tab, game)
+        play(tab, text)
+      }
+      :reload => tab.reload()
+      :hint => tab.click("Hint")
+      :start_over => {
+        tab.click("Start over")
+        expect_showing(tab, Meal.town.start())
+        play(tab, made + text)
+      }
+    }
+
+    wait(1.5s)
+    made += "{text} "
+    expect game.play(move_for(text)) is not none
+    expect_showing(tab, game)
+  }
 }

@@ -23,7 +23,13 @@ data Note {
 }
 
 fn sound(note: Note) {
-  if not @is_on { return }
+  // A test can't listen, so it's proved that the switch is obeyed.
+  claim start_tone.calls.size == (if old @is_on { 1 } else { 0 })
+
+  if @is_on { start_tone(note) }
+}
+
+fn start_tone(note: Note) {
   if @audio is none and window.supports("AudioContext") { @audio = AudioContext() }
   context = @audio else return
   start = context.current_time + note.delay

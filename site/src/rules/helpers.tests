@@ -3,7 +3,9 @@ import ./meals { Meal }
 import ./sitting { Sitting }
 import ./words { word }
 
-fn move_for(text: Str) -> Move { if text.size == 1 { :swallow(text[0]) } else { :feed(word(text)) } }
+pub fn move_for(text: Str) -> Move {
+  if text.size == 1 { :swallow(text[0]) } else { :feed(word(text)) }
+}
 
 // The game after each of these moves, which are words to feed and letters to swallow.
 pub fn history_of(meal: Meal, moves: Str) -> List<Game> {
