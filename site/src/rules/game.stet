@@ -233,13 +233,12 @@ pub proof fn offered_stone_pays(game: Game, stone: u8, churn: Churn, after: Game
       + (if game.stomach.can_eat() { game.leaves.filter_map(leaf => leaf) } else { [] }),
     held,
   )
+
+  // Otherwise the stone suits a leaf, and the lemma shows that it's kept and that nothing gets
+  // heavier.
   if game.stomach.waiting.first_where(piece => is_useful(stone, piece.letters, held))
       is some(piece) {
     prove yield_of(piece.letters, held + [stone]) > 0
     prove after.stomach.nourishment() > game.stomach.nourishment()
-  } else {
-    prove game.stomach.can_eat()
-    prove after.stomach.stone_letters() == held + [stone]
-    prove after.stomach.can_eat()
   }
 }

@@ -51,12 +51,12 @@ pub spec fn scraps_of(letters: [u8], stones: [u8]) -> Int {
 pub fn Piece.grind(self, stones: [u8]) -> List<Piece> {
   // Exactly the letters that match a stone are removed, and the others stay in order.
   claim result.flat_map(part => part.letters) == @letters.filter(letter => not stones.has(letter))
-
   claim every part in result { is_clear_of(part.letters, stones) }
   claim every letter: u8 {
     copies_in(result, letter) == (if stones.has(letter) { 0 } else { copies_in([self], letter) })
   }
 
+  // It gives the same pieces as the plain version, and so the same nourishment and scraps.
   claim result.map(part => part.letters) == stretches(@letters, stones)
   claim result.sum(part => worth(part.letters)) == yield_of(@letters, stones)
   claim result.sum(part => if is_digestible(part.letters) { 0 } else { part.letters.size })
@@ -119,6 +119,7 @@ pub fn grind_all(pieces: [Piece], stones: [u8]) -> List<Piece> {
 
   var parts = List<Piece>()
   for at, piece in pieces {
+    // The prover can do without this, but only by a long search.
     invariant every number: Int { holders(parts, number) <= holders(pieces[..at], number) }
 
     parts += piece.grind(stones)
@@ -131,10 +132,6 @@ proof fn first_stretch(letters: [u8], stones: [u8], at: Int) {
   require 0 <= at < letters.size, stones.has(letters[at]), is_clear_of(letters[..at], stones)
   claim stretches(letters, stones)
     == (if at == 0 { [] } else { [letters[..at]] }) + stretches(letters[at + 1..], stones)
-
-  find_at(letters, letter => stones.has(letter), at)
-  prove letters.split_where(letter => stones.has(letter))
-    == [letters[..at]] + letters[at + 1..].split_where(letter => stones.has(letter))
 }
 
 pub proof fn only_stretch(letters: [u8], stones: [u8]) {
@@ -148,11 +145,10 @@ proof fn stretches_fit(letters: [u8], stones: [u8]) {
   if letters.find_where(letter => stones.has(letter)) is some(at) {
     first_stretch(letters, stones, at)
     stretches_fit(letters[at + 1..], stones)
-  } else {
-    only_stretch(letters, stones)
   }
 }
 
+// The stretches of several pieces are worth what each piece yields, and have no more letters.
 pub proof fn stretches_add_up(pieces: [Piece], stones: [u8]) {
   spec all = pieces.flat_map(piece => stretches(piece.letters, stones))
   claim all.sum(stretch => worth(stretch)) == pieces.sum(piece => yield_of(piece.letters, stones))

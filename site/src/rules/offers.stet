@@ -85,7 +85,6 @@ pub fn choose(held: [u8], waiting: [Word], uneaten: [Word]) -> List<u8> {
   var useful = useful_stones(targets, held)
   rank(edit useful, waiting, targets, held)
   spec ranked = useful
-  prove ranked.all_distinct(stone => stone)
   prove every stone: u8 {
     if 'A' <= stone <= 'Z' and is_useful_for_any(stone, targets, held) { ranked.has(stone) }
   }

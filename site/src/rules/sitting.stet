@@ -106,12 +106,12 @@ pub proof fn resuming_loses_nothing(sitting: Sitting) {
   claim resumed == sitting
 
   same_so_far(resumed, sitting, resumed.moves.size)
-  prove resumed.moves == sitting.moves
   prove every at in 0..sitting.earlier.size { resumed.earlier[at] == sitting.earlier[at] } by {
     same_so_far(resumed, sitting, at)
   }
 }
 
+// The same moves from the same start pass through the same games.
 proof fn same_so_far(a: Sitting, b: Sitting, count: Int) {
   require a.outing == b.outing, a.moves.is_prefix_of(b.moves), 0 <= count <= a.moves.size
   claim (a.earlier.get(count) else a.game) == (b.earlier.get(count) else b.game)

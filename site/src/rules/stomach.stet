@@ -191,6 +191,7 @@ fn Stomach.churn(edit self, take stones: List<Stone>, mouthful: [u8]?) -> Churn 
   Churn { stones, pieces, parts }
 }
 
+// Sorting the parts into words and scraps loses none of their letters.
 proof fn sorting_keeps_letters(digested: [Piece], parts: [Piece], letter: u8) {
   claim copies_in(digested + parts.filter(part => is_digestible(part.letters)), letter)
       + copies_in(parts.filter(part => not is_digestible(part.letters)), letter)
@@ -214,7 +215,6 @@ pub proof fn swallowing_does_no_harm(before: Stomach, stone: Stone, churn: Churn
     == churn.parts.map(part => part.letters).sum(stretch => worth(stretch))
   prove churn.parts.sum(part => part.letters.size)
     == churn.parts.map(part => part.letters).sum(stretch => stretch.size)
-  prove after.waiting.sum(piece => piece.letters.size) <= churn.parts.sum(part => part.letters.size)
   prove churn.parts.sum(part => part.letters.size)
     <= before.waiting.sum(piece => piece.letters.size)
   prove every held in before.stones { copies_in(before.waiting, held.letter) == 0 }
