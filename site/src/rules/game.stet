@@ -50,6 +50,8 @@ pub type Game {
     )
   }
   claim @stomach.stones.size <= @room and @leaves.size <= most_leaves
+  // Buds wait only while the tree is full of leaves, so none is left with nowhere to grow.
+  claim @buds.is_empty() or (@leaves.size == 6 and every leaf in @leaves { leaf is not none })
 
 fn waiting_words(stomach: Stomach) -> List<Word> { stomach.waiting.map(piece => piece.letters) }
 
@@ -109,6 +111,9 @@ pub fn Game.phase(self) -> Phase {
   // A game ends just when there's no move left.
   claim (result == :over) == every move: Move { not @allows(move) }
   claim (result == :choosing) == not @offers.is_empty()
+
+  // It never ends with words left, unless the dinosaur is too full for them.
+  claim if result == :over and @words_left() > 0 { not @stomach.can_eat() }
 
   prove if @offers.first() is some(letter) { @allows(:swallow(letter)) }
   if not @offers.is_empty() { :choosing } else if @moves().is_empty() { :over } else { :feeding }
