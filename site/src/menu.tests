@@ -75,6 +75,8 @@ test "saved text that makes no sense gives the first meal" {
   tab.store(:local, "records", `{"stars": {"snack": 9}}`)
   tab.reload()
   expect text_of(tab, "#meals") == "1. First Bites" and tab.is_visible("Feed CATSUP")
+  tab.click(css("#meals"))
+  expect text_of(tab, "#total-stars") == "0 of 36 stars"
 }
 
 test "two tabs that play at once both keep their stars" {

@@ -27,6 +27,20 @@ test "no way of eating a meal cleanly beats its best" {
   expect search(meal.start(), meal.best + 1, edit dead_ends) is none
 }
 
+fn expect_alike_from(game: Game, edit finishes: Map<Position, Int?>) {
+  finish = best_finish(game)
+  expect finishes.get_or_insert(position_of(game), finish) == finish
+  for move in game.moves() {
+    if game.try_move(move) is some(turn) { expect_alike_from(turn.after, edit finishes) }
+  }
+}
+
+test "games that the search takes for the same position can be finished equally well" {
+  set_time_limit(2m)
+  var finishes = Map<Position, Int?>()
+  expect_alike_from(each(Meal.all).start(), edit finishes)
+}
+
 test "after a mistake, the hint is to undo just as far as the mistake" {
   expect hint(history_of(:snack, "CATSUP PARSNIP"), 67) == :play(:swallow('P'))
   expect hint(history_of(:snack, "CATSUP PARSNIP T"), 67) == :undo(1)
