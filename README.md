@@ -30,22 +30,35 @@ The browser keeps your stars, your best graze and the game in progress. If two t
 
 ## What's proved
 
-These hold for every input, in calls that return. The claims are in site/src/rules.
+These hold for every input, in calls that return. That no call panics is only tested. The claims are in site/src/rules, apart from the one about sound.
 
 - **Grinding removes exactly the letters that match a stone, and keeps the others in order.** Each piece is a run of neighboring letters, and a word breaks nowhere else.
-- **Each piece is digested only once.** No letter that was eaten is in two digested pieces, or is both digested and waiting. A move never takes back a digested piece, and each word that's fed leaves one fewer to eat.
+- **The word that's fed is the word that's ground.** Its own leaf goes, the next bud takes that place, and the other leaves stay. A letter that matches no stone is never lost or doubled.
+- **Each piece is digested only once, and scores once.** No letter that was eaten is in two digested pieces, or is both digested and waiting. Nourishment is the sum of each digested piece's length times itself, and a move never takes one back.
 - **Words are digested, and the rest wait.** In each turn, every stone grinds every waiting piece. The results that are in the word list are digested, and all the others wait.
-- **Every stone on offer usefully splits a word on the tree or a waiting piece,** given the stones held at that moment, and so leaves a word that can be digested. The function that picks them returns three, or every useful one if there are fewer. That the game asks it whenever there's room is only tested.
-- A move is taken exactly when it's among those that the game lists, and a refused one changes nothing.
-- Noting a result never lowers a meal's stars or the best graze.
+- **A stone loses one dot in a turn when it crushes anything,** and none otherwise. It goes with its last dot. A new one has the meal's full number, and there are never more stones than room for them.
+- **Every stone on offer usefully splits a word on the tree or a waiting piece,** by getting more nourishment out of it than the held stones do alone. The claims define that apart from the code that picks the offers. Taking one either nourishes at once, or leaves a leaf worth more and the dinosaur able to eat. It never adds to what's waiting.
+- **Stones are offered whenever there's room and one would be useful.** There are three different ones, or every useful one if there are fewer, and no useful stone that's left out would clear more waiting letters. So a backlog never ends the game while there's room for a stone that would free a word from it.
+- **The moves are just those that the rules allow:** an offered stone, or if there's none, any leaf while fewer than 12 letters wait. A refused move changes nothing. A game is over exactly when there's no move, and that happens with words left only if the dinosaur is full.
+- **Undo gives back the game as it was before the last move,** and does nothing in a graze. Replaying a game's saved moves gives back that same game, and replaying any others stops at the first that isn't allowed. Writing those moves to the browser and reading them back is only tested.
+- **A finished meal earns its stars as described above,** measured against the best score in its row of meals.stet. That those scores are the best possible is only tested. Noting a result raises just that meal's stars or the best graze, and never lowers either.
+- The function that every note goes through starts no tone while the sound is off. This rests on Stet's experimental model of a page.
+
+The proofs stop at the rules. None says that the page passes on the move that was clicked, or shows the game that it holds.
+
+## What's checked as it runs
+
+A meal starts with one to three stones, and no more than it has room for. Saved stars that aren't from 0 to 3 are refused, and the records then start afresh.
 
 ## What's only tested
 
-- How stones wear, what a word is worth, which useful stones are preferred, and which moves the game lists. Random games also check that every letter is accounted for, and that taking any offered stone really pays.
-- Each meal can earn three stars by following the hints, and a search of every way to eat it finds no better clean score.
-- Undo, saving, stars, what the dinosaur says, the keys, and the layout on a phone. Page tests read back the figures and lists, and pixels of the leaves, stones and pieces.
+- **The meals and the graze.** Each meal starts with built-in words, and has no word or stone twice. A graze deals each of the 174 words once. In random games, no stone is ever held twice.
+- **Best scores and hints.** A plain search of every way to eat each meal finds exactly its best score. Following the hints earns three stars, and after random moves a hint undoes no more than it has to.
+- Which stones are preferred among those that clear as many waiting letters, by one example.
+- **The page:** saving, two tabs, the menus, the keys, what the dinosaur says, and the layout on a phone. Page tests read back the figures and lists, and compare them with the rules' when a move is interrupted by undo, a hint, a reload or starting over.
+- **The picture,** by pixels of the leaves, stones and pieces. Their letters are read back only where they're C, D, I, O, T or U.
 
-The word list was compared once with a spelling dictionary, and no test shows that it's complete. Tests play the sounds, but don't listen to them.
+Nothing checks the figure that floats up with a digested word, the dinosaur's poses or the scenery. The word list was compared once with a spelling dictionary, and no test shows that it's complete. Tests play the sounds, but don't listen to them.
 
 ## The code
 
