@@ -1,4 +1,6 @@
 import random
+import ./helpers { move_for }
+import ./meals { start_graze }
 import ./words { is_digestible, long_words, spell, word }
 
 fn game_of(words: Str, stone: u8, grinds_left: Int) -> Game {
@@ -39,6 +41,16 @@ test "a full dinosaur stops eating, and isn't offered stones for the tree" {
   var full = Stomach([])
   _ = full.eat("QQQQQQQQQQQQ")
   expect offers_for([some(word("CATSUP"))], full, 1) == []
+}
+
+test "a full dinosaur is offered a stone for the tree if that would let it eat again" {
+  var game = start_graze(1029)
+  for text in "BUNGALOW A FANFARE MUSKRAT".words() { expect game.play(move_for(text)) is not none }
+
+  // UNG, F, NF, RE, MU, KR and T are waiting, and no stone can get a word out of those.
+  expect game.stomach.weight() == 13 and spell(game.offers) == "FNR"
+  expect game.play(:swallow('R')) is not none and game.stomach.weight() == 11
+  expect feed(edit game, "DOORMAT")
 }
 
 test "a bud takes the place of an eaten leaf" {
