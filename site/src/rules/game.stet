@@ -214,6 +214,19 @@ pub proof fn backlog_gets_an_offer(game: Game, piece: Piece, stone: u8) {
   prove game.stomach.waiting.map(other => other.letters).has(piece.letters)
 }
 
+// If there's room for a useful stone that would leave the dinosaur able to eat, then one on offer
+// does that. So a backlog that such a stone would shift never ends the game.
+pub proof fn way_on_is_offered(game: Game, stone: u8) {
+  spec held = game.stomach.stone_letters()
+  spec waiting = game.stomach.waiting.map(piece => piece.letters)
+
+  require game.stomach.stones.size < game.room, 'A' <= stone <= 'Z'
+  require offers.is_useful_for_any(stone, waiting + game.leaves.filter_map(leaf => leaf), held)
+  require offers.backlog_after(waiting, held + [stone]) < 12
+
+  claim any offer in game.offers { offers.backlog_after(waiting, held + [offer]) < 12 }
+}
+
 // Taking an offered stone is never a waste. Either it nourishes at once, or it's still there for a
 // leaf that then gives more, and the dinosaur isn't too full to eat that.
 pub proof fn offered_stone_pays(game: Game, stone: u8, churn: Churn, after: Game) {
