@@ -26,7 +26,7 @@ The browser keeps your stars, your best graze and the game in progress. If two t
 - A stone wears by one dot in each turn that it crushes anything, however many letters that is. A new stone grinds what's waiting as soon as it's swallowed.
 - A split is useful if it gets more nourishment out of a word or a piece than the stones already held would. Cracking a letter off the end counts, and merely crushing a scrap doesn't.
 - Up to three stones are offered, and those that clear the most waiting letters are preferred. One has to be taken before the next leaf. If no stone would be useful, the place stays empty until one would.
-- With 12 or more letters waiting the dinosaur won't eat, and is only offered stones for what's waiting. A game ends when there's no move left.
+- With 12 or more letters waiting the dinosaur won't eat. It's offered stones for what's waiting, and a stone for a leaf only if that would crush enough to let it eat again. A game ends when there's no move left.
 
 ## What's proved
 
@@ -38,7 +38,7 @@ These hold for every input, in calls that return. That no call panics is only te
 - **Words are digested, and the rest wait.** In each turn, every stone grinds every waiting piece. The results that are in the word list are digested, and all the others wait.
 - **A stone loses one dot in a turn when it crushes anything,** and none otherwise. It goes with its last dot. A new one has the meal's full number, and there are never more stones than room for them.
 - **Every stone on offer usefully splits a word on the tree or a waiting piece,** by getting more nourishment out of it than the held stones do alone. The claims define that apart from the code that picks the offers. Taking one either nourishes at once, or leaves a leaf worth more and the dinosaur able to eat. It never adds to what's waiting.
-- **Stones are offered whenever there's room and one would be useful.** There are three different ones, or every useful one if there are fewer, and no useful stone that's left out would clear more waiting letters. So a backlog never ends the game while there's room for a stone that would free a word from it.
+- **Stones are offered whenever there's room and one can be used.** That's any useful stone, except one that only suits a leaf and would leave the dinosaur full. There are three different ones, or all of them if there are fewer, and none that's left out would clear more waiting letters. So a backlog never ends the game while there's room for a stone that would free a word from it, or for a useful one that would let the dinosaur eat again.
 - **The moves are just those that the rules allow:** an offered stone, or if there's none, any leaf while fewer than 12 letters wait. A refused move changes nothing. A game is over exactly when there's no move, and that happens with words left only if the dinosaur is full.
 - **Undo gives back the game as it was before the last move,** and does nothing in a graze. Replaying a game's saved moves gives back that same game, and replaying any others stops at the first that isn't allowed. Writing those moves to the browser and reading them back is only tested.
 - **A finished meal earns its stars as described above,** measured against the best score in its row of meals.stet. That those scores are the best possible is only tested. Noting a result raises just that meal's stars or the best graze, and never lowers either.

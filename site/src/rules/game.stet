@@ -39,14 +39,13 @@ pub type Game {
       or @leaves.any(leaf => leaf is some(letters) and is_useful(stone, letters, held))
   }
   claim @offers.is_empty() or @stomach.stones.size < @room
-  // Whenever there's room, the useful stones are on offer. A full dinosaur only has a use for those
-  // that suit what's waiting.
+  // Whenever there's room, the stones that the dinosaur can use are on offer.
   claim if @stomach.stones.size < @room {
     offers.are_right(
       @offers,
       @stomach.stone_letters(),
       @stomach.waiting.map(piece => piece.letters),
-      if @stomach.can_eat() { @leaves.filter_map(leaf => leaf) } else { [] },
+      @leaves.filter_map(leaf => leaf),
     )
   }
   claim @stomach.stones.size <= @room and @leaves.size <= most_leaves
@@ -55,14 +54,9 @@ pub type Game {
 
 fn waiting_words(stomach: Stomach) -> List<Word> { stomach.waiting.map(piece => piece.letters) }
 
-// A full dinosaur can't eat, so a stone that only suits the tree would be of no use to it.
-fn edible_words(leaves: [Word?], stomach: Stomach) -> List<Word> {
-  if stomach.is_full() { [] } else { leaves.filter_map(leaf => leaf) }
-}
-
 fn offers_for(leaves: [Word?], stomach: Stomach, room: Room) -> List<u8> {
   if stomach.stones.size >= room { return [] }
-  offers.choose(stomach.stone_letters(), waiting_words(stomach), edible_words(leaves, stomach))
+  offers.choose(stomach.stone_letters(), waiting_words(stomach), leaves.filter_map(leaf => leaf))
 }
 
 pub fn Game.new(setup: Setup) -> Game {
@@ -104,7 +98,8 @@ pub fn Game.moves(self) -> List<Move> {
   claim every move: Move { result.has(move) == @allows(move) }
 
   if not @offers.is_empty() { return @offers.map(letter => Move.swallow(letter)) }
-  edible_words(@leaves, @stomach).map(letters => Move.feed(letters))
+  if @stomach.is_full() { return [] }
+  @leaves.filter_map(leaf => leaf).map(letters => Move.feed(letters))
 }
 
 pub fn Game.phase(self) -> Phase {
@@ -200,6 +195,19 @@ pub fn Game.try_move(self, move: Move) -> Turn? {
   Turn { before: self, move, churn, after }
 }
 
+// A dinosaur that isn't full can use every stone that's useful, since no stone adds to its backlog.
+pub proof fn hungry_can_use_any(game: Game, stone: u8) {
+  spec held = game.stomach.stone_letters()
+  spec waiting = game.stomach.waiting.map(piece => piece.letters)
+  spec uneaten = game.leaves.filter_map(leaf => leaf)
+
+  require game.stomach.can_eat(), offers.is_useful_for_any(stone, waiting + uneaten, held)
+
+  claim offers.can_be_used(stone, held, waiting, uneaten)
+
+  offers.backlog_never_grows(waiting, held + [stone])
+}
+
 // A backlog never ends the game while there's room for a stone that would get a word out of it.
 pub proof fn backlog_gets_an_offer(game: Game, piece: Piece, stone: u8) {
   require game.stomach.stones.size < game.room, game.stomach.waiting.has(piece)
@@ -245,15 +253,18 @@ pub proof fn offered_stone_pays(game: Game, stone: u8, churn: Churn, after: Game
     after.stomach,
   )
   held = game.stomach.stone_letters()
-  prove offers.is_useful_for_any(
+  prove offers.can_be_used(
     stone,
-    game.stomach.waiting.map(piece => piece.letters)
-      + (if game.stomach.can_eat() { game.leaves.filter_map(leaf => leaf) } else { [] }),
     held,
+    game.stomach.waiting.map(piece => piece.letters),
+    game.leaves.filter_map(leaf => leaf),
   )
 
-  // Otherwise the stone suits a leaf, and the lemma shows that it's kept and that nothing gets
-  // heavier.
+  prove after.stomach.waiting.sum(piece => piece.letters.size)
+    == offers.backlog_after(game.stomach.waiting.map(piece => piece.letters), held + [stone])
+
+  // Otherwise the stone suits a leaf, and the lemma shows that it's kept and how much is left
+  // waiting.
   if game.stomach.waiting.first_where(piece => is_useful(stone, piece.letters, held))
       is some(piece) {
     prove yield_of(piece.letters, held + [stone]) > 0

@@ -33,7 +33,7 @@ test "after the last word, there's still a stone on offer for what waits" {
   expect game.phase() == :over and not game.is_clean()
 }
 
-test "a full dinosaur stops eating, and isn't offered stones for the tree" {
+test "a full dinosaur stops eating, and isn't offered stones for the tree that would leave it full" {
   var game = game_of("POTATO TOMATO CATSUP", 'Z', 1)
   expect feed(edit game, "POTATO") and feed(edit game, "TOMATO")
   expect game.phase() == :over and not feed(edit game, "CATSUP")

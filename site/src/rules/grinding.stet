@@ -139,7 +139,7 @@ pub proof fn only_stretch(letters: [u8], stones: [u8]) {
   claim stretches(letters, stones) == (if letters.is_empty() { [] } else { [letters] })
 }
 
-proof fn stretches_fit(letters: [u8], stones: [u8]) {
+pub proof fn stretches_fit(letters: [u8], stones: [u8]) {
   claim stretches(letters, stones).sum(stretch => stretch.size) <= letters.size
 
   if letters.find_where(letter => stones.has(letter)) is some(at) {
@@ -148,10 +148,12 @@ proof fn stretches_fit(letters: [u8], stones: [u8]) {
   }
 }
 
-// The stretches of several pieces are worth what each piece yields, and have no more letters.
+// The stretches of several pieces give what each piece does alone, and have no more letters.
 pub proof fn stretches_add_up(pieces: [Piece], stones: [u8]) {
   spec all = pieces.flat_map(piece => stretches(piece.letters, stones))
   claim all.sum(stretch => worth(stretch)) == pieces.sum(piece => yield_of(piece.letters, stones))
+  claim all.sum(stretch => if is_digestible(stretch) { 0 } else { stretch.size })
+    == pieces.sum(piece => scraps_of(piece.letters, stones))
   claim all.sum(stretch => stretch.size) <= pieces.sum(piece => piece.letters.size)
 
   if pieces.last() is some(piece) {

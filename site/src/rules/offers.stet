@@ -1,5 +1,6 @@
 // Which stones are offered when one has worn away.
-import ./grinding { Piece, scraps_of, yield_of }
+import ./grinding { Piece, scraps_of, stretches_fit, yield_of }
+import ./stomach { full_weight }
 import ./words { Word, is_digestible, nourishment_of }
 
 pub const most_offers = 3
@@ -18,16 +19,23 @@ pub spec fn is_useful_for_any(stone: u8, targets: [Word], held: [u8]) -> Bool {
   targets.any(letters => is_useful(stone, letters, held))
 }
 
-// Whether these are the stones to offer: three useful ones, or all of them if there are fewer.
+// A stone that only suits the tree is of no use unless the dinosaur can eat once it has swallowed
+// it.
+pub spec fn can_be_used(stone: u8, held: [u8], waiting: [Word], uneaten: [Word]) -> Bool {
+  is_useful_for_any(stone, waiting, held)
+    or (is_useful_for_any(stone, uneaten, held) and backlog_after(waiting, held + [stone]) < 12)
+}
+
+// Whether these are the stones to offer: three that can be used, or all of them if there are fewer.
 pub spec fn are_right(offers: [u8], held: [u8], waiting: [Word], uneaten: [Word]) -> Bool {
   offers.size <= 3
     and (every later in 0..offers.size {
       every earlier in 0..later { offers[earlier] < offers[later] }
     })
-    and (every stone in offers { is_useful_for_any(stone, waiting + uneaten, held) })
+    and (every stone in offers { can_be_used(stone, held, waiting, uneaten) })
     and every stone: u8 {
       if 'A' <= stone <= 'Z'
-          and is_useful_for_any(stone, waiting + uneaten, held)
+          and can_be_used(stone, held, waiting, uneaten)
           and not offers.has(stone) {
         offers.size == 3 and every offer in offers {
           backlog_after(waiting, held + [offer]) <= backlog_after(waiting, held + [stone])
@@ -41,6 +49,14 @@ pub spec fn backlog_after(pieces: [Word], stones: [u8]) -> Int {
   opaque
 
   pieces.sum(letters => scraps_of(letters, stones))
+}
+
+pub proof fn backlog_never_grows(pieces: [Word], stones: [u8]) {
+  claim backlog_after(pieces, stones) <= pieces.sum(letters => letters.size)
+
+  prove every letters in pieces { scraps_of(letters, stones) <= letters.size } by {
+    stretches_fit(letters, stones)
+  }
 }
 
 // The nourishment that these stones would get out of a word or a piece.
@@ -75,18 +91,18 @@ pub fn choose(held: [u8], waiting: [Word], uneaten: [Word]) -> List<u8> {
     (waiting + uneaten).any(letters => is_useful(stone, letters, held))
   }
 
-  claim result.size == min(
-    most_offers,
-    alphabet.count(stone => (waiting + uneaten).any(letters => is_useful(stone, letters, held))),
-  )
+  claim result.size
+    == min(most_offers, alphabet.count(stone => can_be_used(stone, held, waiting, uneaten)))
   claim are_right(result, held, waiting, uneaten)
 
-  targets = waiting + uneaten
-  var useful = useful_stones(targets, held)
+  var useful = usable_stones(held, waiting, uneaten)
+
+  // For a full dinosaur, ties go to the stone that gets the most out of the backlog.
+  targets = if backlog(waiting, held) < full_weight { waiting + uneaten } else { waiting.list() }
   rank(edit useful, waiting, targets, held)
   spec ranked = useful
   prove every stone: u8 {
-    if 'A' <= stone <= 'Z' and is_useful_for_any(stone, targets, held) { ranked.has(stone) }
+    if 'A' <= stone <= 'Z' and can_be_used(stone, held, waiting, uneaten) { ranked.has(stone) }
   }
 
   useful.truncate(most_offers)
@@ -104,18 +120,24 @@ pub fn choose(held: [u8], waiting: [Word], uneaten: [Word]) -> List<u8> {
   chosen
 }
 
-fn useful_stones(targets: [Word], held: [u8]) -> List<u8> {
-  claim result == alphabet.filter(stone => targets.any(letters => is_useful(stone, letters, held)))
+fn usable_stones(held: [u8], waiting: [Word], uneaten: [Word]) -> List<u8> {
+  claim result == alphabet.filter(stone => can_be_used(stone, held, waiting, uneaten))
   claim result.all_distinct(stone => stone)
   claim every stone: u8 {
-    result.has(stone) == ('A' <= stone <= 'Z' and is_useful_for_any(stone, targets, held))
+    result.has(stone) == ('A' <= stone <= 'Z' and can_be_used(stone, held, waiting, uneaten))
   }
 
   prove every stone: u8 { alphabet.has(stone) == ('A' <= stone <= 'Z') }
   prove alphabet.all_distinct(stone => stone)
-  useful = alphabet.filter(stone => targets.any(letters => usefully_splits(stone, letters, held)))
-  prove useful == alphabet.filter(stone => is_useful_for_any(stone, targets, held))
-  useful
+  alphabet.filter(stone => is_usable(stone, held, waiting, uneaten))
+}
+
+fn is_usable(stone: u8, held: [u8], waiting: [Word], uneaten: [Word]) -> Bool {
+  claim result == can_be_used(stone, held, waiting, uneaten)
+
+  if waiting.any(letters => usefully_splits(stone, letters, held)) { return true }
+  uneaten.any(letters => usefully_splits(stone, letters, held))
+    and backlog(waiting, held + [stone]) < full_weight
 }
 
 // Puts first the stones that clear the most waiting letters, and among those the most nourishing.
@@ -128,17 +150,16 @@ fn rank(edit stones: List<u8>, waiting: [Word], targets: [Word], held: [u8]) {
     }
   }
 
-  stones.sort_by(stone => (-relief(waiting, held + [stone]), -gain(stone, targets, held)))
+  stones.sort_by(stone => (backlog(waiting, held + [stone]), -gain(stone, targets, held)))
 }
 
-// How many waiting letters these stones would crush or free to be digested.
-fn relief(waiting: [Word], stones: [u8]) -> Int {
-  claim result == waiting.sum(letters => letters.size) - backlog_after(waiting, stones)
+// How many waiting letters these stones would neither crush nor free to be digested.
+fn backlog(waiting: [Word], stones: [u8]) -> Int {
+  claim result == backlog_after(waiting, stones)
 
   waiting.sum(letters => {
     parts = Piece { start: 0, letters }.grind(stones)
-    letters.size
-      - parts.sum(part => if is_digestible(part.letters) { 0 } else { part.letters.size })
+    parts.sum(part => if is_digestible(part.letters) { 0 } else { part.letters.size })
   })
 }
 

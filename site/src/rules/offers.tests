@@ -23,6 +23,12 @@ test "every useful stone is offered if there are only a few" {
   expect offered("", "", "CATSUP") == "STU"
 }
 
+test "a stone for the tree is offered only if fewer than twelve letters would then wait" {
+  expect offered("", "QQQQQQQQQQQ SS", "CATSUP") == "S"
+  expect offered("", "QQQQQQQQQQQQ SS", "CATSUP") == ""
+  expect offered("", "QQQQQQQQQQQQ GUP", "CATSUP") == "G"
+}
+
 test "a stone that clears the backlog comes before those that only suit the tree" {
   expect offered("", "", "CATSUP PARSNIP ARTICHOKE") == "IRS"
   expect offered("", "GUP", "CATSUP PARSNIP ARTICHOKE").has('G')

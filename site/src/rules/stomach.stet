@@ -1,6 +1,7 @@
 // What's inside the dinosaur: its stones, the pieces that wait, and the ones that it has digested.
 import ./grinding {
-  Piece, copies_in, grind_all, holders, is_clear_of, stretches, stretches_add_up, yield_of,
+  Piece, copies_in, grind_all, holders, is_clear_of, scraps_of, stretches, stretches_add_up,
+  yield_of,
 }
 import ./words { is_digestible, nourishment_of, worth }
 
@@ -207,6 +208,8 @@ pub proof fn swallowing_does_no_harm(before: Stomach, stone: Stone, churn: Churn
     == before.nourishment() + before.waiting.sum(piece => yield_of(piece.letters, stones))
   claim after.waiting.sum(piece => piece.letters.size)
     <= before.waiting.sum(piece => piece.letters.size)
+  claim after.waiting.sum(piece => piece.letters.size)
+    == before.waiting.sum(piece => scraps_of(piece.letters, stones))
   claim if stone.grinds_left > 1 { after.stone_letters() == stones }
 
   prove churn.stones.map(held => held.letter) == stones
@@ -217,6 +220,12 @@ pub proof fn swallowing_does_no_harm(before: Stomach, stone: Stone, churn: Churn
     == churn.parts.map(part => part.letters).sum(stretch => stretch.size)
   prove churn.parts.sum(part => part.letters.size)
     <= before.waiting.sum(piece => piece.letters.size)
+  prove after.waiting.sum(piece => piece.letters.size)
+    == churn.parts.sum(part => if is_digestible(part.letters) { 0 } else { part.letters.size })
+  prove churn.parts.sum(part => if is_digestible(part.letters) { 0 } else { part.letters.size })
+    == churn.parts
+      .map(part => part.letters)
+      .sum(stretch => if is_digestible(stretch) { 0 } else { stretch.size })
   prove every held in before.stones { copies_in(before.waiting, held.letter) == 0 }
   prove if stone.grinds_left > 1 {
     churn.stones.filter(held => grinds_after(held, churn.pieces) > 0) == churn.stones
