@@ -188,6 +188,17 @@ test "of two tabs, the one that moved last is resumed" {
   expect text_of(first, ".digested li") == "NIP|PAR"
 }
 
+test "a move in a tab that was left open doesn't wipe out a graze" {
+  set_time_limit(2m)
+  (forgotten, grazing) = (open_game(), open_game())
+  grazing.click(css("#meals"))
+  grazing.click("The Long Graze")
+  expect take_first_move(grazing)
+  grazing.close()
+  _ = take_first_move(forgotten)
+  expect text_of(open_game(), "#meals") == "The Long Graze"
+}
+
 test "a browser with no room to save in can still be played" {
   tab = open_game()
   tab.set_storage_full(true)
