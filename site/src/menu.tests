@@ -1,6 +1,8 @@
+import json
 import test_tabs { BrowserTab, css, wait }
 import ./helpers { open_game, open_saved, play, text_of }
 import ./rules/helpers as games { grazed, sitting_after }
+import ./rules/sitting { Bookmark }
 
 with test_tabs
 
@@ -197,6 +199,39 @@ test "a move in a tab that was left open doesn't wipe out a graze" {
   grazing.close()
   _ = take_first_move(forgotten)
   expect text_of(open_game(), "#meals") == "The Long Graze"
+}
+
+type Deed = move | undo | start_over | choose_meal | choose_graze
+
+// If the page asks whether to end the graze, this says no.
+fn carry_out(tab: BrowserTab, deed: Deed) {
+  match deed {
+    :move => _ = take_first_move(tab)
+    :undo => tab.press("ctrl+z")
+    :start_over => tab.click("Start over")
+    :choose_meal | :choose_graze => {
+      tab.click(css("#meals"))
+      tab.click(if deed == :choose_meal { "Seafood" } else { "The Long Graze" })
+    }
+  }
+
+  if tab.count(css("dialog")) > 0 { tab.click("Keep grazing") }
+}
+
+test "whatever is done in a tab that's behind, a graze keeps its moves unless the player ends it" {
+  set_time_limit(2m)
+  tab = open_saved(if each(true, false) { grazed(1) } else { sitting_after(:snack, "CATSUP") })
+
+  // Another tab grazes on. A tab that the browser has frozen isn't told.
+  graze = grazed(2).bookmark()
+  tab.hide()
+  tab.store(:local, "bookmark", json.encode(graze), is_heard: each(true, false))
+  tab.show()
+  wait(500ms)
+
+  carry_out(tab, each(Deed.all))
+  saved = json.decode<Bookmark>(tab.stored(:local, "bookmark") else panic("nothing is saved"))
+  expect saved.outing == graze.outing and saved.moves.starts_with(graze.moves)
 }
 
 test "a browser with no room to save in can still be played" {
