@@ -16,7 +16,7 @@ Click a leaf to feed the dinosaur its word, or point at it first to hear what wo
 - **Twelve meals** are puzzles, with undo and hints. Eating every leaf earns a star, also leaving nothing waiting earns two, and doing that with the most nourishment possible earns three.
 - **The Long Graze** deals all 174 words in a random order, with no undo, until the dinosaur is too full.
 
-The browser keeps your stars, your best graze and the game in progress. If two tabs are playing, the one that moved last is the one that's resumed.
+The browser keeps your stars, your best graze and the game in progress. If two tabs are playing meals, the one that moved last is resumed. A move in a graze brings every tab to that graze, so that none can save over it.
 
 ## The rules, where the brief left them open
 

@@ -181,7 +181,7 @@ test "a graze that falls short of the best says so, and leaves the best standing
   expect text_of(tab, "#best-graze") == "Your best: 9000"
 }
 
-test "of two tabs, the one that moved last is resumed" {
+test "of two tabs that play meals, the one that moved last is resumed" {
   (first, second) = (open_game(), open_game())
   play(first, "CATSUP")
   play(second, "PARSNIP")
@@ -219,11 +219,11 @@ fn carry_out(tab: BrowserTab, deed: Deed) {
 }
 
 test "whatever is done in a tab that's behind, a graze keeps its moves unless the player ends it" {
-  set_time_limit(2m)
+  set_time_limit(5m)
   tab = open_saved(if each(true, false) { grazed(1) } else { sitting_after(:snack, "CATSUP") })
 
   // Another tab grazes on. A tab that the browser has frozen isn't told.
-  graze = grazed(2).bookmark()
+  graze = grazed(3).bookmark()
   tab.hide()
   tab.store(:local, "bookmark", json.encode(graze), is_heard: each(true, false))
   tab.show()
@@ -232,6 +232,31 @@ test "whatever is done in a tab that's behind, a graze keeps its moves unless th
   carry_out(tab, each(Deed.all))
   saved = json.decode<Bookmark>(tab.stored(:local, "bookmark") else panic("nothing is saved"))
   expect saved.outing == graze.outing and saved.moves.starts_with(graze.moves)
+}
+
+test "two tabs take turns at one graze, and ending it in one doesn't take it from the other" {
+  set_time_limit(2m)
+  (first, second) = (open_saved(grazed(0)), open_game())
+  for tab in [first, second, first] { _ = take_first_move(tab) }
+  expect text_of(second, "#nourishment") == "{grazed(3).game.stomach.nourishment()}"
+  expect leaves_of(second) == leaves_of(first)
+
+  second.click(css("#meals"))
+  second.click("Seafood")
+  second.click("End it")
+  wait(500ms)
+  expect text_of(second, "#meals") == "5. Seafood" and text_of(first, "#meals") == "The Long Graze"
+}
+
+test "a graze that couldn't be saved isn't rewound when its tab comes back into view" {
+  tab = open_saved(grazed(1))
+  tab.set_storage_full(true)
+  _ = take_first_move(tab)
+  tab.hide()
+  tab.show()
+  wait(500ms)
+  expect text_of(tab, "#nourishment") == "{grazed(2).game.stomach.nourishment()}"
+  expect grazed(2).game.stomach.nourishment() > grazed(1).game.stomach.nourishment()
 }
 
 test "a browser with no room to save in can still be played" {

@@ -110,6 +110,15 @@ pub fn undo() {
   progress.save(@sitting)
 }
 
+// Every tab shows a graze that another has saved. One that stayed behind would save over it, and a
+// graze can't be got back.
+pub fn keep_up() {
+  saved = progress.resumed()
+  if saved.outing is not :graze(_) { return }
+  stop_acting()
+  @sitting = saved
+}
+
 pub fn new_graze() -> Outing { :graze(Random.below(1_000_000_000)) }
 
 pub fn start_over() {
