@@ -129,6 +129,14 @@ test "a whole meal can be played from the keyboard" {
   expect text_of(tab, "#meals") == "2. The Garden"
 }
 
+test "a stone's letter swallows it when it's typed as the capital that the stone shows" {
+  tab = open_game()
+  play(tab, "CATSUP PARSNIP")
+  tab.press("shift+t")
+  wait(1.5s)
+  expect text_of(tab, ".stone") == "T stone, 2 grinds left"
+}
+
 test "a hint is gone once a move has been made" {
   tab = open_game()
   tab.click("Hint")
