@@ -25,7 +25,10 @@ fn commands(game: Game) -> List<Command<Action>> {
 
   for letter in game.offers {
     name = spell([letter])
-    all.push(Command { id: Action.make(:swallow(letter)), label: name, keys: name.lower_ascii() })
+    for modifier in ["", "shift+"] {
+      keys = "{modifier}{name.lower_ascii()}"
+      all.push(Command { id: Action.make(:swallow(letter)), label: name, keys })
+    }
   }
 
   all
