@@ -25,3 +25,7 @@ test "one stone can crack each long word into nothing but words" {
 test "every short word is inside a long one" {
   for short in short_words { expect long_words.any(long => long.contains(short)) }
 }
+
+test "an abbreviation isn't a word, even if a spelling dictionary lets it pass" {
+  expect not is_digestible(each("FURN", "TERR").bytes)
+}
