@@ -9,13 +9,13 @@ POP POT RAD RAM RAN RAP RAT RID RIG RIM ROB ROW RUM SAG SEA SET SHE SKY SON SOU 
 TAN TAP TAR TAT TAX TEA THE TIC TOM TON TOO TOR TRY TUB TUG TUM TUX UGH UMP URN USE WAG WAR WIN WOO
 YON ABET ACHE AILS ANTE APES AWES AWNS BALL BAND BATH BEAM BEAN BEEF BERG BILL BIRD BOAT BONE BOOK
 BOOM BUFF BUNG BURN BURR BUTT CAGE CAKE CAPS CARE CART CASE CATS CHAR CHIC CORN COST COWS CROW CURT
-DENT DOOR DUNG DUST ECRU FALL FARE FISH FLAG FLAK FURN GEMS GOLD GRIM HAIL HAIR HALT HARD HAYS HAZE
-HELL HELM HERB HICK HONE HORN INCH ITCH JELL KEYS LACE LADY LAGS LAKE LAND LANE LARK LATE LEST LIME
-LOAF LOCK LOLL LOPE LOVE LULL MAID MATE MEAT MESS MILE MILL MOON MOOR MULE MUSE MUSH MUSK MUST NECK
-NIGH NOTE PANT PARA PARS PART PAST PAWN PEAS PEND PEST PLAN PLAT POLE POOL PUMP RACK RAIN RAKE RAMP
-RANG RAPT RATE READ ROBE ROOM ROVE RUST SAGE SAIL SAND SCAR SEAS SHIP SHOP SLAW SLIP SNIP SNOW SOME
-SONG SOUR SPAN SPAR STAR TACK TAIL TAPE TAXI TEAK TEMP TERN TERR THEM THOU TIME TOAD TOMB TONE TOOL
-TORN VITA WARD WART WHIR WIND WING WISH WOOD ALPHA ARROW ASCOT BEEFS BREAD BUTTE CABIN CHAIR CHARD
-CHICK CHOKE CRUST DOUGH DRAKE ELOPE FINCH FLAGS FLAKE GATOR GLOVE GROVE HAILS HAZEL HONEY HORSE
-IRATE JELLY LIMES MILES NIGHT PAWNS PLANE PLATE QUICK RIDGE SCARE SHELL SHORE SPOON STACK STEAK
-STONE STOOL TAPES THORN TOADS TOMBS UTTER WHIRL WINGS ANTHER ASHORE BOOMER BUTTER
+DENT DOOR DUNG DUST ECRU FALL FARE FISH FLAG FLAK GEMS GOLD GRIM HAIL HAIR HALT HARD HAYS HAZE HELL
+HELM HERB HICK HONE HORN INCH ITCH JELL KEYS LACE LADY LAGS LAKE LAND LANE LARK LATE LEST LIME LOAF
+LOCK LOLL LOPE LOVE LULL MAID MATE MEAT MESS MILE MILL MOON MOOR MULE MUSE MUSH MUSK MUST NECK NIGH
+NOTE PANT PARA PARS PART PAST PAWN PEAS PEND PEST PLAN PLAT POLE POOL PUMP RACK RAIN RAKE RAMP RANG
+RAPT RATE READ ROBE ROOM ROVE RUST SAGE SAIL SAND SCAR SEAS SHIP SHOP SLAW SLIP SNIP SNOW SOME SONG
+SOUR SPAN SPAR STAR TACK TAIL TAPE TAXI TEAK TEMP TERN THEM THOU TIME TOAD TOMB TONE TOOL TORN VITA
+WARD WART WHIR WIND WING WISH WOOD ALPHA ARROW ASCOT BEEFS BREAD BUTTE CABIN CHAIR CHARD CHICK CHOKE
+CRUST DOUGH DRAKE ELOPE FINCH FLAGS FLAKE GATOR GLOVE GROVE HAILS HAZEL HONEY HORSE IRATE JELLY
+LIMES MILES NIGHT PAWNS PLANE PLATE QUICK RIDGE SCARE SHELL SHORE SPOON STACK STEAK STONE STOOL
+TAPES TERRA THORN TOADS TOMBS UTTER WHIRL WINGS ANTHER ASHORE BOOMER BUTTER
