@@ -30,7 +30,7 @@ The browser keeps your stars, your best graze and the game in progress. If two t
 
 ## What's proved
 
-These hold for every input, in calls that return. That no call panics is only tested. The claims are in site/src/rules, apart from the one about sound.
+These hold for every input, in calls that return. That no call panics is only tested. The claims are in site/src/rules, apart from those about drawing and sound.
 
 - **Grinding removes exactly the letters that match a stone, and keeps the others in order.** Each piece is a run of neighboring letters, and a word breaks nowhere else.
 - **The word that's fed is the word that's ground.** Its own leaf goes, the next bud takes that place, and the other leaves stay. A letter that matches no stone is never lost or doubled.
@@ -42,7 +42,8 @@ These hold for every input, in calls that return. That no call panics is only te
 - **The moves are just those that the rules allow:** an offered stone, or if there's none, any leaf while fewer than 12 letters wait. A refused move changes nothing. A game is over exactly when there's no move, and that happens with words left only if the dinosaur is full.
 - **Undo gives back the game as it was before the last move,** and does nothing in a graze. Replaying a game's saved moves gives back that same game, and replaying any others stops at the first that isn't allowed. Writing those moves to the browser and reading them back is only tested.
 - **A finished meal earns its stars as described above,** measured against the best score in its row of meals.stet. That those scores are the best possible is only tested. Noting a result raises just that meal's stars or the best graze, and never lowers either.
-- The function that every note goes through starts no tone while the sound is off. This rests on Stet's experimental model of a page.
+- The functions that draw a leaf, a piece and a stone write the letters that they're given, and the figure over a digested word is what it scores. That they're given the right ones, and that those can be seen, is only tested.
+- The function that every note goes through starts no tone while the sound is off. This and the last rest on Stet's experimental model of a page.
 
 The proofs stop at the rules. None says that the page passes on the move that was clicked, or shows the game that it holds.
 
@@ -58,7 +59,7 @@ A meal starts with one to three stones, and no more than it has room for. Saved 
 - **The page:** saving, two tabs, the menus, the keys, what the dinosaur says, and the layout on a phone. Page tests read back the figures and lists, and compare them with the rules' when a move is interrupted by undo, a hint, a reload or starting over.
 - **The picture,** by pixels of the leaves, stones and pieces. Their letters are read back only where they're C, D, I, O, T or U.
 
-Nothing checks the figure that floats up with a digested word, the dinosaur's poses or the scenery. The word list was compared once with a spelling dictionary, and no test shows that it's complete. Tests play the sounds, but don't listen to them.
+Nothing checks that the figure over a digested word can be seen, the dinosaur's poses or the scenery. The word list was compared once with a spelling dictionary, and no test shows that it's complete. Tests play the sounds, but don't listen to them.
 
 ## The code
 

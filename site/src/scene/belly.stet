@@ -52,6 +52,10 @@ pub fn draw_sockets(pen: Pen, room: Int) {
 }
 
 pub fn draw_piece(pen: Pen, letters: [u8], tile: Tile, marked: [u8]) {
+  claim every place, letter in letters {
+    write(text: "{Char(letter)}", center: at(spread(place, letters.size, pitch), 0.0)) called
+  }
+
   face = Box { center: at(0.0, 0.0), width: F64(letters.size) * pitch + 8.0, height: 34.0 }
   slab(pen, tile.edge, Box { ..face, center: at(0.0, 4.0) }, 9.0)
   slab(pen, tile.face, face, 9.0)

@@ -2,7 +2,7 @@
 import ../rules/game { Turn }
 import ../rules/grinding { Piece }
 import ../rules/stomach { Stone }
-import ../rules/words { nourishment_of }
+import ../rules/words { nourishment_of, worth }
 import ./belly { Tile, bob, draw_piece, draw_sockets, draw_window }
 import ./geometry { Point, arch, at, direction, ease, progress, scatter }
 import ./layout { pile, pitch, spread, stone_place }
@@ -147,6 +147,9 @@ fn broken_part(pen: Pen, turn: Turn, part: Piece, now: F64) {
 }
 
 fn nourishing_word(pen: Pen, part: Piece) {
+  // A test can't read the figure, so it's proved to be what the word scores.
+  claim write(text: "+{worth(part.letters)}") called
+
   draw_piece(pen, part.letters, :nourishing, [])
   write(pen, "#fff6c2", "+{nourishment_of(part.letters)}", at(0.0, -32.0), 21.0)
 }

@@ -8,6 +8,8 @@ pub const stone_color = "#c3cde0"
 
 // A stone shrinks and cracks as it wears, and has a dot for each grind that it has left.
 pub fn draw_stone(pen: Pen, stone: Stone) {
+  claim write(text: "{Char(stone.letter)}") called
+
   radius = 31.0 + 3.5 * F64(stone.grinds_left)
   placed(pen, at(1.0, 5.0), () => polygon(pen, "#6c7899", outline(stone.letter, radius)))
   polygon(pen, stone_color, outline(stone.letter, radius))

@@ -67,6 +67,10 @@ fn blossom(pen: Pen) {
 
 // The letters that `stones` would crush are drawn as stones, which shows where the word will break.
 pub fn draw_leaf(pen: Pen, letters: [u8], stones: [u8], is_lit: Bool) {
+  claim every place, letter in letters {
+    write(text: "{Char(letter)}", center: at(spread(place, letters.size, pitch), 0.0)) called
+  }
+
   half = F64(letters.size) * pitch / 2.0 + 27.0
   tip = half - 22.0
   outline = "M{-half} 4C{-tip} 44 {tip - 30.0} 40 {half} -4C{tip} -44 {30.0 - tip} -40 {-half} 4z"
