@@ -33,3 +33,8 @@ test "a stone that clears the backlog comes before those that only suit the tree
   expect offered("", "", "CATSUP PARSNIP ARTICHOKE") == "IRS"
   expect offered("", "GUP", "CATSUP PARSNIP ARTICHOKE").has('G')
 }
+
+test "the tree breaks a tie between stones, unless the dinosaur is full" {
+  expect offered("", "GI JI KI ZI", "HAZELNUT") == "GJZ"
+  expect offered("", "GUP JUP KUP ZUP", "HAZELNUT") == "GJK"
+}

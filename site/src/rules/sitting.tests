@@ -1,3 +1,4 @@
+import ./helpers { move_for }
 import ./words { word }
 
 test "undoing takes back one move at a time, and stops at the start" {
@@ -28,4 +29,17 @@ test "a bookmark that repeats a word resumes from before the repeat" {
   moves = ["CATSUP", "CATSUP", "PARSNIP"].map(text => Move.feed(word(text)))
   sitting = Sitting.resume(Bookmark { outing: :meal(:snack), moves })
   expect sitting.moves.size == 1 and sitting.game.stomach.nourishment() == 13
+}
+
+// Only a graze's seed and moves are saved. If this fails, then a change to the word lists, the deal
+// or the offers would cut short the grazes that players have under way.
+test "a graze that was saved by an earlier version resumes where it was left" {
+  moves = """
+    SUNBURN H LIMESTONE WISHBONE W TEMPLATE WINDOW ORCHID POTATO O CARTON AWESOME N E DONKEY
+    MILESTONE S D BEDROOM MUSHROOM M SNOWMAN U TOUCAN GARLAND L DUNGEON G SONGBIRD CANYON HERMIT Y
+    SPOONBILL POISON
+    """
+  bookmark = Bookmark { outing: :graze(7), moves: moves.words().map(move_for) }
+  sitting = Sitting.resume(bookmark)
+  expect sitting.moves == bookmark.moves and sitting.game.stomach.nourishment() == 270
 }
