@@ -9,6 +9,15 @@ It's written in Stet, whose pages are experimental. It has only been tried in Ch
     stet prove
     stet release        # writes the site to site/dist
 
+## Open questions for the owner
+
+1. **Should a player be able to refuse the stones on offer?** Today one has to be taken. Each helps some word, but may spoil others, and sometimes every choice costs more than it gives. In Home Cooking, after WINDOW, WARDROBE, H, ARMCHAIR and BATHTUB, the only offer is R, which frees A and spoils the DOOR in DOORMAT.
+2. **Should a full dinosaur be able to swap a stone?** Stones only wear when they crush something, so one that fills up while it holds all its stones can never clear its backlog. Most grazes end that way.
+3. **Is cracking a letter off the end a useful split?** Today it is, so P is offered for the I in IP. If a split had to leave two pieces, many scraps could never be cleared.
+4. **Which dictionary decides what's a word?** The list is chosen by hand. It has PARA, PEND and VITA, but not SHROOM, CHAI, OLE, SETA, RE or LA.
+5. **Should a first tap forecast a move, and a second make it?** Today a tap makes it at once, so a touch player gets no forecast, even in a graze.
+6. **Must a game in progress outlast an update?** It's saved as its moves, so a change to the word lists or the offers can cut it short at the first move that's no longer allowed. Records are kept.
+
 ## Playing
 
 Click a leaf to feed the dinosaur its word, or point at it first to hear what would happen. When a stone wears away, choose its replacement from the rock. From the keyboard, 1 to 6 feed the leaves, a stone's letter swallows it, Ctrl+Z or ⌘Z undoes, and ? gives a hint.
@@ -21,7 +30,7 @@ The browser keeps your stars, your best graze and the game in progress. If two t
 ## The rules, where the brief left them open
 
 - A word is worth its length times itself. A whole leaf is too big to digest, even though it's a word.
-- A piece is a word if it's in site/src/rules/short_words.txt. That has the words found inside the long ones, without names, abbreviations or the odder two-letter words. A and I count.
+- A piece is a word if it's in site/src/rules/short_words.txt. That has words found inside the long ones, without names, abbreviations, or most slang and rare words. A and I count.
 - "Only once" is about a piece, and not its spelling. The CAT in CATSUP and the one in BOBCAT both nourish.
 - A stone wears by one dot in each turn that it crushes anything, however many letters that is. A new stone grinds what's waiting as soon as it's swallowed.
 - A split is useful if it gets more nourishment out of a word or a piece than the stones already held would. Cracking a letter off the end counts, and merely crushing a scrap doesn't.
@@ -36,12 +45,12 @@ These hold for every input, in calls that return. That no call panics is only te
 - **The word that's fed is the word that's ground.** Its own leaf goes, the next bud takes that place, and the other leaves stay. A letter that matches no stone is never lost or doubled.
 - **Each piece is digested only once, and scores once.** No letter that was eaten is in two digested pieces, or is both digested and waiting. Nourishment is the sum of each digested piece's length times itself, and a move never takes one back.
 - **Words are digested, and the rest wait.** In each turn, every stone grinds every waiting piece. The results that are in the word list are digested, and all the others wait.
-- **A stone loses one dot in a turn when it crushes anything,** and none otherwise. It goes with its last dot. A new one has the meal's full number, and there are never more stones than room for them.
-- **Every stone on offer usefully splits a word on the tree or a waiting piece,** by getting more nourishment out of it than the held stones do alone. The claims define that apart from the code that picks the offers. Taking one either nourishes at once, or leaves a leaf worth more and the dinosaur able to eat. It never adds to what's waiting.
+- **A stone loses one dot in a turn when it crushes anything,** and none otherwise. It goes with its last dot. A new one has the game's full number, and there are never more stones than room for them.
+- **Every stone on offer usefully splits a word on the tree or a waiting piece,** by getting more nourishment out of it than the held stones do alone. The claims define that apart from the code that picks the offers. Taking one either nourishes at once, or leaves a leaf worth more and the dinosaur able to eat. It never adds to what's waiting, but it may make other leaves worth less.
 - **Stones are offered whenever there's room and one can be used.** That's any useful stone, except one that only suits a leaf and would leave the dinosaur full. There are three different ones, or all of them if there are fewer, and none that's left out would clear more waiting letters. So a backlog never ends the game while there's room for a stone that would free a word from it, or for a useful one that would let the dinosaur eat again.
 - **The moves are just those that the rules allow:** an offered stone, or if there's none, any leaf while fewer than 12 letters wait. A refused move changes nothing. A game is over exactly when there's no move, and that happens with words left only if the dinosaur is full.
 - **Undo gives back the game as it was before the last move,** and does nothing in a graze. Replaying a game's saved moves gives back that same game, and replaying any others stops at the first that isn't allowed. Writing those moves to the browser and reading them back is only tested.
-- **A finished meal earns its stars as described above,** measured against the best score in its row of meals.stet. That those scores are the best possible is only tested. Noting a result raises just that meal's stars or the best graze, and never lowers either.
+- **A finished meal earns its stars as described above,** measured against the best score in its row of meals.stet. That those scores are the best possible is only tested. Noting a result raises just that meal's stars or the best graze, and never lowers either. Looking a meal's stars up again is only tested.
 - The functions that draw a leaf, a piece and a stone write the letters that they're given, and the figure over a digested word is what it scores. That they're given the right ones, and that those can be seen, is only tested.
 - The function that every note goes through starts no tone while the sound is off. This and the last rest on Stet's experimental model of a page.
 
@@ -53,13 +62,13 @@ A meal starts with one to three stones, and no more than it has room for. Saved 
 
 ## What's only tested
 
-- **The meals and the graze.** Each meal starts with built-in words, and has no word or stone twice. A graze deals each of the 174 words once. In random games, no stone is ever held twice.
+- **The meals and the graze.** Each meal starts with built-in words and the stones in its row, and has no word or stone twice. A graze deals each of the 174 words once, and one recorded graze has to replay to the same score. In random games, no stone is ever held twice.
 - **Best scores and hints.** A plain search of every way to eat each meal finds exactly its best score. Following the hints earns three stars, and after random moves a hint undoes no more than it has to.
-- Which stones are preferred among those that clear as many waiting letters, by one example.
+- Which stones are preferred among those that clear as many waiting letters, by a few examples.
 - **The page:** saving, two tabs, the menus, the keys, what the dinosaur says, and the layout on a phone. Page tests read back the figures and lists, and compare them with the rules' when a move is interrupted by undo, a hint, a reload or starting over.
 - **The picture,** by pixels of the leaves, stones and pieces. Their letters are read back only where they're C, D, I, O, T or U.
 
-Nothing checks that the figure over a digested word can be seen, the dinosaur's poses or the scenery. The word list was compared once with a spelling dictionary, and no test shows that it's complete. Tests play the sounds, but don't listen to them.
+Nothing checks that the figure over a digested word can be seen, the dinosaur's poses or the scenery. No test compares the word list with a dictionary. Tests play the sounds, but don't listen to them.
 
 ## The code
 
@@ -72,4 +81,4 @@ Nothing checks that the figure over a digested word can be seen, the dinosaur's 
 | app.stet, menu.stet, help.stet | The bars and dialogs. |
 | narration.stet, sound.stet, keys.stet | Speech, sound and the keyboard. |
 
-The page uses Stet's look, icons, dialogs and shortcuts. It leaves out tooltips and toasts, since the speech bubble does their job in one fixed place, and also works by touch. It leaves out extra/undo, since there's no redo and the list of moves is needed anyway, for saving and hints.
+The page uses Stet's look, icons, dialogs and shortcuts. It leaves out tooltips and toasts, since the speech bubble does their job in one fixed place. It leaves out extra/undo, since there's no redo and the list of moves is needed anyway, for saving and hints.
