@@ -9,18 +9,9 @@ It's written in Stet, whose pages are experimental. It has only been tried in Ch
     stet prove
     stet release        # writes the site to site/dist
 
-## Open questions for the owner
-
-1. **Should a player be able to refuse the stones on offer?** Today one has to be taken. Each helps some word, but may spoil others, and sometimes every choice costs more than it gives. In Home Cooking, after WINDOW, WARDROBE, H, ARMCHAIR and BATHTUB, the only offer is R, which frees A and spoils the DOOR in DOORMAT.
-2. **Should a full dinosaur be able to swap a stone?** Stones only wear when they crush something, so one that fills up while it holds all its stones can never clear its backlog. Most grazes end that way.
-3. **Is cracking a letter off the end a useful split?** Today it is, so P is offered for the I in IP. If a split had to leave two pieces, many scraps could never be cleared.
-4. **Which dictionary decides what's a word?** The list is chosen by hand. It has PARA, PEND and VITA, but not SHROOM, CHAI, OLE, SETA, RE or LA.
-5. **Should a first tap forecast a move, and a second make it?** Today a tap makes it at once, so a touch player gets no forecast, even in a graze.
-6. **Must a game in progress outlast an update?** It's saved as its moves, so a change to the word lists or the offers can cut it short at the first move that's no longer allowed. Records are kept.
-
 ## Playing
 
-Click a leaf to feed the dinosaur its word, or point at it first to hear what would happen. When a stone wears away, choose its replacement from the rock. From the keyboard, 1 to 6 feed the leaves, a stone's letter swallows it, Ctrl+Z or ⌘Z undoes, and ? gives a hint.
+Click a leaf to feed the dinosaur its word, or point at it first to hear what would happen. When a stone wears away, choose its replacement from the rock. With a finger, tap once to hear what would happen, and again to do it. From the keyboard, 1 to 6 feed the leaves, a stone's letter swallows it, Ctrl+Z or ⌘Z undoes, and ? gives a hint.
 
 - **Twelve meals** are puzzles, with undo and hints. Eating every leaf earns a star, also leaving nothing waiting earns two, and doing that with the most nourishment possible earns three.
 - **The Long Graze** deals all 174 words in a random order, with no undo, until the dinosaur is too full.
@@ -30,12 +21,23 @@ The browser keeps your stars, your best graze and the game in progress. If two t
 ## The rules, where the brief left them open
 
 - A word is worth its length times itself. A whole leaf is too big to digest, even though it's a word.
-- A piece is a word if it's in site/src/rules/short_words.txt. That has words found inside the long ones, without names, abbreviations, or most slang and rare words. A and I count.
+- A piece is a word if it's in site/src/rules/short_words.txt. That list is chosen by hand, and no dictionary overrules it. It has words found inside the long ones, without names, abbreviations, or most slang and rare words. A and I count.
 - "Only once" is about a piece, and not its spelling. The CAT in CATSUP and the one in BOBCAT both nourish.
 - A stone wears by one dot in each turn that it crushes anything, however many letters that is. A new stone grinds what's waiting as soon as it's swallowed.
-- A split is useful if it gets more nourishment out of a word or a piece than the stones already held would. Cracking a letter off the end counts, and merely crushing a scrap doesn't.
-- Up to three stones are offered, and those that clear the most waiting letters are preferred. One has to be taken before the next leaf. If no stone would be useful, the place stays empty until one would.
-- With 12 or more letters waiting the dinosaur won't eat. It's offered stones for what's waiting, and a stone for a leaf only if that would crush enough to let it eat again. A game ends when there's no move left.
+- A split is useful if it gets more nourishment out of a word or a piece than the stones already held would. Cracking a letter off the end counts, so P is offered for the I in IP, but merely crushing a scrap doesn't.
+- Up to three stones are offered, and those that clear the most waiting letters are preferred. One has to be taken before the next leaf, even if each would spoil more than it frees. If no stone would be useful, the place stays empty until one would.
+- With 12 or more letters waiting the dinosaur won't eat. It's offered stones for what's waiting, and a stone for a leaf only if that would crush enough to let it eat again. It can't swap a stone, so if it holds all that it has room for, it's offered none. A game ends when there's no move left.
+- A forecast says "It would leave no scraps." only when nothing would be waiting. If only older scraps would be, it counts their letters, and says whether the dinosaur would be full.
+- Records must outlast an update, but a game in progress needn't. It's saved as its moves, and resumes from before the first that the rules refuse. The dinosaur then says "I've forgotten my last few moves." in place of its report or greeting, until the game next changes. It adds "Let's go on from here." unless the game is over. Forecasts and hints still show.
+
+### With a finger
+
+**A finger never makes a move whose forecast wasn't showing for the game as it then stood.**
+
+- A first tap on a leaf or an offered stone selects it, even if a hint has lit it. It lights up and gives its forecast, followed by "Tap again to feed." or "Tap again to swallow." That stays with no time limit.
+- A tap on the selected move makes it, and a tap on another selects that one instead. A move that isn't allowed only says why, however often it's tapped. A tap while the dinosaur chews selects nothing.
+- The selection is dropped by a tap on the bare scene, any move, undo, a hint, starting over, opening a dialog, a reload, or following another tab's graze.
+- A mouse, a pen and the keyboard move at once, even on a device with a touch screen. While one of them points at another move, that move's forecast shows, so a tap on the selected one only selects it again.
 
 ## What's proved
 
