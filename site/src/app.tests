@@ -1,7 +1,7 @@
 import test_tabs { BrowserTab, css, wait }
-import ./helpers { open_game, open_saved, play, text_of }
+import ./helpers { open_game, open_saved, play, speech_in, text_of }
 import ./rules/game { Game, Move }
-import ./rules/helpers as games { move_for }
+import ./rules/helpers as games { move_for, sitting_after }
 import ./rules/meals { Meal }
 import ./rules/sitting { Sitting }
 
@@ -93,6 +93,17 @@ test "pointing at a leaf forecasts it, and feeding it gives just that" {
   expect text_of(tab, ".bubble strong") == "I'm hungry! Pick a leaf."
   play(tab, "PARSNIP")
   expect text_of(tab, ".bubble strong") == "PAR and NIP! That's 18 nourishment."
+}
+
+test "pointing says that no scraps would be left only if none would go on waiting" {
+  tab = open_game()
+  tab.hover("Feed CATSUP")
+  expect text_of(tab, ".bubble span") == "It would leave no scraps."
+
+  town = open_saved(sitting_after(:town, "LOLLIPOP DENTIST T TAXICAB MUSTACHE"))
+  town.hover("Swallow B")
+  expect speech_in(town)
+    == "B would free A right now, for 1.|No new scraps, but 4 letters would still wait."
 }
 
 test "each offer is labeled with what it frees, and a leaf says why it has to wait" {

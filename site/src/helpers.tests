@@ -29,3 +29,5 @@ pub fn play(tab: BrowserTab, moves: Str) {
 }
 
 pub fn text_of(tab: BrowserTab, selector: Str) -> Text { tab.texts(css(selector)).join("|") }
+
+pub fn speech_in(tab: BrowserTab) -> Text { text_of(tab, ".bubble > *") }

@@ -34,6 +34,15 @@ test "a word's forecast says what would be digested, and what would wait" {
     == "PUMPKIN would give me no words. / PUMPKI would sit heavily, and I'd be full."
 }
 
+test "a forecast with no new scraps counts the letters that would still wait" {
+  expect said(forecast(played(:town, "LOLLIPOP DENTIST T TAXICAB MUSTACHE"), :swallow('B')))
+    == "B would free A right now, for 1. / No new scraps, but 4 letters would still wait."
+  expect forecast(played(:castle, "MERMAID"), :feed(word("DUNGEON"))).detail
+    == "No new scraps, but 1 letter would still wait."
+  expect forecast(played(:rocks, "LIMESTONE ASPHALT M WISHBONE"), :swallow('L')).detail
+    == "No new scraps, but 12 letters would still wait, and I'd be full."
+}
+
 test "a stone's forecast is about the backlog if it helps there, and otherwise about the tree" {
   expect forecast(played(:snack, "PANTHER CATSUP PARSNIP"), :swallow('T')).headline
     == "T would free PAN and HER right now, for 18."
