@@ -101,6 +101,11 @@ fn prompt(game: Game) -> Text {
 }
 
 pub fn forecast(game: Game, move: Move) -> Speech {
+  // It never promises an empty stomach that the move wouldn't leave.
+  claim if result.detail == "It would leave no scraps." {
+    game.try_move(move) is some(turn) and turn.after.stomach.waiting.is_empty()
+  }
+
   turn = game.try_move(move) else return refusal(game)
   match move {
     :feed(letters) => word_forecast(turn, spell(letters))

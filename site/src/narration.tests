@@ -43,6 +43,23 @@ test "a forecast with no new scraps counts the letters that would still wait" {
     == "No new scraps, but 12 letters would still wait, and I'd be full."
 }
 
+test "a forecast that tells of scraps is true of the stomach after the move" (seed: u16) {
+  var rng = random.new(seed), game = start_graze(seed)
+  while rng.choice(game.moves()) is some(move) {
+    (detail, before) = (forecast(game, move).detail, copy game.stomach)
+    _ = game.play(move)
+
+    // A stone that frees nothing yet is forecast by the word that it would help.
+    if move is :swallow(_) and game.stomach.digested == before.digested { continue }
+    waiting = game.stomach.waiting
+    letters = waiting.sum(piece => piece.letters.size)
+    expect (detail == "It would leave no scraps.") == (letters == 0)
+    expect detail.ends_with(", and I'd be full.") == (letters >= 12)
+    expect detail.starts_with("No new scraps, but {letters} letter")
+      == (letters > 0 and waiting.all(piece => before.waiting.has(piece)))
+  }
+}
+
 test "a stone's forecast is about the backlog if it helps there, and otherwise about the tree" {
   expect forecast(played(:snack, "PANTHER CATSUP PARSNIP"), :swallow('T')).headline
     == "T would free PAN and HER right now, for 18."
