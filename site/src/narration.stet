@@ -106,6 +106,13 @@ pub fn forecast(game: Game, move: Move) -> Speech {
     game.try_move(move) is some(turn) and turn.after.stomach.waiting.is_empty()
   }
 
+  // It does say so of a leaf that would leave one.
+  claim if move is :feed(_)
+      and game.try_move(move) is some(turn)
+      and turn.after.stomach.waiting.is_empty() {
+    result.detail == "It would leave no scraps."
+  }
+
   turn = game.try_move(move) else return refusal(game)
   match move {
     :feed(letters) => word_forecast(turn, spell(letters))
@@ -138,9 +145,15 @@ fn word_forecast(turn: Turn, name: Str) -> Speech {
 }
 
 fn leftovers(turn: Turn) -> Text {
+  stomach = turn.after.stomach
+  if stomach.waiting.is_empty() { return "It would leave no scraps." }
   scraps = scraps_from(turn)
-  if scraps.is_empty() { return "It would leave no scraps." }
-  "{spelled(scraps)} would sit heavily{if turn.after.stomach.is_full() { ", and I'd be full" } else { "" }}."
+  ending = if stomach.is_full() { ", and I'd be full." } else { "." }
+  if scraps.is_empty() {
+    "No new scraps, but {stomach.weight().with_noun("letter", "letters")} would still wait{ending}"
+  } else {
+    "{spelled(scraps)} would sit heavily{ending}"
+  }
 }
 
 fn stone_forecast(turn: Turn, stone: u8) -> Speech {
