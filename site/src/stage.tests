@@ -1,5 +1,5 @@
 // These read the canvas back, since the markup could be right while the picture is wrong.
-import test_tabs { BrowserTab, css, open_blank_tab, wait }
+import test_tabs { BoundingBox, BrowserTab, css, open_blank_tab, wait }
 import ./helpers { open_game, open_saved, play }
 import ./rules/helpers as games { sitting_after }
 import ./rules/meals { Meal }
@@ -202,6 +202,44 @@ test "a phone fits the page, and a finger plays it" {
   }
 
   expect not tab.overflows_horizontally(css("html"))
+}
+
+fn is_inside(inner: BoundingBox, outer: BoundingBox) -> Bool {
+  outer.x <= inner.x
+    and outer.y <= inner.y
+    and inner.x + inner.width <= outer.x + outer.width
+    and inner.y + inner.height <= outer.y + outer.height
+}
+
+fn expect_card_fits(tab: BrowserTab, width: Int, height: Int) {
+  tab.resize(width, height)
+  wait(1s)
+  card = tab.bounding_box(css(".outcome"))
+  expect is_inside(card, BoundingBox { x: 0.0, y: 0.0, width: F64(width), height: F64(height) })
+  for part in tab.bounding_boxes(css(".outcome *")) { expect is_inside(part, card) }
+
+  // To stand clear of something is not even to touch it.
+  surround = BoundingBox {
+    x: card.x - 2.0,
+    y: card.y - 2.0,
+    width: card.width + 4.0,
+    height: card.height + 4.0,
+  }
+
+  for other in tab.bounding_boxes(css(".bar, .bubble")) { expect not surround.overlaps(other) }
+
+  // A test can't ask for a font's size. But a line is 1.25 times as tall as its text, and the
+  // heading is one line of text that's 1.35 times the sentence's.
+  size = tab.bounding_box(css(".outcome h2")).height / 1.25 / 1.35
+  lines = tab.bounding_box(css(".outcome p")).height / 1.25 / size
+  expect size >= 12.0 and (lines - lines.round()).abs() < 0.01
+}
+
+test "on a small phone, the result can be read and is clear of the bars and the bubble" {
+  (width, height) = each((320, 480), (360, 640), (740, 360))
+  tab = open_game()
+  play(tab, "CATSUP PARSNIP T PANTHER")
+  expect_card_fits(tab, width, height)
 }
 
 test "clicking about at random breaks nothing" {
