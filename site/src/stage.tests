@@ -1,7 +1,7 @@
 // These read the canvas back, since the markup could be right while the picture is wrong.
 import test_tabs { BoundingBox, BrowserTab, css, open_blank_tab, wait }
 import ./helpers { open_game, open_saved, play }
-import ./rules/helpers as games { sitting_after }
+import ./rules/helpers as games { grazed, played_on, sitting_after }
 import ./rules/meals { Meal }
 import ./scene/geometry { Point, at }
 import ./scene/layout { pitch }
@@ -240,6 +240,30 @@ test "on a small phone, the result can be read and is clear of the bars and the 
   tab = open_game()
   play(tab, "CATSUP PARSNIP T PANTHER")
   expect_card_fits(tab, width, height)
+}
+
+// Phones that are held either way, windows near the shape at which the stage changes, and larger
+// ones.
+const windows: List<(Int, Int)> = [
+  (320, 480), (320, 568), (360, 640), (390, 844), (480, 320), (568, 320), (740, 360), (844, 390),
+  (400, 400), (400, 440), (768, 1024), (1280, 800),
+]
+
+test "every kind of result fits every shape of window" {
+  set_time_limit(2m)
+  tab = open_saved(
+    each(
+      sitting_after(:woods, "FOXGLOVE I BRACKEN"),
+      sitting_after(:snack, "CATSUP PARSNIP H PANTHER"),
+      sitting_after(:snack, "CATSUP PARSNIP T PANTHER"),
+      sitting_after(:snack, "CATSUP PARSNIP P PANTHER"),
+      played_on(:meal(:feast), 1000),
+      grazed(1000),
+    ),
+    records: `{"best_graze": 9000}`,
+  )
+
+  for (width, height) in windows { expect_card_fits(tab, width, height) }
 }
 
 test "clicking about at random breaks nothing" {

@@ -1,6 +1,6 @@
 import ./game { Game, Move }
 import ./meals { Meal }
-import ./sitting { Sitting }
+import ./sitting { Outing, Sitting }
 import ./words { word }
 
 pub fn move_for(text: Str) -> Move {
@@ -28,9 +28,11 @@ pub fn sitting_after(meal: Meal, moves: Str) -> Sitting {
   sitting
 }
 
-// A graze in which the first move on the list has been taken each time, up to a limit.
-pub fn grazed(most_moves: Int) -> Sitting {
-  var sitting = Sitting(:graze(7))
+// A game in which the first move on the list has been taken each time, up to a limit.
+pub fn played_on(outing: Outing, most_moves: Int) -> Sitting {
+  var sitting = Sitting(outing)
   for _ in 0..most_moves { _ = sitting.play(sitting.game.moves().first() else break) }
   sitting
 }
+
+pub fn grazed(most_moves: Int) -> Sitting { played_on(:graze(7), most_moves) }
