@@ -78,6 +78,9 @@
   gap: 0.45em;
   place-self: center;
   justify-items: center;
+  max-height: 100%;
+  overflow: auto;
+  font-size: max(1em, 12px);
   padding: 0.8em 1em 1em;
   text-align: center;
   line-height: 1.25;
@@ -87,11 +90,21 @@
   box-shadow: 0 0.4em 1.5em #0006;
   animation: appear 500ms;
 }
+.outcome header { display: flex; flex-direction: column; align-items: center; gap: inherit; }
 .outcome h2 { margin: 0; font-size: 1.35em; }
 .outcome p { margin: 0; }
 .outcome .stars { font-size: 2.2em; }
 .choices { display: flex; gap: 0.5em; margin-top: 0.3em; }
-.choices button { height: auto; min-height: max(2.3em, 2.4rem); padding: 0 0.9em; font-size: max(0.95em, 0.85rem); }
+.choices button { height: auto; min-height: max(2.3em, 2.4rem); padding: 0 0.9em; font-size: max(0.95em, 0.85rem, 12px); line-height: inherit; }
+
+/* Where the card's place is low, the stars go beside the heading. */
+.over:has(> .outcome) { container-type: size; }
+@container (max-height: 165px) {
+  .outcome { gap: 0.35em; padding-block: 0.6em; }
+  .outcome header { flex-direction: row; }
+  .outcome .stars { font-size: 1.5em; }
+  .choices { margin-top: 0; }
+}
 
 .stars { display: flex; gap: 0.1em; color: #9a938880; }
 .stars span { display: flex; }

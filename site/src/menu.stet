@@ -90,17 +90,16 @@ fn advice(meal: Meal, game: Game) -> Text {
 view MealOutcome(meal: Meal, game: Game) {
   live stars = meal.stars(game)
 
-  <StarRow count={@stars}/>
-  <h2>{verdict(@stars)}</h2>
+  <header><StarRow count={@stars}/><h2>{verdict(@stars)}</h2></header>
   <p>{advice(meal, game)}</p>
   <div class="choices">
     if @stars < 3 {
       <button class.primary={@stars < 2} autofocus={@stars < 2} on.click={play.start_over()}>
-        "Try again"
+        <span>"Try again"</span>
       </button>
     }
     <button class.primary={@stars >= 2} autofocus={@stars >= 2} on.click={play.go_on_from(meal)}>
-      if meal.next() is none { "Go grazing" } else { "Next meal" }
+      <span>if meal.next() is none { "Go grazing" } else { "Next meal" }</span>
     </button>
   </div>
 }
@@ -121,6 +120,6 @@ view GrazeOutcome(game: Game) {
     }
   </p>
   <div class="choices">
-    <button class="primary" autofocus on.click={play.start_over()}>"Graze again"</button>
+    <button class="primary" autofocus on.click={play.start_over()}><span>"Graze again"</span></button>
   </div>
 }

@@ -58,6 +58,7 @@ fn match_screen(canvas: HTMLCanvasElement) -> F64 {
 
 pub view Stage() {
   live game = play.shown
+  live is_over = @game.phase() == :over
 
   <div class="scene" tabindex="-1">
     <canvas
@@ -65,7 +66,7 @@ pub view Stage() {
       aria-label="A long-necked dinosaur, with a window into its stomach"
       on.mount={await animate(element)}
     ></canvas>
-    <Over box={@fit.stage.bubble()}>
+    <Over box={@fit.bubble(@is_over)}>
       <div class="bubble" role="status">
         <strong>{play.speech.headline}</strong>
         <span>{play.speech.detail}</span>
@@ -86,8 +87,8 @@ pub view Stage() {
         }
       </Over>
     }
-    if @game.phase() == :over {
-      <Over box={@fit.stage.card()}><Outcome game={@game}/></Over>
+    if @is_over {
+      <Over box={@fit.card()}><Outcome game={@game}/></Over>
     }
   </div>
 }

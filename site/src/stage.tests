@@ -229,10 +229,13 @@ fn expect_card_fits(tab: BrowserTab, width: Int, height: Int) {
   for other in tab.bounding_boxes(css(".bar, .bubble")) { expect not surround.overlaps(other) }
 
   // A test can't ask for a font's size. But a line is 1.25 times as tall as its text, and the
-  // heading is one line of text that's 1.35 times the sentence's.
-  size = tab.bounding_box(css(".outcome h2")).height / 1.25 / 1.35
+  // heading is one line of text that's 1.35 times the sentence's, which makes 1.6875.
+  size = tab.bounding_box(css(".outcome h2")).height / 1.6875
   lines = tab.bounding_box(css(".outcome p")).height / 1.25 / size
   expect size >= 12.0 and (lines - lines.round()).abs() < 0.01
+  for label in tab.bounding_boxes(css(".outcome button span")) {
+    expect label.height / 1.25 >= 12.0
+  }
 }
 
 test "on a small phone, the result can be read and is clear of the bars and the bubble" {
@@ -246,11 +249,11 @@ test "on a small phone, the result can be read and is clear of the bars and the 
 // ones.
 const windows: List<(Int, Int)> = [
   (320, 480), (320, 568), (360, 640), (390, 844), (480, 320), (568, 320), (740, 360), (844, 390),
-  (400, 400), (400, 440), (768, 1024), (1280, 800),
+  (320, 353), (400, 400), (400, 440), (768, 1024), (1280, 800),
 ]
 
 test "every kind of result fits every shape of window" {
-  set_time_limit(2m)
+  set_time_limit(5m)
   tab = open_saved(
     each(
       sitting_after(:woods, "FOXGLOVE I BRACKEN"),

@@ -24,6 +24,15 @@ pub fn Box.left(self) -> F64 { @center.x - @width / 2.0 }
 
 pub fn Box.top(self) -> F64 { @center.y - @height / 2.0 }
 
+pub fn Box.right(self) -> F64 { @center.x + @width / 2.0 }
+
+pub fn Box.bottom(self) -> F64 { @center.y + @height / 2.0 }
+
+pub fn box_between(corner: Point, opposite: Point) -> Box {
+  size = opposite.minus(corner)
+  Box { center: corner.toward(opposite, 0.5), width: size.x, height: size.y }
+}
+
 // How far `now` is through a span of time, from 0 before it to 1 after it.
 pub fn progress(now: F64, from: F64, to: F64) -> F64 {
   ((now - from) / (to - from)).clamp(0.0, 1.0)

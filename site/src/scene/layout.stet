@@ -1,6 +1,6 @@
 // Where things go. The picture and the buttons that lie over it both take their places from here.
 import ../rules/grinding { Piece }
-import ./geometry { Box, Point, at }
+import ./geometry { Box, Point, at, box_between }
 
 // The stage is the part of the picture that always shows. It has units of its own, and is scaled to
 // fit the canvas, whose edges are filled with more scenery.
@@ -43,7 +43,7 @@ pub fn Stage.leaf(self, place: Int, count: Int) -> Box {
 }
 
 // The speech bubble, whose tail points left to the head.
-pub fn Stage.bubble(self) -> Box {
+fn Stage.bubble(self) -> Box {
   match self {
     :wide => Box { center: at(860.0, 118.0), width: 500.0, height: 170.0 }
     :tall => Box { center: at(392.0, 342.0), width: 392.0, height: 170.0 }
@@ -51,7 +51,7 @@ pub fn Stage.bubble(self) -> Box {
 }
 
 // The card that sums up a meal covers the tree, and leaves the stomach in view.
-pub fn Stage.card(self) -> Box {
+fn Stage.card(self) -> Box {
   match self {
     :wide => Box { center: at(215.0, 270.0), width: 370.0, height: 400.0 }
     :tall => Box { center: at(300.0, 132.0), width: 570.0, height: 260.0 }
@@ -118,4 +118,37 @@ pub fn Fit.visible(self) -> Box {
     width: @stage.width + 2.0 * @corner.x / @scale,
     height: @stage.height + 2.0 * @corner.y / @scale,
   }
+}
+
+// What's kept clear between the card, the bubble and the canvas's edges.
+const margin_pixels = 5.0
+
+// The card's text stops shrinking before the stage does. So on a small screen the card takes more
+// than its share, away from the dinosaur as far as the canvas allows.
+pub fn Fit.card(self) -> Box {
+  (usual, visible, margin) = (@stage.card(), @visible(), margin_pixels / @scale)
+  least_pixels = if @stage == :wide { at(224.0, 184.0) } else { at(304.0, 116.0) }
+  width = min(max(usual.width, least_pixels.x / @scale), visible.width - 2.0 * margin)
+  height = min(max(usual.height, least_pixels.y / @scale), visible.height - 2.0 * margin)
+  wanted = match @stage {
+    :wide => at(usual.right() - width, usual.center.y - height / 2.0)
+    :tall => at(usual.center.x - width / 2.0, usual.bottom() - height)
+  }
+
+  corner = at(max(wanted.x, visible.left() + margin), max(wanted.y, visible.top() + margin))
+  box_between(corner, corner.plus(at(width, height)))
+}
+
+// The bubble gives way to the card, when there is one. If it's narrow it spreads into the scenery,
+// since it would otherwise run down over the stones.
+pub fn Fit.bubble(self, has_card: Bool) -> Box {
+  (usual, card, margin) = (@stage.bubble(), @card(), margin_pixels / @scale)
+  corner = match @stage {
+    _ if not has_card => at(usual.left(), usual.top())
+    :wide => at(max(usual.left(), card.right() + margin), usual.top())
+    :tall => at(usual.left(), max(usual.top(), card.bottom() + margin))
+  }
+
+  roomy_right = min(corner.x + 200.0 / @scale, @visible().right() - margin)
+  box_between(corner, at(max(usual.right(), roomy_right), corner.y + usual.height))
 }

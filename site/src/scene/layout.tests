@@ -23,6 +23,20 @@ test "leaves and offers are all on the stage, and none covers another" {
   }
 }
 
+type Width = Int where 320 <= it <= 2000
+type Height = Int where 200 <= it <= 2000
+
+test "on any canvas, the card's place is within the edges and clear of the bubble's" (
+  width: Width,
+  height: Height,
+) {
+  fit = fit_to(F64(width), F64(height))
+  (card, bubble, visible) = (fit.card(), fit.bubble(true), fit.visible())
+  expect visible.left() < card.left() and card.right() < visible.right()
+  expect visible.top() < card.top() and card.bottom() < visible.bottom()
+  expect not overlap(card, bubble) and bubble.width > 0.0 and bubble.height > 0.0
+}
+
 test "whatever waits fits in the belly, with no piece on another" (seed: u16) {
   var rng = random.new(seed), game = start_graze(seed)
   while rng.choice(game.moves()) is some(move) {
