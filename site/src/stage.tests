@@ -269,6 +269,14 @@ test "every kind of result fits every shape of window" {
   for (width, height) in windows { expect_card_fits(tab, width, height) }
 }
 
+test "on a small phone, a meal with a long name keeps its number and its arrow" {
+  tab = open_saved(sitting_after(:town, ""))
+  tab.resize(320, 480)
+  button = css("#meals")
+  expect tab.texts(button) == ["9. Out on the Town"] and not tab.overflows_horizontally(button)
+  expect is_inside(tab.bounding_box(css("#meals svg")), tab.bounding_box(button))
+}
+
 test "clicking about at random breaks nothing" {
   set_time_limit(2m)
   open_game().run_random_steps(60)
