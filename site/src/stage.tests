@@ -277,6 +277,20 @@ test "on a small phone, a meal with a long name keeps its number and its arrow" 
   expect is_inside(tab.bounding_box(css("#meals svg")), tab.bounding_box(button))
 }
 
+test "nothing in either bar is cut off, for any meal or a long graze, in any shape of window" {
+  set_time_limit(5m)
+  tab = open_saved(
+    each(Meal.all.map(meal => played_on(:meal(meal), 1000)) + [grazed(1000)]),
+    records: `{"best_graze": 9000}`,
+  )
+
+  for (width, height) in windows {
+    tab.resize(width, height)
+    expect not tab.overflows_horizontally(css(".bar, .bar button, .tally"))
+    for icon in tab.bounding_boxes(css(".bar svg")) { expect icon.width >= 12.0 }
+  }
+}
+
 test "clicking about at random breaks nothing" {
   set_time_limit(2m)
   open_game().run_random_steps(60)
