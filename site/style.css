@@ -13,6 +13,8 @@
 .bar { display: flex; align-items: center; gap: 0.5rem 1rem; padding: 0.45rem 1rem; }
 .bar .ghost[aria-pressed]:not(:hover) { background: none; }
 .bar h1 { margin: 0; font-size: 1.25rem; white-space: nowrap; }
+#meals { flex: 0 1 auto; min-width: 0; }
+#meals .name { overflow: hidden; text-overflow: ellipsis; }
 
 .scene { position: relative; overflow: hidden; }
 .scene canvas { position: absolute; width: 100%; height: 100%; }
@@ -158,10 +160,10 @@ dialog.help { width: min(36rem, 100vw - 1.5rem); max-width: none; }
 @media (max-width: 44rem) {
   .bar { gap: 0.35rem; padding-inline: 0.6rem; }
   .bar h1 { font-size: 0.8rem; line-height: 1.1; white-space: normal; width: min-content; min-width: 5.8rem; }
-  .bar button span { position: absolute; width: 1px; height: 1px; overflow: hidden; clip-path: inset(50%); }
+  .bar button span:not(.name) { position: absolute; width: 1px; height: 1px; overflow: hidden; clip-path: inset(50%); }
   footer.bar button { min-width: 2.75rem; min-height: 2.75rem; }
   header.bar .ghost { padding-inline: 0.5rem; }
-  #meals { flex: 0 1 auto; min-width: 0; overflow: hidden; padding-inline: 0.5rem; }
+  #meals { padding-inline: 0.5rem; }
   .tally { gap: 0.8rem; }
   .meal strong { font-size: 0.85rem; }
   .digested { mask-image: linear-gradient(to left, transparent, #000 1rem); }
@@ -169,6 +171,10 @@ dialog.help { width: min(36rem, 100vw - 1.5rem); max-width: none; }
 
 @media (max-width: 30rem) {
   .digested { opacity: 0; }
+
+  /* A long score puts its goal on a second line, and doesn't push the buttons off the screen. */
+  .tally { gap: 0.6rem; }
+  .tally dd:has(#goal) { display: flex; flex-wrap: wrap; align-items: baseline; column-gap: 0.25rem; }
 }
 
 @media (max-height: 30rem) {

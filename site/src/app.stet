@@ -23,7 +23,7 @@ view Page() {
         title="Choose a meal"
         on.click={@is_choosing_meal = true}
       >
-        {play.sitting.outing.title()}<Icon name={icons.chevron_down}/>
+        <span class="name">{play.sitting.outing.title()}</span><Icon name={icons.chevron_down}/>
       </button>
       <button class="ghost end" on.click={@is_reading_help = true}>
         <Icon name={icons.book_open}/><span>"How to play"</span>

@@ -275,6 +275,10 @@ test "on a small phone, a meal with a long name keeps its number and its arrow" 
   button = css("#meals")
   expect tab.texts(button) == ["9. Out on the Town"] and not tab.overflows_horizontally(button)
   expect is_inside(tab.bounding_box(css("#meals svg")), tab.bounding_box(button))
+
+  // Only the end of the name is cut, and this is room for "9." and an ellipsis in any typeface.
+  name = tab.bounding_box(css("#meals .name"))
+  expect is_inside(name, tab.bounding_box(button)) and name.width >= 40.0
 }
 
 test "nothing in either bar is cut off, for any meal or a long graze, in any shape of window" {
