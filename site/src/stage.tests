@@ -13,6 +13,7 @@ const lit_green = "e4f7a1"
 const marked_gray = "4b5678"
 const scrap_brown = "c9a985"
 const word_gold = "ffe873"
+const figure_cream = "fff6c2"
 const wear_red = "b3402e"
 
 // With less motion nothing sways or bobs, so each thing is on the same pixels every time.
@@ -176,6 +177,38 @@ test "once the stones have struck, words turn gold and scraps sink to the pile" 
   tab.click("Feed PANTHER")
   wait(2.2s)
   expect pile_extent(tab) == [true, true]
+}
+
+// Whether there's a figure's ink on each side of a point, where its plus and its digit would be.
+fn has_figure(tab: BrowserTab, center: Point) -> List<Bool> {
+  [-1.0, 1.0].map(side => {
+    for across in 1..=14 {
+      for down in -3..=3 {
+        spot = center.plus(at(side * F64(across), 2.0 * F64(down)))
+        if color(tab, spot) == figure_cream { return true }
+      }
+    }
+
+    false
+  })
+}
+
+test "just after the stone strikes, a figure can be seen above each digested word" {
+  set_time_limit(2m)
+  (cat, up) = (at(764.0, 421.0), at(883.0, 421.0))
+  above = at(0.0, -34.0)
+  tab = open_game()
+  tab.set_frame_rate(10)
+  tab.click("Feed CATSUP")
+  wait(1s)
+  for word in [cat, up] { expect has_figure(tab, word.plus(above)) == [false, false] }
+
+  // The stone struck at 1.15 seconds, and the words have just sprung apart.
+  wait(450ms)
+  for word in [cat, up] {
+    expect color(tab, word.plus(at(0.0, -14.0))) == word_gold
+    expect has_figure(tab, word.plus(above)) == [true, true]
+  }
 }
 
 test "a phone fits the page, and a finger plays it" {
