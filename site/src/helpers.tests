@@ -12,8 +12,12 @@ pub fn open_game() -> BrowserTab {
 
 // Opens a game partway through, as if it had been saved on an earlier visit.
 pub fn open_saved(sitting: Sitting, records: Str = "\{}") -> BrowserTab {
+  open_stored(json.encode(sitting.bookmark()), records)
+}
+
+pub fn open_stored(bookmark: Str, records: Str) -> BrowserTab {
   tab = open_game()
-  tab.store(:local, "bookmark", json.encode(sitting.bookmark()))
+  tab.store(:local, "bookmark", bookmark)
   tab.store(:local, "records", records)
   tab.reload()
   wait(500ms)

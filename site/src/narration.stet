@@ -42,6 +42,13 @@ pub fn greeting(game: Game) -> Speech {
   }
 }
 
+pub fn apology(game: Game) -> Speech {
+  Speech {
+    headline: "I've forgotten my last few moves.",
+    detail: if game.phase() == :over { "" } else { "Let's go on from here." },
+  }
+}
+
 pub fn chewing(move: Move) -> Speech {
   Speech { headline: if move is :feed(_) { "Munch, munch…" } else { "Gulp!" }, detail: "" }
 }

@@ -11,6 +11,9 @@ import ./sound
 
 pub var sitting = progress.resumed()
 
+// Whether saved moves were dropped when the game was resumed, and it hasn't changed since.
+var has_forgotten = progress.is_cut_short(@sitting)
+
 // The move that the pointer or the focus is on.
 pub var considered: Move? = none
 
@@ -45,6 +48,8 @@ pub live speech: Speech = if @is_chewing and @sitting.moves.last() is some(move)
   narration.forecast(@sitting.game, move)
 } else if @hint is some(hint) {
   narration.advice(hint)
+} else if @has_forgotten {
+  narration.apology(@sitting.game)
 } else if @sitting.last_turn() is some(turn) {
   narration.report(turn)
 } else {
@@ -67,10 +72,16 @@ pub fn make_move(move: Move) {
   // If the move is refused, its forecast is left showing, and says why.
   @considered = move
   turn = @sitting.play(move) else return
-  @considered = none
-  @hint = none
+  clear_remarks()
   progress.save(@sitting)
   act_out(turn)
+}
+
+// Whatever was being said of a game goes when that game changes.
+fn clear_remarks() {
+  @considered = none
+  @hint = none
+  @has_forgotten = false
 }
 
 action act_out(turn: Turn) {
@@ -92,8 +103,7 @@ fn stop_acting() {
   act_out.stop()
   @acting = none
   @is_chewing = false
-  @considered = none
-  @hint = none
+  clear_remarks()
 }
 
 pub live can_hint = @sitting.outing is :meal(meal) and meal.stars(@shown) < 3
@@ -117,6 +127,7 @@ pub fn keep_up() {
   if saved.outing is not :graze(_) { return }
   stop_acting()
   @sitting = saved
+  @has_forgotten = progress.is_cut_short(saved)
 }
 
 pub fn new_graze() -> Outing { :graze(Random.below(1_000_000_000)) }

@@ -19,6 +19,9 @@ task catch_up {
 
 pub fn resumed() -> Sitting { Sitting.resume(@bookmark.value) }
 
+// Whether the rules refused a saved move, so that this resumed game stops before it.
+pub fn is_cut_short(sitting: Sitting) -> Bool { sitting.moves.size < @bookmark.value.moves.size }
+
 pub fn save(sitting: Sitting) {
   @bookmark.set(sitting.bookmark())
   @saved_records.change(it => it.note(sitting))

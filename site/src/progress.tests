@@ -1,0 +1,87 @@
+import json
+import test_tabs { BrowserTab, css, wait }
+import ./helpers { open_game, open_stored, play, speech_in, text_of }
+import ./rules/helpers as games { grazed, move_for }
+
+with test_tabs
+
+const apology = "I've forgotten my last few moves.|Let's go on from here."
+const some_records = `{"stars":{"snack":2,"town":3},"best_graze":270}`
+
+fn open_first_bites(moves: Str) -> BrowserTab {
+  open_stored(json.encode(Bookmark { moves: moves.words().map(move_for) }), some_records)
+}
+
+test "when a saved move is refused, the dinosaur says so and the records are kept" {
+  tab = open_first_bites("CATSUP CATSUP PARSNIP")
+  expect text_of(tab, "#nourishment") == "13" and speech_in(tab) == apology
+  expect tab.stored(:local, "records") == some_records
+  play(tab, "PARSNIP")
+  expect text_of(tab, ".bubble strong") == "PAR and NIP! That's 18 nourishment."
+  tab.click(css("#meals"))
+  expect text_of(tab, "#total-stars") == "5 of 36 stars"
+  expect text_of(tab, "#best-graze") == "Your best: 270"
+}
+
+test "a game that resumes whole says nothing of forgetting" {
+  (moves, headline) = each(
+    ("CATSUP PARSNIP", "PAR and NIP! That's 18 nourishment."),
+    ("", "I'm hungry! Pick a leaf."),
+  )
+
+  expect text_of(open_first_bites(moves), ".bubble strong") == headline
+}
+
+test "the apology replaces the greeting too, and doesn't offer to go on with a game that's over" {
+  expect speech_in(open_first_bites("T CATSUP")) == apology
+  expect speech_in(open_first_bites("CATSUP PARSNIP T PANTHER CATSUP"))
+    == "I've forgotten my last few moves."
+}
+
+test "the apology outlasts whatever leaves the game as it is, and forecasts and hints still show" {
+  tab = open_first_bites("CATSUP PARSNIP Q")
+  tab.hover("Swallow T")
+  expect text_of(tab, ".bubble strong") == "T would free PAN and HER from PANTHER."
+  tab.point_at("Feed PANTHER", 100.0, 30.0)
+  tab.pointer_down()
+  tab.pointer_up()
+  expect text_of(tab, ".bubble strong") == "I need a new stone first."
+  tab.click(css("#meals"))
+  tab.click("First Bites")
+  tab.hover(css("h1"))
+  expect speech_in(tab) == apology
+  tab.reload()
+  expect speech_in(tab) == apology
+  tab.click("Hint")
+  expect text_of(tab, ".bubble strong") == "Try the P stone."
+}
+
+test "undoing or starting over ends the apology" {
+  tab = open_first_bites("CATSUP CATSUP")
+  tab.click(each("Undo", "Start over"))
+  expect text_of(tab, ".bubble strong") == "I'm hungry! Pick a leaf."
+}
+
+test "a tab that follows a graze apologizes only while that graze is cut short" {
+  tab = open_game()
+  whole = grazed(1).bookmark()
+  tab.store(:local, "bookmark", json.encode(Bookmark { ..whole, moves: whole.moves + whole.moves }))
+  wait(500ms)
+  expect text_of(tab, "#meals") == "The Long Graze" and speech_in(tab) == apology
+  tab.store(:local, "bookmark", json.encode(grazed(2).bookmark()))
+  wait(500ms)
+  expect text_of(tab, ".bubble strong") == "LIME and TONE! That's 32 nourishment."
+}
+
+// The text is written out, as a player's browser has it.
+test "a game and records that an earlier version saved still open" {
+  tab = open_stored(
+    `{"outing":{"meal":"snack"},"moves":[{"feed":"Q0FUU1VQ"},{"feed":"UEFSU05JUA=="},{"swallow":84}]}`,
+    some_records,
+  )
+
+  expect text_of(tab, "#nourishment") == "31" and text_of(tab, ".stone") == "T stone, 2 grinds left"
+  tab.click(css("#meals"))
+  expect text_of(tab, "#total-stars") == "5 of 36 stars"
+  expect text_of(tab, "#best-graze") == "Your best: 270"
+}
