@@ -23,7 +23,7 @@
 .over { position: absolute; display: grid; grid-template: 100% / 100%; pointer-events: none; }
 .over > * { pointer-events: auto; }
 
-.target { width: 100%; height: 100%; min-height: 0; border-radius: 1.4em; background: none; cursor: pointer; -webkit-tap-highlight-color: transparent; }
+.target { width: 100%; height: 100%; min-height: 0; border-radius: 1.4em; background: none; cursor: pointer; touch-action: manipulation; -webkit-tap-highlight-color: transparent; }
 .target:hover, .target:active { background: none; }
 .target:focus-visible { outline: 3px solid #fff; box-shadow: 0 0 0 6px #17351f; outline-offset: 0; }
 .target[aria-disabled="true"] { cursor: not-allowed; opacity: 1; }

@@ -4,6 +4,7 @@ import ./help { Help }
 import ./keys
 import ./menu { Menu }
 import ./play
+import ./pointer
 import ./progress
 import ./rules/stomach { full_weight }
 import ./rules/words { spell }
@@ -14,18 +15,27 @@ view Page() {
   var is_choosing_meal = false
   var is_reading_help = false
 
-  <main class="game" on.keydown={keys.press(event)}>
+  <main class="game" on.keydown={keys.press(event)} on.pointerdown={pointer.press(event)}>
     <header class="bar">
       <h1>"The Stomach Stones"</h1>
       <button
         id="meals"
         aria-haspopup="dialog"
         title="Choose a meal"
-        on.click={@is_choosing_meal = true}
+        on.click={
+          play.drop_selection()
+          @is_choosing_meal = true
+        }
       >
         <span class="name">{play.sitting.outing.title()}</span><Icon name={icons.chevron_down}/>
       </button>
-      <button class="ghost end" on.click={@is_reading_help = true}>
+      <button
+        class="ghost end"
+        on.click={
+          play.drop_selection()
+          @is_reading_help = true
+        }
+      >
         <Icon name={icons.book_open}/><span>"How to play"</span>
       </button>
       <button

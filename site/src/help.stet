@@ -39,6 +39,9 @@ pub view Help(on.close) {
     <p>
       "A meal earns a star for eating every leaf, two for also leaving nothing waiting, and three for doing that with the most nourishment possible."
     </p>
+    <p>
+      "With a finger, tap a leaf or a stone once to hear what it would do, and tap it again to feed or swallow it."
+    </p>
     <p class="muted keys">
       <KeyCaps keys="1"/>
       " to "

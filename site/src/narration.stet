@@ -127,6 +127,14 @@ pub fn forecast(game: Game, move: Move) -> Speech {
   }
 }
 
+// What a finger's first tap gives.
+pub fn tap_forecast(game: Game, move: Move) -> Speech {
+  speech = forecast(game, move)
+  if not game.moves().has(move) { return speech }
+  verb = if move is :feed(_) { "feed" } else { "swallow" }
+  Speech { ..speech, detail: "{speech.detail} Tap again to {verb}." }
+}
+
 fn refusal(game: Game) -> Speech {
   if game.phase() == :choosing {
     Speech { headline: "I need a new stone first.", detail: "Pick one from the rock." }

@@ -17,15 +17,25 @@ var has_forgotten = progress.is_cut_short(@sitting)
 // The move that the pointer or the focus is on.
 pub var considered: Move? = none
 
+// The move that a finger last tapped, in the game as it stands. If it's allowed, it's selected.
+var tapped: Move? = none
+
 // The hint that was asked for since the last move.
 var hint: Hint? = none
 
 // The move that the picture lights up.
-pub live highlighted: Move? = if @considered is none and @hint is some(:play(move)) {
+pub live highlighted: Move? = if @considered is not none {
+  @considered
+} else if @tapped is some(move) {
+  if @sitting.game.moves().has(move) { move } else { none }
+} else if @hint is some(:play(move)) {
   move
 } else {
-  @considered
+  none
 }
+
+// The tapped move, unless the pointer or the focus has turned the dinosaur to another.
+live tap_showing: Move? = if @considered is none or @considered == @tapped { @tapped } else { none }
 
 // A move counts at once, and is then acted out. Nothing in the game depends on the acting.
 pub data Acting { turn: Turn, began: MonotonicTime }
@@ -44,6 +54,8 @@ pub live shown = if @is_chewing and @acting is some(acting) {
 
 pub live speech: Speech = if @is_chewing and @sitting.moves.last() is some(move) {
   narration.chewing(move)
+} else if @tap_showing is some(move) {
+  narration.tap_forecast(@sitting.game, move)
 } else if @considered is some(move) {
   narration.forecast(@sitting.game, move)
 } else if @hint is some(hint) {
@@ -66,6 +78,26 @@ pub fn stop_considering(move: Move) {
   if @considered == move { @considered = none }
 }
 
+// A tap gives its button the focus, which would bring a hidden selection back just in time to be
+// made. So what counts is what was showing when the finger came down.
+pub fn begin_tap() { @tapped = @tap_showing }
+
+// A first tap forecasts a move, and a second makes it.
+pub fn tap(move: Move) {
+  if @is_chewing { return }
+  if @tap_showing == move and @sitting.game.moves().has(move) {
+    make_move(move)
+  } else {
+    @considered = none
+    @tapped = move
+  }
+}
+
+pub fn drop_selection() {
+  @considered = none
+  @tapped = none
+}
+
 pub fn make_move(move: Move) {
   if @is_chewing { return }
 
@@ -79,7 +111,7 @@ pub fn make_move(move: Move) {
 
 // Whatever was being said of a game goes when that game changes.
 fn clear_remarks() {
-  @considered = none
+  drop_selection()
   @hint = none
   @has_forgotten = false
 }
@@ -109,7 +141,7 @@ fn stop_acting() {
 pub live can_hint = @sitting.outing is :meal(meal) and meal.stars(@shown) < 3
 
 pub fn ask_for_hint() {
-  @considered = none
+  drop_selection()
   @hint = @sitting.hint()
 }
 
@@ -150,6 +182,7 @@ pub fn choose(outing: Outing) {
 action leave_for(outing: Outing) {
   skip if running
 
+  drop_selection()
   if @sitting.outing is :graze(_)
       and not @sitting.moves.is_empty()
       and @sitting.game.phase() != :over {

@@ -6,6 +6,7 @@ import ./menu { Outcome }
 import ./scene/backdrop { sky_for }
 import ./narration { words_freed }
 import ./play
+import ./pointer
 import ./rules/game { Move }
 import ./rules/words { spell }
 import ./scene/geometry { Box }
@@ -65,6 +66,7 @@ pub view Stage() {
       role="img"
       aria-label="A long-necked dinosaur, with a window into its stomach"
       on.mount={await animate(element)}
+      on.click={play.drop_selection()}
     ></canvas>
     <Over box={@fit.bubble(@is_over)}>
       <div class="bubble" role="status">
@@ -98,7 +100,7 @@ view Target(move: Move, label: Str) {
     class="plain target"
     aria-label={label}
     aria-disabled={not play.shown.moves().has(move)}
-    on.click={play.make_move(move)}
+    on.click={pointer.click(event, move)}
     on.pointermove={play.consider(move)}
     on.pointerleave={play.stop_considering(move)}
     on.focus={play.consider(move)}

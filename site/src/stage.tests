@@ -1,6 +1,6 @@
 // These read the canvas back, since the markup could be right while the picture is wrong.
-import test_tabs { BoundingBox, BrowserTab, css, open_blank_tab, wait }
-import ./helpers { open_game, open_saved, play }
+import test_tabs { BoundingBox, BrowserTab, css, wait }
+import ./helpers { open_game, open_phone, open_saved, play }
 import ./rules/helpers as games { grazed, played_on, sitting_after }
 import ./rules/meals { Meal }
 import ./scene/geometry { Point, at }
@@ -10,6 +10,7 @@ with test_tabs
 
 const leaf_green = "bfe676"
 const lit_green = "e4f7a1"
+const lit_halo = "fffbe0"
 const marked_gray = "4b5678"
 const scrap_brown = "c9a985"
 const word_gold = "ffe873"
@@ -153,6 +154,22 @@ test "a hint lights up its leaf" {
   expect color(tab, at(191.0, 194.0)) == lit_green and color(tab, at(219.0, 276.0)) == leaf_green
 }
 
+test "a first tap lights up its leaf or its stone, but not a leaf that has to wait" {
+  tab = open_still_game()
+  tab.tap("Feed CATSUP")
+  wait(1s)
+  expect color(tab, at(191.0, 194.0)) == lit_green and color(tab, at(219.0, 276.0)) == leaf_green
+
+  play(tab, "CATSUP PARSNIP")
+  halo = middle_of(tab, "Swallow T").plus(at(-47.0, -18.0))
+  tab.tap("Swallow T")
+  wait(1s)
+  expect color(tab, halo) == lit_halo
+  tab.tap("Feed PANTHER")
+  wait(1s)
+  expect color(tab, halo) != lit_halo and color(tab, at(191.0, 358.0)) == leaf_green
+}
+
 // Whether a piece lies in the middle of the pile, and whether it reaches as far as seven letters
 // would.
 fn pile_extent(tab: BrowserTab) -> List<Bool> {
@@ -212,12 +229,7 @@ test "just after the stone strikes, a figure can be seen above each digested wor
 }
 
 test "a phone fits the page, and a finger plays it" {
-  tab = open_blank_tab()
-  tab.add_touch_screen()
-  tab.resize(360, 640)
-  tab.visit("/")
-  tab.set_frame_rate(2)
-  wait(1s)
+  tab = open_phone()
 
   // The first leaf is centered on (154, 89) of the tall stage, and its button lies over it.
   expect color(tab, at(154.0, 111.0)) == leaf_green
@@ -225,6 +237,7 @@ test "a phone fits the page, and a finger plays it" {
   middle = button.y + button.height / 2.0 - canvas.y
   expect (middle - 89.0 * canvas.height / 1000.0).abs() < 2.0
 
+  tab.tap("Feed CATSUP")
   tab.tap("Feed CATSUP")
   wait(1.5s)
   expect tab.is_visible("CAT and UP! That's 13 nourishment.")

@@ -19,7 +19,7 @@ pub data Frame {
   game: read Game,
   // The turn that's playing out, if there is one.
   showing: Showing?,
-  // The move that the pointer, the focus or a hint is on.
+  // The move that the pointer, the focus, a first tap or a hint is on.
   considered: Move?,
   // Seconds, which drive whatever moves by itself.
   time: F64,

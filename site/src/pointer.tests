@@ -1,0 +1,161 @@
+import json
+import test_tabs { BrowserTab, css, wait }
+import ./helpers { open_phone, play, speech_in, text_of }
+import ./rules/helpers as games { grazed }
+
+with test_tabs
+
+const catsup_selected =
+  "CATSUP would give me CAT and UP, for 13.|It would leave no scraps. Tap again to feed."
+
+// Taps each of these in turn, and lets any move play out.
+fn tap_all(tab: BrowserTab, labels: [Str]) {
+  for label in labels {
+    tab.tap(label)
+    wait(1.5s)
+  }
+}
+
+fn asks_for_tap(tab: BrowserTab) -> Bool { speech_in(tab).contains("Tap again") }
+
+test "a first tap forecasts a move, a tap on another selects that, and a second tap makes it" {
+  tab = open_phone()
+  tab.tap("Feed CATSUP")
+  wait(5s)
+  expect text_of(tab, "#nourishment") == "0" and speech_in(tab) == catsup_selected
+  tap_all(tab, ["Feed PANTHER"])
+  expect speech_in(tab)
+    == "None of my stones would crack PANTHER.|PANTHER would sit heavily. Tap again to feed."
+  tap_all(tab, ["Feed CATSUP"])
+  expect tab.count(css(".target")) == 3 and speech_in(tab) == catsup_selected
+  tap_all(tab, ["Feed CATSUP"])
+  expect text_of(tab, "#nourishment") == "13"
+  expect speech_in(tab) == "CAT and UP! That's 13 nourishment.|Pick another leaf."
+}
+
+test "a leaf that has to wait only says why, and a hint drops a selected stone" {
+  tab = open_phone()
+  play(tab, "CATSUP PARSNIP")
+  for _ in 0..2 {
+    tap_all(tab, ["Feed PANTHER"])
+    expect speech_in(tab) == "I need a new stone first.|Pick one from the rock."
+  }
+
+  tap_all(tab, ["Swallow T", "Hint"])
+  expect text_of(tab, ".bubble strong") == "Try the P stone."
+  tap_all(tab, ["Swallow T"])
+  expect text_of(tab, ".stone") == ""
+  expect text_of(tab, ".bubble span")
+    == "The gray letters show where words would break. Tap again to swallow."
+  tap_all(tab, ["Swallow T"])
+  expect text_of(tab, ".stone") == "T stone, 2 grinds left"
+}
+
+test "a move that a hint has lit needs two taps too" {
+  tab = open_phone()
+  tap_all(tab, ["Hint", "Feed CATSUP"])
+  expect speech_in(tab) == catsup_selected
+}
+
+test "on a touch screen a click still moves at once, and undo drops the selection" {
+  tab = open_phone()
+  play(tab, "CATSUP")
+  expect text_of(tab, "#nourishment") == "13"
+  tap_all(tab, ["Feed PARSNIP", "Undo", "Feed PARSNIP"])
+  expect text_of(tab, "#nourishment") == "0" and tab.count(css(".target")) == 3
+}
+
+test "after a tap, the mouse and the keys move at once, and their move drops the selection" {
+  tab = open_phone()
+  tab.tap("Feed PANTHER")
+  match each("click", "1", "enter", "space") {
+    "click" => tab.click("Feed CATSUP")
+    key => tab.press_in("Feed CATSUP", key)
+  }
+
+  wait(1.5s)
+  expect text_of(tab, "#nourishment") == "13" and not asks_for_tap(tab)
+  tap_all(tab, ["Feed PANTHER"])
+  expect text_of(tab, "#weight") == "0 / 12" and asks_for_tap(tab)
+}
+
+test "a tap while the dinosaur chews selects nothing" {
+  tab = open_phone()
+  tab.tap("Feed CATSUP")
+  tab.tap("Feed CATSUP")
+  tap_all(tab, ["Feed PARSNIP"])
+  expect text_of(tab, ".bubble strong") == "CAT and UP! That's 13 nourishment."
+  tap_all(tab, ["Feed PARSNIP"])
+  expect text_of(tab, "#nourishment") == "13" and asks_for_tap(tab)
+}
+
+type Distraction = bare_scene | start_over | meals | help | reload
+
+test "the selection is dropped by the bare scene, starting over, a dialog or a reload" {
+  set_time_limit(2m)
+  tab = open_phone()
+  play(tab, "PANTHER")
+  tab.tap("Feed CATSUP")
+  expect asks_for_tap(tab)
+  match each(Distraction.all) {
+    :bare_scene => tab.tap(css("canvas"))
+    :start_over => tab.tap("Start over")
+    :meals => tap_all(tab, [css("#meals"), "Close"])
+    :help => tap_all(tab, ["How to play", "Close"])
+    :reload => tab.reload()
+  }
+
+  wait(1s)
+  expect not speech_in(tab).contains("CATSUP")
+  tap_all(tab, ["Feed CATSUP"])
+  expect text_of(tab, "#nourishment") == "0" and asks_for_tap(tab)
+}
+
+test "in a graze, it's dropped by another tab's move, and by being asked whether to end it" {
+  tab = open_phone()
+  tab.store(:local, "bookmark", json.encode(grazed(1).bookmark()))
+  wait(1s)
+  tab.tap("Feed GARLAND")
+  expect asks_for_tap(tab)
+  if each(true, false) {
+    tab.store(:local, "bookmark", json.encode(grazed(2).bookmark()))
+  } else {
+    tap_all(tab, ["Start over", "Keep grazing"])
+  }
+
+  wait(1s)
+  expect not asks_for_tap(tab)
+  tap_all(tab, ["Feed GARLAND"])
+  expect tab.is_visible("Feed GARLAND") and asks_for_tap(tab)
+}
+
+test "a selected move isn't made while the mouse or the focus has another's forecast showing" {
+  tab = open_phone()
+  tab.tap("Feed CATSUP")
+  if each(true, false) { tab.hover("Feed PARSNIP") } else { tab.focus("Feed PARSNIP") }
+  expect speech_in(tab) == "PARSNIP would give me PAR and NIP, for 18.|It would leave no scraps."
+  tap_all(tab, ["Feed CATSUP"])
+  expect text_of(tab, "#nourishment") == "0" and speech_in(tab) == catsup_selected
+  tap_all(tab, ["Feed CATSUP"])
+  expect text_of(tab, "#nourishment") == "13"
+}
+
+test "the selection outlasts a mouse that passes by, a swipe and the sound's switch" {
+  tab = open_phone()
+  tab.tap("Feed CATSUP")
+  tab.hover("Feed PARSNIP")
+  tab.hover(css("h1"))
+  tab.finger_down("Feed PANTHER", 20.0, 10.0)
+  tab.finger_move("Feed PANTHER", 20.0, 200.0)
+  tab.finger_up()
+  tap_all(tab, ["Sound"])
+  expect speech_in(tab) == catsup_selected
+  tap_all(tab, ["Feed CATSUP"])
+  expect text_of(tab, "#nourishment") == "13"
+}
+
+test "How to play explains the two taps" {
+  tab = open_phone()
+  tab.tap("How to play")
+  expect tab.has_text(css("dialog"), "once to hear what it would do, and tap it again to feed")
+}
