@@ -99,7 +99,9 @@ view MealOutcome(meal: Meal, game: Game) {
       </button>
     }
     <button class.primary={@stars >= 2} autofocus={@stars >= 2} on.click={play.go_on_from(meal)}>
-      <span>if meal.next() is none { "Go grazing" } else { "Next meal" }</span>
+      <span>
+        if meal.next() is none { "Go grazing" } else { "Next meal" }
+      </span>
     </button>
   </div>
 }
@@ -120,6 +122,8 @@ view GrazeOutcome(game: Game) {
     }
   </p>
   <div class="choices">
-    <button class="primary" autofocus on.click={play.start_over()}><span>"Graze again"</span></button>
+    <button class="primary" autofocus on.click={play.start_over()}>
+      <span>"Graze again"</span>
+    </button>
   </div>
 }

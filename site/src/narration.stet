@@ -129,6 +129,11 @@ pub fn forecast(game: Game, move: Move) -> Speech {
 
 // What a finger's first tap gives.
 pub fn tap_forecast(game: Game, move: Move) -> Speech {
+  // It's what pointing gives, and asks for another tap only if the move is allowed.
+  spec pointed = forecast(game, move)
+  claim result.headline == pointed.headline and result.detail.starts_with(pointed.detail)
+  claim (result == pointed) == not game.allows(move)
+
   speech = forecast(game, move)
   if not game.moves().has(move) { return speech }
   verb = if move is :feed(_) { "feed" } else { "swallow" }

@@ -1,5 +1,6 @@
 // The game that's being played, and everything that changes it.
 import widgets/dialog
+import ./attention { Attention }
 import ./narration { Speech }
 import ./rules/game { Move, Turn }
 import ./progress
@@ -14,28 +15,21 @@ pub var sitting = progress.resumed()
 // Whether saved moves were dropped when the game was resumed, and it hasn't changed since.
 var has_forgotten = progress.is_cut_short(@sitting)
 
-// The move that the pointer or the focus is on.
-pub var considered: Move? = none
-
-// The move that a finger last tapped, in the game as it stands. If it's allowed, it's selected.
-var tapped: Move? = none
+var attention = Attention {}
 
 // The hint that was asked for since the last move.
 var hint: Hint? = none
 
 // The move that the picture lights up.
-pub live highlighted: Move? = if @considered is not none {
-  @considered
-} else if @tapped is some(move) {
+pub live highlighted: Move? = if @attention.considered is some(move) {
+  move
+} else if @attention.tapped is some(move) {
   if @sitting.game.moves().has(move) { move } else { none }
 } else if @hint is some(:play(move)) {
   move
 } else {
   none
 }
-
-// The tapped move, unless the pointer or the focus has turned the dinosaur to another.
-live tap_showing: Move? = if @considered is none or @considered == @tapped { @tapped } else { none }
 
 // A move counts at once, and is then acted out. Nothing in the game depends on the acting.
 pub data Acting { turn: Turn, began: MonotonicTime }
@@ -54,10 +48,8 @@ pub live shown = if @is_chewing and @acting is some(acting) {
 
 pub live speech: Speech = if @is_chewing and @sitting.moves.last() is some(move) {
   narration.chewing(move)
-} else if @tap_showing is some(move) {
-  narration.tap_forecast(@sitting.game, move)
-} else if @considered is some(move) {
-  narration.forecast(@sitting.game, move)
+} else if @attention.forecast(@sitting.game) is some(forecast) {
+  forecast
 } else if @hint is some(hint) {
   narration.advice(hint)
 } else if @has_forgotten {
@@ -71,38 +63,28 @@ pub live speech: Speech = if @is_chewing and @sitting.moves.last() is some(move)
 pub fn prefers_stillness() -> Bool { Window.matches_media("(prefers-reduced-motion: reduce)") }
 
 pub fn consider(move: Move) {
-  if not @is_chewing and @considered != move { @considered = move }
+  if not @is_chewing and @attention.considered != move { @attention.considered = move }
 }
 
 pub fn stop_considering(move: Move) {
-  if @considered == move { @considered = none }
+  if @attention.considered == move { @attention.considered = none }
 }
 
-// A tap gives its button the focus, which would bring a hidden selection back just in time to be
-// made. So what counts is what was showing when the finger came down.
-pub fn begin_tap() { @tapped = @tap_showing }
+pub fn begin_tap() { @attention.begin_tap() }
 
 // A first tap forecasts a move, and a second makes it.
 pub fn tap(move: Move) {
-  if @is_chewing { return }
-  if @tap_showing == move and @sitting.game.moves().has(move) {
-    make_move(move)
-  } else {
-    @considered = none
-    @tapped = move
-  }
+  if not @is_chewing and @attention.tap(@sitting.game, move) { make_move(move) }
 }
 
-pub fn drop_selection() {
-  @considered = none
-  @tapped = none
-}
+// A tapped button may keep the focus, so the move that's being considered is dropped too.
+pub fn drop_selection() { @attention = Attention {} }
 
 pub fn make_move(move: Move) {
   if @is_chewing { return }
 
   // If the move is refused, its forecast is left showing, and says why.
-  @considered = move
+  @attention.considered = move
   turn = @sitting.play(move) else return
   clear_remarks()
   progress.save(@sitting)

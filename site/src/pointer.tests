@@ -1,7 +1,9 @@
 import json
+import random
 import test_tabs { BrowserTab, css, wait }
 import ./helpers { open_phone, play, speech_in, text_of }
-import ./rules/helpers as games { grazed }
+import ./rules/helpers as games { grazed, move_for }
+import ./rules/sitting { Bookmark }
 
 with test_tabs
 
@@ -152,6 +154,49 @@ test "the selection outlasts a mouse that passes by, a swipe and the sound's swi
   expect speech_in(tab) == catsup_selected
   tap_all(tab, ["Feed CATSUP"])
   expect text_of(tab, "#nourishment") == "13"
+}
+
+// The moves that have been saved, which they are as soon as they're made.
+fn saved_moves(tab: BrowserTab) -> List<Move> {
+  json.decode<Bookmark>(tab.stored(:local, "bookmark") else return []).moves
+}
+
+test "whatever else is done, a tap makes a move just if its forecast was asking for one" {
+  set_time_limit(5m)
+  var rng = random.new(each(0..4)), made = 0
+  tab = open_phone()
+  tab.tap(css("#meals"))
+  tab.tap("Out on the Town")
+  for _ in 0..60 {
+    wait(500ms)
+    if tab.count(css(".outcome")) > 0 { tab.tap("Start over") }
+
+    // Keeping to the first two leaves or stones makes second taps common.
+    open = tab.count(css(".target[aria-disabled=false]"))
+    place = 1 + rng.below(min(open, 2))
+    label = tab.name_of(css(".over:nth-child({place} of :has([aria-disabled=false])) .target"))
+    match rng.below(12) {
+      0 => tab.hover(label)
+      1 => tab.focus(label)
+      2 => tab.hover(css("h1"))
+      3 => tab.press("ctrl+z")
+      4 => tab.press("?")
+      else => {
+        name = label.cut(' ').1 else panic("a label has no name")
+        (before, headline) = (saved_moves(tab), text_of(tab, ".bubble strong"))
+        was_asking = asks_for_tap(tab)
+          and (headline.starts_with("{name} would ") or headline.ends_with(" crack {name}."))
+        tab.tap(label)
+        expect saved_moves(tab) == before + (if was_asking { [move_for(name)] } else { [] })
+        if was_asking {
+          made += 1
+          wait(1s)
+        }
+      }
+    }
+  }
+
+  expect made > 0
 }
 
 test "How to play explains the two taps" {

@@ -66,7 +66,7 @@ pub view Stage() {
       role="img"
       aria-label="A long-necked dinosaur, with a window into its stomach"
       on.mount={await animate(element)}
-      on.click={play.drop_selection()}
+      on.pointerup={play.drop_selection()}
     ></canvas>
     <Over box={@fit.bubble(@is_over)}>
       <div class="bubble" role="status">
