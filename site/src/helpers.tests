@@ -21,12 +21,12 @@ pub fn open_phone() -> BrowserTab {
 }
 
 // Opens a game partway through, as if it had been saved on an earlier visit.
-pub fn open_saved(sitting: Sitting, records: Str = "\{}") -> BrowserTab {
-  open_stored(json.encode(sitting.bookmark()), records)
+pub fn open_saved(sitting: Sitting, records: Str = "\{}", has_touch: Bool = false) -> BrowserTab {
+  open_stored(json.encode(sitting.bookmark()), records, has_touch: has_touch)
 }
 
-pub fn open_stored(bookmark: Str, records: Str) -> BrowserTab {
-  tab = open_game()
+pub fn open_stored(bookmark: Str, records: Str, has_touch: Bool = false) -> BrowserTab {
+  tab = if has_touch { open_phone() } else { open_game() }
   tab.store(:local, "bookmark", bookmark)
   tab.store(:local, "records", records)
   tab.reload()

@@ -285,8 +285,11 @@ fn expect_card_fits(tab: BrowserTab, width: Int, height: Int) {
 }
 
 test "on a small phone, the result can be read and is clear of the bars and the bubble" {
+  set_time_limit(2m)
   (width, height) = each((320, 480), (360, 640), (740, 360))
-  tab = open_game()
+
+  // With a touch screen the bars are taller and their text is larger.
+  tab = if each(false, true) { open_phone() } else { open_game() }
   play(tab, "CATSUP PARSNIP T PANTHER")
   expect_card_fits(tab, width, height)
 }
@@ -310,13 +313,14 @@ test "every kind of result fits every shape of window" {
       grazed(1000),
     ),
     records: `{"best_graze": 9000}`,
+    has_touch: each(false, true),
   )
 
   for (width, height) in windows { expect_card_fits(tab, width, height) }
 }
 
 test "on a small phone, a meal with a long name keeps its number and its arrow" {
-  tab = open_saved(sitting_after(:town, ""))
+  tab = open_saved(sitting_after(:town, ""), has_touch: each(false, true))
   tab.resize(320, 480)
   button = css("#meals")
   expect tab.texts(button) == ["9. Out on the Town"] and not tab.overflows_horizontally(button)
@@ -332,6 +336,7 @@ test "nothing in either bar is cut off, for any meal or a long graze, in any sha
   tab = open_saved(
     each(Meal.all.map(meal => played_on(:meal(meal), 1000)) + [grazed(1000)]),
     records: `{"best_graze": 9000}`,
+    has_touch: each(false, true),
   )
 
   for (width, height) in windows {
