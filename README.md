@@ -41,7 +41,7 @@ The browser keeps your stars, your best graze and the game in progress. If two t
 
 ## What's proved
 
-These hold for every input, in calls that return. That no call panics is only tested. The claims are in site/src/rules, apart from those about drawing and sound.
+These hold for every input, in calls that return. That no call panics is only tested. The claims are in site/src/rules, apart from those about forecasts, taps, drawing and sound.
 
 - **Grinding removes exactly the letters that match a stone, and keeps the others in order.** Each piece is a run of neighboring letters, and a word breaks nowhere else.
 - **The word that's fed is the word that's ground.** Its own leaf goes, the next bud takes that place, and the other leaves stay. A letter that matches no stone is never lost or doubled.
@@ -53,6 +53,8 @@ These hold for every input, in calls that return. That no call panics is only te
 - **The moves are just those that the rules allow:** an offered stone, or if there's none, any leaf while fewer than 12 letters wait. A refused move changes nothing. A game is over exactly when there's no move, and that happens with words left only if the dinosaur is full.
 - **Undo gives back the game as it was before the last move,** and does nothing in a graze. Replaying a game's saved moves gives back that same game, and replaying any others stops at the first that isn't allowed. Writing those moves to the browser and reading them back is only tested.
 - **A finished meal earns its stars as described above,** measured against the best score in its row of meals.stet. That those scores are the best possible is only tested. Noting a result raises just that meal's stars or the best graze, and never lowers either. Looking a meal's stars up again is only tested.
+- **A forecast says "It would leave no scraps." only if nothing would be waiting,** and says it of every leaf for which that's so. Its other sentences, and their counts of letters, are only tested.
+- **A tap counts as a second one only if that move's forecast is the one being given,** and the move is allowed. Any other tap gives the move's forecast, and adds to it only if the move is allowed. Telling a finger from a mouse, ignoring taps while the dinosaur chews, dropping the selection when the game changes, and putting the forecast in the bubble are only tested.
 - The functions that draw a leaf, a piece and a stone write the letters that they're given, and the figure over a digested word is what it scores. That they're given the right ones, and that those can be seen, is only tested.
 - The function that every note goes through starts no tone while the sound is off. This and the last rest on Stet's experimental model of a page.
 
@@ -67,10 +69,11 @@ A meal starts with one to three stones, and no more than it has room for. Saved 
 - **The meals and the graze.** Each meal starts with built-in words and the stones in its row, and has no word or stone twice. A graze deals each of the 174 words once, and one recorded graze has to replay to the same score. In random games, no stone is ever held twice.
 - **Best scores and hints.** A plain search of every way to eat each meal finds exactly its best score. Following the hints earns three stars, and after random moves a hint undoes no more than it has to.
 - Which stones are preferred among those that clear as many waiting letters, by a few examples.
-- **The page:** saving, two tabs, the menus, the keys, what the dinosaur says, and the layout on a phone. Page tests read back the figures and lists, and compare them with the rules' when a move is interrupted by undo, a hint, a reload or starting over.
-- **The picture,** by pixels of the leaves, stones and pieces. Their letters are read back only where they're C, D, I, O, T or U.
+- **The page:** saving, two tabs, the menus, the keys, taps, and what the dinosaur says, including that it has forgotten moves. Page tests read back the figures and lists, and compare them with the rules' when a move is interrupted by undo, a hint, a reload or starting over.
+- **Small screens.** In thirteen windows from 320 pixels wide, with and without a touch screen, the result card is clear of the bars and the bubble, and has no text under 12 pixels. Nothing in a bar is cut off but the end of a meal's name. Text is measured by the height of its lines, and touch is only tried in Chromium's emulation.
+- **The picture,** by pixels of the leaves, stones and pieces, and of the figures over CAT and UP. Letters are read back only where they're C, D, I, O, T or U.
 
-Nothing checks that the figure over a digested word can be seen, the dinosaur's poses or the scenery. No test compares the word list with a dictionary. Tests play the sounds, but don't listen to them.
+Nothing checks the dinosaur's poses or the scenery. No test compares the word list with a dictionary. Tests play the sounds, but don't listen to them.
 
 ## The code
 
@@ -81,6 +84,8 @@ Nothing checks that the figure over a digested word can be seen, the dinosaur's 
 | play.stet, progress.stet | The page's state, and what's saved. |
 | stage.stet | The canvas, and the real buttons that lie over it. |
 | app.stet, menu.stet, help.stet | The bars and dialogs. |
-| narration.stet, sound.stet, keys.stet | Speech, sound and the keyboard. |
+| narration.stet, sound.stet | Speech and sound. |
+| keys.stet, pointer.stet | The keyboard, the mouse and fingers. |
+| attention.stet | Which move is pointed at or selected, and when a tap makes it. |
 
 The page uses Stet's look, icons, dialogs and shortcuts. It leaves out tooltips and toasts, since the speech bubble does their job in one fixed place. It leaves out extra/undo, since there's no redo and the list of moves is needed anyway, for saving and hints.
