@@ -11,10 +11,10 @@ It's written in Stet, whose pages are experimental. It has only been tried in Ch
 
 ## Playing
 
-Click a leaf to feed the dinosaur its word, or point at it first to hear what would happen. When a stone wears away, choose its replacement from the rock. With a finger, tap once to hear what would happen, and again to do it. From the keyboard, 1 to 6 feed the leaves, a stone's letter swallows it, Ctrl+Z or ⌘Z undoes, and ? gives a hint.
+Click a leaf to feed the dinosaur its word, or point at it first to hear what would happen. When a stone wears away, choose its replacement from the rock. Where there are coughs, click a stone in the stomach to cough it up. With a finger, tap once to hear what would happen, and again to do it. From the keyboard, 1 to 6 feed the leaves, a stone's letter swallows it, 7 to 9 cough up the held stones from left to right, Ctrl+Z or ⌘Z undoes, and ? gives a hint.
 
-- **Twelve meals** are puzzles, with undo and hints. Eating every leaf earns a star, also leaving nothing waiting earns two, and doing that with the most nourishment possible earns three.
-- **The Long Graze** deals all 174 words in a random order, with no undo, until the dinosaur is too full.
+- **Fifteen meals** are puzzles, with undo and hints. The last three have coughs. Eating every leaf earns a star, also leaving nothing waiting earns two, and doing that with the most nourishment possible earns three.
+- **The Long Graze** deals all 174 words in a random order, with coughs and no undo, until the dinosaur is too full.
 
 The browser keeps your stars, your best graze and the game in progress. If two tabs are playing meals, the one that moved last is resumed. A move in a graze brings every tab to that graze, so that none can save over it.
 
@@ -26,15 +26,27 @@ The browser keeps your stars, your best graze and the game in progress. If two t
 - A stone wears by one dot in each turn that it crushes anything, however many letters that is. A new stone grinds what's waiting as soon as it's swallowed.
 - A split is useful if it gets more nourishment out of a word or a piece than the stones already held would. Cracking a letter off the end counts, so P is offered for the I in IP, but merely crushing a scrap doesn't.
 - Up to three stones are offered, and those that clear the most waiting letters are preferred. One has to be taken before the next leaf, even if each would spoil more than it frees. If no stone would be useful, the place stays empty until one would.
-- With 12 or more letters waiting the dinosaur won't eat. It's offered stones for what's waiting, and a stone for a leaf only if that would crush enough to let it eat again. It can't swap a stone, so if it holds all that it has room for, it's offered none. A game ends when there's no move left.
+- With 12 or more letters waiting the dinosaur won't eat. It's offered stones for what's waiting, and a stone for a leaf only if that would crush enough to let it eat again. If it holds all that it has room for, it's offered none unless it coughs one up. A game ends when there's no move left.
 - A forecast says "It would leave no scraps." only when nothing would be waiting. If only older scraps would be, it counts their letters, and says whether the dinosaur would be full.
 - Records must outlast an update, but a game in progress needn't. It's saved as its moves, and resumes from before the first that the rules refuse. The dinosaur then says "I've forgotten my last few moves." in place of its report or greeting, until the game next changes. It adds "Let's go on from here." unless the game is over. Forecasts and hints still show.
+
+### Coughs
+
+**A cough takes away just the chosen stone, and always puts a useful stone on offer. Coughs in hand stay between 0 and 3, rise only for digested words of five or more letters, and fall only by one for each stone coughed up.**
+
+- A graze starts with one cough, Tea Time and Castaway with one, and Down on the Farm with none. The first twelve meals never have or show any, and their held stones can't be picked.
+- Each digested word of five or more letters earns a cough, whether a leaf or a new stone freed it. Any over three are lost, and unspent ones score nothing.
+- Coughing up a held stone is a move, and spends a cough. Nothing is ground or worn, and stones are then offered by the usual rules, perhaps with the same letter among them.
+- It's allowed, full or not, just when no stone is on offer, a cough is in hand, and some stone would then be offered. Otherwise the dinosaur gives the first of those reasons that applies.
+- A game isn't over while a cough is allowed, even if the tree is bare, so a meal earns no star until then. An older saved graze has the coughs that its moves would have earned, and a finished one may go on.
+- A report gives the count when it has risen. When coughing is the only move left, the report asks for a stone, and those that can go stand out.
+- The coughs in hand are always on show in a game that has them. The bubble never covers a held stone, in any game.
 
 ### With a finger
 
 **A finger never makes a move whose forecast wasn't showing for the game as it then stood.**
 
-- A first tap on a leaf or an offered stone selects it, even if a hint has lit it. It lights up and gives its forecast, followed by "Tap again to feed." or "Tap again to swallow." That stays with no time limit.
+- A first tap on a leaf, an offered stone or a held one selects it, even if a hint has lit it. It lights up and gives its forecast, followed by "Tap again to feed.", "Tap again to swallow." or "Tap again to cough." That stays with no time limit.
 - A tap on the selected move makes it, and a tap on another selects that one instead. A move that isn't allowed only says why, however often it's tapped. A tap while the dinosaur chews selects nothing.
 - The selection is dropped by a tap on the bare scene, any move, undo, a hint, starting over, opening a dialog, a reload, or following another tab's graze.
 - A mouse, a pen and the keyboard move at once, even on a device with a touch screen. While one of them points at another move, that move's forecast shows, so a tap on the selected one only selects it again.
