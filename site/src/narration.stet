@@ -91,6 +91,10 @@ pub fn report(turn: Turn) -> Speech {
     sentences.push("My {listed(worn)} {if worn.size == 1 { "stone" } else { "stones" }} wore away.")
   }
 
+  if turn.before.coughs is some(had) and turn.after.coughs is some(has) and has > had {
+    sentences.push("I have {has.with_noun("cough", "coughs")} now.")
+  }
+
   sentences.push(prompt(turn.after))
   Speech { headline, detail: sentences.join(" ") }
 }

@@ -1,5 +1,5 @@
 import random
-import ./rules/helpers { history_of, played }
+import ./rules/helpers { history_of, outing_after, played }
 import ./rules/meals { Meal, start_graze }
 import ./rules/words { word }
 
@@ -23,6 +23,20 @@ test "a report gives the words, the scraps, the wear and what to do next" {
     == "My new T stone is ready. / Pick another leaf."
   expect report_of(:garden, "CHICKPEA", :feed(word("PUMPKIN")))
     == "Oof. I can't digest any of that. / PUMPKI sits heavily. My N stone wore away. Pick a new stone from the rock."
+}
+
+fn graze_report(seed: Int, moves: Str) -> Text {
+  said(report(outing_after(:graze(seed), moves).last_turn() else panic("no move was made")))
+}
+
+test "a report counts the coughs before its last sentence, but only when they've risen" {
+  expect graze_report(1, "CARBON F PUMPKIN JELLYFISH")
+    == "JELLY and I! That's 26 nourishment. / H sits heavily. I have 2 coughs now. Pick another leaf."
+  expect graze_report(1, "CARBON F PUMPKIN JELLYFISH SPARROW")
+    .ends_with(" I have 3 coughs now. Pick a new stone from the rock.")
+  at_three = graze_report(1, "CARBON F PUMPKIN JELLYFISH SPARROW R AIRPLANE")
+  expect at_three.contains("PLANE") and not at_three.contains("cough")
+  expect not report_of(:sky, "", :feed(word("SNOWFLAKE"))).contains("cough")
 }
 
 test "a word's forecast says what would be digested, and what would wait" {

@@ -1,5 +1,6 @@
 // One meal from start to finish: the words on the tree, the stomach, and the stones on offer.
 import json { Json }
+import ./coughs { Coughs, after_digesting }
 import ./grinding { Piece, only_stretch, yield_of }
 import ./offers { is_useful }
 import ./stomach { Churn, Stomach, Stone, swallowing_does_no_harm }
@@ -14,8 +15,13 @@ pub type Room = Int where 1 <= it <= 3
 // on the tree is still there for that word after it has ground what was waiting.
 pub type Hardness = Int where 2 <= it <= 3
 
-pub data Setup { words: List<Word>, stones: List<Stone>, room: Room, hardness: Hardness }
-  where stones.size <= room
+pub data Setup {
+  words: List<Word>,
+  stones: List<Stone>,
+  room: Room,
+  hardness: Hardness,
+  coughs: Coughs? = none,
+} where stones.size <= room
 
 pub type Move = feed(Word) | swallow(u8)
 Move is Json
@@ -31,6 +37,8 @@ pub type Game {
   pub readonly offers: List<u8>,
   pub readonly room: Room,
   pub readonly hardness: Hardness,
+  // This is none in a game that's played without coughs.
+  pub readonly coughs: Coughs?,
 }
   // Every stone on offer can usefully split at least one uneaten word or waiting piece.
   claim every stone in @offers {
@@ -62,6 +70,7 @@ fn offers_for(leaves: [Word?], stomach: Stomach, room: Room) -> List<u8> {
 pub fn Game.new(setup: Setup) -> Game {
   claim result.stomach == Stomach(setup.stones)
   claim result.room == setup.room and result.hardness == setup.hardness
+  claim result.coughs == setup.coughs
   claim every word: Word {
     result.uneaten_copies_of(word) == setup.words.count(other => other == word)
   }
@@ -76,6 +85,7 @@ pub fn Game.new(setup: Setup) -> Game {
     offers: offers_for(leaves, stomach, setup.room),
     room: setup.room,
     hardness: setup.hardness,
+    coughs: setup.coughs,
   }
 }
 
@@ -120,7 +130,9 @@ pub fn Game.is_clean(self) -> Bool { @words_left() == 0 and @stomach.waiting.is_
 // Whether this move, and nothing else, turns the game into `after`.
 pub spec fn Game.leads_to(self, move: Move, churn: Churn, after: Game) -> Bool {
   after.room == @room and after.hardness == @hardness and match move {
-    :feed(letters) => @stomach.eats(letters, churn, after.stomach) and @sheds(letters, after)
+    :feed(letters) => @stomach.eats(letters, churn, after.stomach)
+      and @sheds(letters, after)
+      and @earns_coughs(after)
     :swallow(letter) => @stomach.swallows(
       Stone { letter, grinds_left: @hardness },
       churn,
@@ -128,7 +140,16 @@ pub spec fn Game.leads_to(self, move: Move, churn: Churn, after: Game) -> Bool {
     )
       and after.leaves == @leaves
       and after.buds == @buds
+      and @earns_coughs(after)
   }
+}
+
+// Whether each newly digested word of five or more letters has earned a cough, up to three in hand.
+// The numbers are written out, so that they can't be changed unnoticed.
+spec fn Game.earns_coughs(self, after: Game) -> Bool {
+  coughs = @coughs else return after.coughs is none
+  earned = after.stomach.long_words_digested() - @stomach.long_words_digested()
+  after.coughs is some(now) and now == min(coughs + earned, 3)
 }
 
 // Whether a leaf with this word has made way for the next bud, while the others stay where they
@@ -168,6 +189,7 @@ pub fn Game.play(edit self, move: Move) -> Churn? {
   claim (old @stomach.digested).is_prefix_of(@stomach.digested)
 
   if not @moves().has(move) { return none }
+  digested_before = @stomach.digested.size
   churn = match move {
     :feed(letters) => {
       place = @leaves.find_where(leaf => leaf == letters) else panic("a listed word has no leaf")
@@ -175,6 +197,10 @@ pub fn Game.play(edit self, move: Move) -> Churn? {
       @stomach.eat(letters)
     }
     :swallow(letter) => @stomach.swallow(Stone { letter, grinds_left: @hardness })
+  }
+
+  if @coughs is some(coughs) {
+    @coughs = after_digesting(coughs, @stomach.digested[digested_before..])
   }
 
   @offers = offers_for(@leaves, @stomach, @room)

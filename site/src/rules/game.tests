@@ -1,5 +1,5 @@
 import random
-import ./helpers { move_for }
+import ./helpers { move_for, outing_after, played }
 import ./meals { start_graze }
 import ./words { is_digestible, long_words, spell, word }
 
@@ -57,6 +57,40 @@ test "a bud takes the place of an eaten leaf" {
   var game = game_of("POTATO CATSUP TOMATO PIGLET PIGEON BOBCAT PARSNIP", 'S', 3)
   expect feed(edit game, "CATSUP")
   expect game.leaves[1] == word("PARSNIP") and game.words_left() == 6
+}
+
+test "a graze starts with one cough, and long words earn more, up to three" {
+  sitting = outing_after(:graze(1), "CARBON F PUMPKIN JELLYFISH SPARROW R AIRPLANE")
+  expect (sitting.earlier + [sitting.game]).filter_map(game => game.coughs)
+    == [1, 1, 1, 1, 2, 3, 3, 3]
+  expect sitting.game.stomach.nourishment() == 102
+}
+
+fn coughing_game(words: Str, stones: Str, coughs: Coughs) -> Game {
+  held = stones.words().map(text => Stone { letter: text[0], grinds_left: text[1] - '0' })
+  room = Room.of(held.size) else panic("a test has too many stones")
+  Game(Setup { words: words.words().map(word), stones: held, room, hardness: 2, coughs })
+}
+
+fn play_all(edit game: Game, moves: Str) {
+  for text in moves.words() { expect game.play(move_for(text)) is not none }
+}
+
+test "each long word that a new stone frees earns a cough, and a word of four letters doesn't" {
+  var game = coughing_game("PIRATE SPARROW", "S1", 0)
+  play_all(edit game, "PIRATE SPARROW")
+  expect game.coughs == 0
+  play_all(edit game, "P")
+  expect game.coughs == 2
+
+  var short = coughing_game("LIMESTONE", "S2", 0)
+  play_all(edit short, "LIMESTONE")
+  expect short.stomach.nourishment() == 32 and short.coughs == 0
+}
+
+test "a long word earns no cough in a meal that has none" {
+  game = played(:sky, "SNOWFLAKE")
+  expect game.stomach.nourishment() == 25 and game.coughs is none
 }
 
 // The words in a text once the stones' letters are blanked out, worked out without `grind`.

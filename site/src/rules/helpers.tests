@@ -22,8 +22,10 @@ pub fn played(meal: Meal, moves: Str) -> Game {
   history_of(meal, moves).last() else panic("a history begins with the start")
 }
 
-pub fn sitting_after(meal: Meal, moves: Str) -> Sitting {
-  var sitting = Sitting(:meal(meal))
+pub fn sitting_after(meal: Meal, moves: Str) -> Sitting { outing_after(:meal(meal), moves) }
+
+pub fn outing_after(outing: Outing, moves: Str) -> Sitting {
+  var sitting = Sitting(outing)
   for text in moves.words() { expect sitting.play(move_for(text)) is not none }
   sitting
 }

@@ -1,6 +1,7 @@
 // What there is to play: twelve set meals, and a long graze through every word.
 import json { Json }
 import random
+import ./coughs { Coughs }
 import ./game { Game, Hardness, Room, Setup }
 import ./stomach { Stone }
 import ./words { long_words, word }
@@ -28,19 +29,19 @@ pub fn Meal.number(self) -> Int { Int(self) + 1 }
 
 pub fn Meal.next(self) -> Meal? { Meal.all.get(@number()) }
 
-pub fn Meal.start(self) -> Game { start_with(@words.words().map(word), @stones, @hardness) }
+pub fn Meal.start(self) -> Game { start_with(@words.words().map(word), @stones, @hardness, none) }
 
 // The same seed always gives the same graze, so that one can be resumed.
 pub fn start_graze(seed: Int) -> Game {
   var rng = random.new(seed)
-  start_with(rng.sample(long_words, long_words.size), "B1 P2 S3", 3)
+  start_with(rng.sample(long_words, long_words.size), "B1 P2 S3", hardness: 3, coughs: 1)
 }
 
 // The stomach has room for as many stones as it starts with.
-fn start_with(take words: List<List<u8>>, stones_text: Str, hardness: Hardness) -> Game {
+fn start_with(take words: List<List<u8>>, stones_text: Str, hardness: Hardness, coughs: Coughs?) -> Game {
   stones = stones_text.words().map(text => Stone { letter: text[0], grinds_left: text[1] - '0' })
   room = Room.of(stones.size) else panic("a stomach starts with one to three stones")
-  Game(Setup { words, stones, room, hardness })
+  Game(Setup { words, stones, room, hardness, coughs })
 }
 
 pub type Stars = Int where 0 <= it <= 3

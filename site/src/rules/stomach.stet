@@ -80,6 +80,10 @@ pub fn Stomach.nourishment(self) -> Int {
   @digested.sum(piece => nourishment_of(piece.letters))
 }
 
+pub spec fn Stomach.long_words_digested(self) -> Int {
+  @digested.count(piece => piece.letters.size >= 5)
+}
+
 pub fn Stomach.weight(self) -> Int { @waiting.sum(piece => piece.letters.size) }
 
 // The number is written out, so that the limit can't be changed unnoticed.
