@@ -1,6 +1,6 @@
 import test_tabs { BrowserTab, css, wait }
-import ./helpers { open_game, open_saved, play, speech_in, text_of }
-import ./rules/game { Game, Move }
+import ./helpers { label_of, open_game, open_saved, play, speech_in, text_of }
+import ./rules/game { Game }
 import ./rules/helpers as games { move_for, sitting_after }
 import ./rules/meals { Meal }
 import ./rules/sitting { Sitting }
@@ -181,13 +181,6 @@ test "the sound can be turned off, and stays off" {
   tab.click("Sound")
   tab.reload()
   expect tab.attribute("Sound", "aria-pressed") == "false"
-}
-
-fn label_of(move: Move) -> Text {
-  match move {
-    :feed(letters) => "Feed {spell(letters)}"
-    :swallow(letter) => "Swallow {Char(letter)}"
-  }
 }
 
 fn expect_showing(tab: BrowserTab, game: Game) {

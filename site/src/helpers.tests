@@ -1,6 +1,9 @@
 import json
 import test_tabs { BrowserTab, css, open_blank_tab, open_tab, wait }
+import ./rules/game { Move }
+import ./rules/helpers as games { move_for }
 import ./rules/sitting { Sitting }
+import ./rules/words { spell }
 
 // Few frames are drawn, so that a whole meal doesn't take long to test.
 pub fn open_game() -> BrowserTab {
@@ -34,11 +37,19 @@ pub fn open_stored(bookmark: Str, records: Str, has_touch: Bool = false) -> Brow
   tab
 }
 
-// Feeds each word and swallows each letter in turn, and lets each move play out.
+// Makes each move in turn, written as `move_for` reads it, and lets it play out.
 pub fn play(tab: BrowserTab, moves: Str) {
   for text in moves.words() {
-    tab.click(if text.size == 1 { "Swallow {text}" } else { "Feed {text}" })
+    tab.click(label_of(move_for(text)))
     wait(1.5s)
+  }
+}
+
+pub fn label_of(move: Move) -> Text {
+  match move {
+    :feed(letters) => "Feed {spell(letters)}"
+    :swallow(letter) => "Swallow {Char(letter)}"
+    :cough(letter) => "Cough up {Char(letter)}"
   }
 }
 

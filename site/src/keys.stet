@@ -1,14 +1,15 @@
 // Playing from the keyboard.
 import widgets/shortcuts { Command, Listener }
 import ./play
-import ./rules/game { Game, Move }
+import ./rules/game { Game, Move, most_leaves }
 import ./rules/words { spell }
 
 type Action = make(Move) | undo | hint
 
 var listener = Listener()
 
-// A leaf's number is its place among those that are left, as the player would count them.
+// A leaf's number is its place among those that are left, as the player would count them. The
+// held stones' numbers follow the last that a leaf can have.
 fn commands(game: Game) -> List<Command<Action>> {
   var all: List<Command<Action>> = [
     Command { id: Action.undo, label: "Undo", keys: "mod+z" },
@@ -29,6 +30,11 @@ fn commands(game: Game) -> List<Command<Action>> {
       keys = "{modifier}{name.lower_ascii()}"
       all.push(Command { id: Action.make(:swallow(letter)), label: name, keys })
     }
+  }
+
+  for place, letter in game.pickable_stones() {
+    keys = "{most_leaves + place + 1}"
+    all.push(Command { id: Action.make(:cough(letter)), label: "Cough up {Char(letter)}", keys })
   }
 
   all

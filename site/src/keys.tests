@@ -17,6 +17,8 @@ test "every leaf and stone answers to its key, with or without Shift or Caps Loc
     key = match move {
       :feed(letters) => "{(game.leaves.find(letters) else panic("a word has no leaf")) + 1}"
       :swallow(letter) => if is_capital { spell([letter]) } else { spell([letter]).lower_ascii() }
+      :cough(letter) =>
+        "{7 + (game.stomach.stone_letters().find(letter) else panic("a stone isn't held"))}"
     }
 
     expect action_for(game, KeyEvent { key, shift }) == :make(move)

@@ -50,7 +50,13 @@ pub fn apology(game: Game) -> Speech {
 }
 
 pub fn chewing(move: Move) -> Speech {
-  Speech { headline: if move is :feed(_) { "Munch, munch…" } else { "Gulp!" }, detail: "" }
+  headline = match move {
+    :feed(_) => "Munch, munch…"
+    :swallow(_) => "Gulp!"
+    :cough(_) => "Cough, cough…"
+  }
+
+  Speech { headline, detail: "" }
 }
 
 pub fn advice(hint: Hint) -> Speech {
@@ -62,6 +68,10 @@ pub fn advice(hint: Hint) -> Speech {
     }
     :play(:swallow(letter)) => Speech {
       headline: "Try the {Char(letter)} stone.",
+      detail: on_track,
+    }
+    :play(:cough(letter)) => Speech {
+      headline: "Try coughing up my {Char(letter)} stone.",
       detail: on_track,
     }
     :undo(count) => Speech {
@@ -77,6 +87,8 @@ pub fn report(turn: Turn) -> Speech {
     "{spelled(words)}! That's {gain_in(turn)} nourishment."
   } else if turn.move is :swallow(letter) {
     "My new {Char(letter)} stone is ready."
+  } else if turn.move is :cough(letter) {
+    "Out comes my {Char(letter)} stone!"
   } else {
     "Oof. I can't digest any of that."
   }
@@ -105,6 +117,7 @@ fn prompt(game: Game) -> Text {
     :feeding if game.stomach.stones.size < game.room =>
       "No new stone would help yet, so pick a leaf."
     :feeding => "Pick another leaf."
+    :coughing => "Pick a stone for me to cough up."
     :over if game.is_clean() => "Delicious, and not a scrap left!"
     :over if game.words_left() > 0 => "I'm too full to eat any more."
     :over => "That's all that I can digest."
@@ -124,10 +137,11 @@ pub fn forecast(game: Game, move: Move) -> Speech {
     result.detail == "It would leave no scraps."
   }
 
-  turn = game.try_move(move) else return refusal(game)
+  turn = game.try_move(move) else return refusal(game, move)
   match move {
     :feed(letters) => word_forecast(turn, spell(letters))
     :swallow(letter) => stone_forecast(turn, letter)
+    :cough(letter) => cough_forecast(turn, letter)
   }
 }
 
@@ -140,13 +154,22 @@ pub fn tap_forecast(game: Game, move: Move) -> Speech {
 
   speech = forecast(game, move)
   if not game.moves().has(move) { return speech }
-  verb = if move is :feed(_) { "feed" } else { "swallow" }
+  verb = match move {
+    :feed(_) => "feed"
+    :swallow(_) => "swallow"
+    :cough(_) => "cough"
+  }
+
   Speech { ..speech, detail: "{speech.detail} Tap again to {verb}." }
 }
 
-fn refusal(game: Game) -> Speech {
+fn refusal(game: Game, move: Move) -> Speech {
   if game.phase() == :choosing {
     Speech { headline: "I need a new stone first.", detail: "Pick one from the rock." }
+  } else if move is :cough(_) and game.coughs == 0 {
+    Speech { headline: "I have no coughs left.", detail: "" }
+  } else if move is :cough(_) {
+    Speech { headline: "No stone could take its place.", detail: "" }
   } else {
     Speech {
       headline: "I'm too full.",
@@ -191,6 +214,15 @@ fn stone_forecast(turn: Turn, stone: u8) -> Speech {
   Speech {
     headline: "{Char(stone)} would free {listed(words_freed(turn.before, stone))} from {target}.",
     detail: "The gray letters show where words would break.",
+  }
+}
+
+fn cough_forecast(turn: Turn, stone: u8) -> Speech {
+  offers = listed(turn.after.offers.map(letter => spell([letter])))
+  left = turn.after.coughs else panic("a game without coughs allowed one")
+  Speech {
+    headline: "Coughing up {Char(stone)} would offer me {offers}.",
+    detail: "I'd have {left.with_noun("cough", "coughs")} left.",
   }
 }
 

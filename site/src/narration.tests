@@ -63,6 +63,11 @@ test "a forecast that tells of scraps is true of the stomach after the move" (se
     (detail, before) = (forecast(game, move).detail, copy game.stomach)
     _ = game.play(move)
 
+    if move is :cough(_) {
+      expect detail.starts_with("I'd have {game.coughs else panic("a graze has no coughs")} cough")
+      continue
+    }
+
     // A stone that frees nothing yet is forecast by the word that it would help.
     if move is :swallow(_) and game.stomach.digested == before.digested { continue }
     waiting = game.stomach.waiting

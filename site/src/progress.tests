@@ -1,7 +1,7 @@
 import json
 import test_tabs { BrowserTab, css, wait }
 import ./helpers { open_game, open_stored, play, speech_in, text_of }
-import ./rules/helpers as games { grazed, move_for }
+import ./rules/helpers as games { grazed, move_for, old_graze }
 
 with test_tabs
 
@@ -84,4 +84,19 @@ test "a game and records that an earlier version saved still open" {
   tab.click(css("#meals"))
   expect text_of(tab, "#total-stars") == "5 of 36 stars"
   expect text_of(tab, "#best-graze") == "Your best: 270"
+}
+
+test "a graze that had ended before there were coughs goes on, and another tab follows its cough" {
+  saved = Bookmark { outing: :graze(7), moves: old_graze.words().map(move_for) }
+  (tab, other) = (open_stored(json.encode(saved), some_records), open_game())
+  expect text_of(tab, "#nourishment") == "270" and text_of(tab, "#weight") == "17 / 12"
+  expect tab.count(css(".outcome")) == 0
+  expect speech_in(tab).ends_with(" Pick a stone for me to cough up.")
+  tab.hover("Cough up G")
+  expect speech_in(tab) == "Coughing up G would offer me B, O and S.|I'd have 0 coughs left."
+  play(tab, "-G")
+  for shown in [tab, other] {
+    expect speech_in(shown) == "Out comes my G stone!|Pick a new stone from the rock."
+    expect ["B", "O", "S"].all(letter => shown.is_enabled("Swallow {letter}"))
+  }
 }

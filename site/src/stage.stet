@@ -89,6 +89,11 @@ pub view Stage() {
         }
       </Over>
     }
+    for place, letter in @game.pickable_stones() key letter {
+      <Over box={@fit.stage.held_stone(place, @game.room)}>
+        <Target move={:cough(letter)} label="Cough up {Char(letter)}"/>
+      </Over>
+    }
     if @is_over {
       <Over box={@fit.card()}><Outcome game={@game}/></Over>
     }

@@ -23,10 +23,11 @@ pub data Setup {
   coughs: Coughs? = none,
 } where stones.size <= room
 
-pub type Move = feed(Word) | swallow(u8)
+pub type Move = feed(Word) | swallow(u8) | cough(u8)
 Move is Json
 
-pub type Phase = feeding | choosing | over
+// A game is coughing when that's the only move left.
+pub type Phase = feeding | choosing | coughing | over
 
 pub type Game {
   // A leaf keeps its place on the tree, and is none once it's eaten and no bud is left to replace
@@ -39,6 +40,8 @@ pub type Game {
   pub readonly hardness: Hardness,
   // This is none in a game that's played without coughs.
   pub readonly coughs: Coughs?,
+  // The letters of the held stones that can be coughed up now.
+  pub readonly coughable: List<u8>,
 }
   // Every stone on offer can usefully split at least one uneaten word or waiting piece.
   claim every stone in @offers {
@@ -56,6 +59,9 @@ pub type Game {
       @leaves.filter_map(leaf => leaf),
     )
   }
+  claim every letter: u8 {
+    @coughable.has(letter) == (@offers.is_empty() and can_cough(letter, @coughs, @stomach, @leaves))
+  }
   claim @stomach.stones.size <= @room and @leaves.size <= most_leaves
   // Buds wait only while the tree is full of leaves, so none is left with nowhere to grow.
   claim @buds.is_empty() or (@leaves.size == 6 and every leaf in @leaves { leaf is not none })
@@ -65,6 +71,30 @@ fn waiting_words(stomach: Stomach) -> List<Word> { stomach.waiting.map(piece => 
 fn offers_for(leaves: [Word?], stomach: Stomach, room: Room) -> List<u8> {
   if stomach.stones.size >= room { return [] }
   offers.choose(stomach.stone_letters(), waiting_words(stomach), leaves.filter_map(leaf => leaf))
+}
+
+// Whether there's a cough in hand, and some stone could take the place of this held one.
+spec fn can_cough(letter: u8, coughs: Coughs?, stomach: Stomach, leaves: [Word?]) -> Bool {
+  coughs is some(count)
+    and count > 0
+    and stomach.stone_letters().has(letter)
+    and offers.can_use_some(
+      stomach.stones_without(letter).map(stone => stone.letter),
+      stomach.waiting.map(piece => piece.letters),
+      leaves.filter_map(leaf => leaf),
+    )
+}
+
+fn coughable_in(leaves: [Word?], stomach: Stomach, offered: [u8], coughs: Coughs?) -> List<u8> {
+  claim every letter: u8 {
+    result.has(letter) == (offered.is_empty() and can_cough(letter, coughs, stomach, leaves))
+  }
+
+  if not offered.is_empty() or coughs is none or coughs == 0 { return [] }
+  (waiting, uneaten) = (waiting_words(stomach), leaves.filter_map(leaf => leaf))
+  stomach.stone_letters().filter(letter => {
+    offers.has_any(stomach.stones_without(letter).map(stone => stone.letter), waiting, uneaten)
+  })
 }
 
 pub fn Game.new(setup: Setup) -> Game {
@@ -78,14 +108,16 @@ pub fn Game.new(setup: Setup) -> Game {
   count = min(setup.words.size, most_leaves)
   leaves = setup.words[..count].map(letters => some(letters))
   stomach = Stomach(setup.stones)
+  offered = offers_for(leaves, stomach, setup.room)
   Game {
     leaves,
     buds: setup.words[count..],
     stomach,
-    offers: offers_for(leaves, stomach, setup.room),
+    offers: offered,
     room: setup.room,
     hardness: setup.hardness,
     coughs: setup.coughs,
+    coughable: coughable_in(leaves, stomach, offered, setup.coughs),
   }
 }
 
@@ -95,11 +127,17 @@ pub spec fn Game.uneaten_copies_of(self, word: Word) -> Int {
   @leaves.count(leaf => leaf == word) + @buds.count(bud => bud == word)
 }
 
+// The held stones that the player can point at, even if only to hear why they can't be coughed up.
+pub fn Game.pickable_stones(self) -> List<u8> {
+  if @coughs is none { [] } else { @stomach.stone_letters() }
+}
+
 // The moves that the player may make.
 pub spec fn Game.allows(self, move: Move) -> Bool {
   match move {
     :feed(letters) => @offers.is_empty() and @stomach.can_eat() and @leaves.has(some(letters))
     :swallow(letter) => @offers.has(letter)
+    :cough(letter) => @offers.is_empty() and can_cough(letter, @coughs, @stomach, @leaves)
   }
 }
 
@@ -108,20 +146,26 @@ pub fn Game.moves(self) -> List<Move> {
   claim every move: Move { result.has(move) == @allows(move) }
 
   if not @offers.is_empty() { return @offers.map(letter => Move.swallow(letter)) }
-  if @stomach.is_full() { return [] }
-  @leaves.filter_map(leaf => leaf).map(letters => Move.feed(letters))
+  coughs = @coughable.map(letter => Move.cough(letter))
+  if @stomach.is_full() { return coughs }
+  @leaves.filter_map(leaf => leaf).map(letters => Move.feed(letters)) + coughs
 }
 
 pub fn Game.phase(self) -> Phase {
   // A game ends just when there's no move left.
   claim (result == :over) == every move: Move { not @allows(move) }
   claim (result == :choosing) == not @offers.is_empty()
+  claim (result == :feeding) == any letters: Word { @allows(:feed(letters)) }
 
   // It never ends with words left, unless the dinosaur is too full for them.
   claim if result == :over and @words_left() > 0 { not @stomach.can_eat() }
 
-  prove if @offers.first() is some(letter) { @allows(:swallow(letter)) }
-  if not @offers.is_empty() { :choosing } else if @moves().is_empty() { :over } else { :feeding }
+  match @moves().first() {
+    some(:swallow(_)) => :choosing
+    some(:feed(_)) => :feeding
+    some(:cough(_)) => :coughing
+    none => :over
+  }
 }
 
 // Whether everything has been eaten, and nothing is left waiting.
@@ -141,6 +185,12 @@ pub spec fn Game.leads_to(self, move: Move, churn: Churn, after: Game) -> Bool {
       and after.leaves == @leaves
       and after.buds == @buds
       and @earns_coughs(after)
+    :cough(letter) => @stomach.coughs_up(letter, churn, after.stomach)
+      and after.leaves == @leaves
+      and after.buds == @buds
+      and @coughs is some(had)
+      and after.coughs is some(has)
+      and has == had - 1
   }
 }
 
@@ -188,6 +238,17 @@ pub fn Game.play(edit self, move: Move) -> Churn? {
   // What has been digested stays digested.
   claim (old @stomach.digested).is_prefix_of(@stomach.digested)
 
+  // A cough is never spent for nothing: it puts a stone on offer, and every offer is useful.
+  claim if result is not none and move is :cough(_) { not @offers.is_empty() }
+
+  // Coughs are never lost but by coughing, and never gained without a long word.
+  claim (@coughs is none) == (old @coughs is none)
+  claim if old @coughs is some(had) and @coughs is some(has) {
+    0 <= has <= 3
+      and (if has < had { move is :cough(_) and has == had - 1 })
+      and has - had <= @stomach.long_words_digested() - (old @stomach).long_words_digested()
+  }
+
   if not @moves().has(move) { return none }
   digested_before = @stomach.digested.size
   churn = match move {
@@ -197,13 +258,19 @@ pub fn Game.play(edit self, move: Move) -> Churn? {
       @stomach.eat(letters)
     }
     :swallow(letter) => @stomach.swallow(Stone { letter, grinds_left: @hardness })
+    :cough(letter) => @stomach.cough_up(letter)
   }
 
   if @coughs is some(coughs) {
-    @coughs = after_digesting(coughs, @stomach.digested[digested_before..])
+    @coughs = if move is :cough(_) {
+      coughs - 1
+    } else {
+      after_digesting(coughs, @stomach.digested[digested_before..])
+    }
   }
 
   @offers = offers_for(@leaves, @stomach, @room)
+  @coughable = coughable_in(@leaves, @stomach, @offers, @coughs)
   churn
 }
 

@@ -93,19 +93,87 @@ test "a long word earns no cough in a meal that has none" {
   expect game.stomach.nourishment() == 25 and game.coughs is none
 }
 
+test "a cough takes just its own stone, and grinds and wears nothing" {
+  var game = coughing_game("PIRATE SAILBOAT ROWBOAT ISLAND", "B3 D2 W3", 2)
+  play_all(edit game, "PIRATE")
+  before = copy game
+  play_all(edit game, "-D")
+  expect game.stomach.stones == [before.stomach.stones[0], before.stomach.stones[2]]
+  expect game.stomach.waiting == before.stomach.waiting and game.leaves == before.leaves
+  expect game.coughs == 1 and game.phase() == :choosing
+
+  // The offer can't be refused, by eating or by coughing again.
+  expect not feed(edit game, "ISLAND") and game.play(:cough('B')) is none and game.coughs == 1
+}
+
+test "a stone can't be coughed up if it isn't held, or with no cough in hand" {
+  expect coughing_game("CATSUP", "S2", 1).try_move(:cough('S')) is not none
+  expect coughing_game("CATSUP", "S2", 1).try_move(:cough('T')) is none
+  expect coughing_game("CATSUP", "S2", 0).try_move(:cough('S')) is none
+  expect game_of("CATSUP", 'S', 2).try_move(:cough('S')) is none
+}
+
+test "a graze is over with a cough in hand, if no stone could take the place of a held one" {
+  game = outing_after(:graze(7), "POTATO SUNBURN A GARLAND TEMPLATE").game
+  expect game.coughs == 1 and spell(game.stomach.stone_letters()) == "S" and game.phase() == :over
+}
+
 // The words in a text once the stones' letters are blanked out, worked out without `grind`.
 fn plain_harvest(letters: [u8], stones: [u8]) -> Int {
   blanked = letters.map(letter => if stones.has(letter) { u8(' ') } else { letter })
   blanked.words().list().filter(part => is_digestible(part)).sum(part => part.size * part.size)
 }
 
+// Whether a stone would be offered to a stomach with room, worked out without the rules' code.
+fn plain_would_offer(game: Game, held: [u8]) -> Bool {
+  waiting = game.stomach.waiting.map(piece => piece.letters)
+  "ABCDEFGHIJKLMNOPQRSTUVWXYZ".bytes.any(stone => {
+    stones = held + [stone]
+    left = waiting.sum(letters => {
+      blanked = letters.map(letter => if stones.has(letter) { u8(' ') } else { letter })
+      blanked.words().list().filter(part => not is_digestible(part)).sum(part => part.size)
+    })
+
+    targets = if left < 12 { waiting + game.leaves.filter_map(leaf => leaf) } else { waiting }
+    targets.any(letters => plain_harvest(letters, stones) > plain_harvest(letters, held))
+  })
+}
+
+test "in any graze, coughs are earned, allowed and spent as a plain count says" (seed: u16) {
+  var rng = random.new(seed), game = start_graze(seed), coughs = 1
+  loop {
+    held = game.stomach.stone_letters()
+    for letter in held {
+      expect game.moves().has(:cough(letter))
+        == (game.offers.is_empty()
+          and coughs > 0
+          and plain_would_offer(game, held.filter(other => other != letter)))
+    }
+
+    move = rng.choice(game.moves()) else break
+    churn = game.play(move) else panic("a listed move was refused")
+    if move is :cough(letter) {
+      coughs -= 1
+      expect game.stomach.stone_letters() == held.filter(other => other != letter)
+      expect not game.offers.is_empty() and game.offers.all(stone => pays_off(game, stone))
+    }
+
+    for part in churn.parts {
+      if is_digestible(part.letters) and part.letters.size > 4 and coughs < 3 { coughs += 1 }
+    }
+
+    expect game.coughs == coughs
+  }
+}
+
 test "in any game, letters are all accounted for and each offer really pays" (
   seed: u16,
   room: Room,
   hardness: Hardness,
+  coughs: Coughs?,
 ) {
   var rng = random.new(seed)
-  var game = Game(Setup { words: rng.sample(long_words, 9), stones: [], room, hardness })
+  var game = Game(Setup { words: rng.sample(long_words, 9), stones: [], room, hardness, coughs })
   var crushed = 0
   while rng.choice(game.moves()) is some(move) {
     for stone in game.offers { expect pays_off(game, stone) }

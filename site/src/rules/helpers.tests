@@ -3,11 +3,13 @@ import ./meals { Meal }
 import ./sitting { Outing, Sitting }
 import ./words { word }
 
+// A word is fed, a letter is swallowed, and a letter after a minus is coughed up.
 pub fn move_for(text: Str) -> Move {
+  if text[0] == '-' { return :cough(text[1]) }
   if text.size == 1 { :swallow(text[0]) } else { :feed(word(text)) }
 }
 
-// The game after each of these moves, which are words to feed and letters to swallow.
+// The game after each of these moves.
 pub fn history_of(meal: Meal, moves: Str) -> List<Game> {
   var game = meal.start(), history: List<Game> = [meal.start()]
   for text in moves.words() {
@@ -38,3 +40,10 @@ pub fn played_on(outing: Outing, most_moves: Int) -> Sitting {
 }
 
 pub fn grazed(most_moves: Int) -> Sitting { played_on(:graze(7), most_moves) }
+
+// A whole graze with seed 7, from before there were coughs.
+pub const old_graze = """
+  SUNBURN H LIMESTONE WISHBONE W TEMPLATE WINDOW ORCHID POTATO O CARTON AWESOME N E DONKEY
+  MILESTONE S D BEDROOM MUSHROOM M SNOWMAN U TOUCAN GARLAND L DUNGEON G SONGBIRD CANYON HERMIT Y
+  SPOONBILL POISON
+  """

@@ -2,7 +2,7 @@
 import json { Json }
 import random
 import ./coughs { Coughs }
-import ./game { Game, Hardness, Room, Setup }
+import ./game { Game, Hardness, Move, Room, Setup }
 import ./stomach { Stone }
 import ./words { long_words, word }
 
@@ -29,7 +29,9 @@ pub fn Meal.number(self) -> Int { Int(self) + 1 }
 
 pub fn Meal.next(self) -> Meal? { Meal.all.get(@number()) }
 
-pub fn Meal.start(self) -> Game { start_with(@words.words().map(word), @stones, @hardness, none) }
+pub fn Meal.start(self) -> Game {
+  start_with(@words.words().map(word), @stones, @hardness, none)
+}
 
 // The same seed always gives the same graze, so that one can be resumed.
 pub fn start_graze(seed: Int) -> Game {
@@ -38,7 +40,12 @@ pub fn start_graze(seed: Int) -> Game {
 }
 
 // The stomach has room for as many stones as it starts with.
-fn start_with(take words: List<List<u8>>, stones_text: Str, hardness: Hardness, coughs: Coughs?) -> Game {
+fn start_with(
+  take words: List<List<u8>>,
+  stones_text: Str,
+  hardness: Hardness,
+  coughs: Coughs?,
+) -> Game {
   stones = stones_text.words().map(text => Stone { letter: text[0], grinds_left: text[1] - '0' })
   room = Room.of(stones.size) else panic("a stomach starts with one to three stones")
   Game(Setup { words, stones, room, hardness, coughs })
@@ -50,7 +57,7 @@ pub type Stars = Int where 0 <= it <= 3
 // with the most nourishment that's possible.
 pub fn Meal.stars(self, game: Game) -> Stars {
   spec has_eaten_all = game.leaves.all(leaf => leaf is none) and game.buds.is_empty()
-  claim (result >= 1) == (has_eaten_all and game.offers.is_empty())
+  claim (result >= 1) == (has_eaten_all and every move: Move { not game.allows(move) })
   claim (result >= 2) == (has_eaten_all and game.stomach.waiting.is_empty())
   claim (result == 3) == (result >= 2 and game.stomach.nourishment() >= @best)
 

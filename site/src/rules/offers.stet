@@ -44,6 +44,12 @@ pub spec fn are_right(offers: [u8], held: [u8], waiting: [Word], uneaten: [Word]
     }
 }
 
+pub spec fn can_use_some(held: [u8], waiting: [Word], uneaten: [Word]) -> Bool {
+  any stone: u8 {
+    'A' <= stone <= 'Z' and can_be_used(stone, held, waiting, uneaten)
+  }
+}
+
 // How many letters would still wait once these stones had ground the pieces.
 pub spec fn backlog_after(pieces: [Word], stones: [u8]) -> Int {
   opaque
@@ -118,6 +124,13 @@ pub fn choose(held: [u8], waiting: [Word], uneaten: [Word]) -> List<u8> {
   chosen = useful.sorted()
   prove every stone: u8 { chosen.has(stone) == best.has(stone) }
   chosen
+}
+
+// Whether `choose` would offer anything, which is quicker to tell than what.
+pub fn has_any(held: [u8], waiting: [Word], uneaten: [Word]) -> Bool {
+  claim result == can_use_some(held, waiting, uneaten)
+
+  alphabet.any(stone => is_usable(stone, held, waiting, uneaten))
 }
 
 fn usable_stones(held: [u8], waiting: [Word], uneaten: [Word]) -> List<u8> {

@@ -1,4 +1,4 @@
-import ./helpers { move_for }
+import ./helpers { move_for, old_graze }
 import ./words { word }
 
 test "undoing takes back one move at a time, and stops at the start" {
@@ -34,12 +34,11 @@ test "a bookmark that repeats a word resumes from before the repeat" {
 // Only a graze's seed and moves are saved. If this fails, then a change to the word lists, the deal
 // or the offers would cut short the grazes that players have under way.
 test "a graze that was saved by an earlier version resumes where it was left" {
-  moves = """
-    SUNBURN H LIMESTONE WISHBONE W TEMPLATE WINDOW ORCHID POTATO O CARTON AWESOME N E DONKEY
-    MILESTONE S D BEDROOM MUSHROOM M SNOWMAN U TOUCAN GARLAND L DUNGEON G SONGBIRD CANYON HERMIT Y
-    SPOONBILL POISON
-    """
-  bookmark = Bookmark { outing: :graze(7), moves: moves.words().map(move_for) }
+  bookmark = Bookmark { outing: :graze(7), moves: old_graze.words().map(move_for) }
   sitting = Sitting.resume(bookmark)
   expect sitting.moves == bookmark.moves and sitting.game.stomach.nourishment() == 270
+
+  // It was over when it was saved, but it has the cough that its moves would have earned.
+  expect sitting.game.coughs == 1 and sitting.game.stomach.weight() == 17
+  expect sitting.game.phase() == :coughing
 }

@@ -124,6 +124,34 @@ pub fn Stomach.swallow(edit self, stone: Stone) -> Churn {
   @churn(@stones + [stone], none)
 }
 
+// Gives up the stone with this letter. Nothing is ground.
+pub fn Stomach.cough_up(edit self, letter: u8) -> Churn {
+  require @stone_letters().has(letter)
+  claim (old self).coughs_up(letter, result, self)
+
+  @stones = @stones_without(letter)
+  Churn { stones: @stones, pieces: [], parts: [] }
+}
+
+pub fn Stomach.stones_without(self, letter: u8) -> List<Stone> {
+  place = @stone_letters().find(letter) else return @stones
+  @stones[..place] + @stones[place + 1..]
+}
+
+// Whether one stone with this letter has gone, while the others keep their order and their dots,
+// and no piece is touched.
+pub spec fn Stomach.coughs_up(self, letter: u8, churn: Churn, after: Stomach) -> Bool {
+  (any place, stone in @stones {
+    stone.letter == letter and after.stones == @stones[..place] + @stones[place + 1..]
+  })
+    and after.waiting == @waiting
+    and after.digested == @digested
+    and after.letters_eaten == @letters_eaten
+    and churn.stones == after.stones
+    and churn.pieces.is_empty()
+    and churn.parts.is_empty()
+}
+
 // Whether eating just these letters, with the stones that are held, leads to `after`.
 pub spec fn Stomach.eats(self, letters: [u8], churn: Churn, after: Stomach) -> Bool {
   churn.stones == @stones

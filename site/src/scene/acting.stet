@@ -38,7 +38,7 @@ pub fn eating_pose(stage: Stage, rest: Pose, showing: Showing) -> Pose {
   reach = ease(progress(now, 0.0, bite)) - ease(progress(now, bite + 0.08, arrival + 0.25))
   outstretched = match turn.move {
     :feed(_) => source.plus(at(30.0, 0.0)).minus(mouth_offset)
-    :swallow(_) => rest.head.plus(at(-10.0, 22.0))
+    :swallow(_) | :cough(_) => rest.head.plus(at(-10.0, 22.0))
   }
 
   Pose {
@@ -66,6 +66,10 @@ pub fn source_of(stage: Stage, game: Game, move: Move) -> Point {
     :swallow(letter) => {
       place = game.offers.find(letter) else return stage.ledge()
       stage.offer(place, game.offers.size).center
+    }
+    :cough(letter) => {
+      place = game.stomach.stone_letters().find(letter) else return stage.body()
+      stage.held_stone(place, game.room).center
     }
   }
 }

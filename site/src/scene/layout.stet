@@ -75,6 +75,10 @@ pub fn spread(place: Int, count: Int, spacing: F64) -> F64 {
 // The places in the belly are measured from its middle.
 pub fn stone_place(place: Int, room: Int) -> Point { at(spread(place, room, 112.0), -78.0) }
 
+pub fn Stage.held_stone(self, place: Int, room: Int) -> Box {
+  Box { center: @body().plus(stone_place(place, room)), width: 104.0, height: 104.0 }
+}
+
 // The distance from one letter of a piece to the next.
 pub const pitch = 26.0
 

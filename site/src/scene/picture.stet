@@ -122,5 +122,6 @@ fn mouthful(pen: Pen, frame: Frame, showing: Showing, pose: Pose) {
         tilt: flight * 5.0,
       )
     }
+    :cough(_) => {}
   }
 }
