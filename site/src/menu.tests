@@ -49,7 +49,7 @@ test "the next meal starts afresh, and the best stars outlast a worse try and a 
   tab.click(css("#meals"))
   expect stars_at(tab, "[aria-label='First Bites']") == "2 of 3 stars"
   expect stars_at(tab, "[aria-label='The Garden']") == "0 of 3 stars"
-  expect text_of(tab, "#total-stars") == "2 of 36 stars"
+  expect text_of(tab, "#total-stars") == "2 of 45 stars"
 }
 
 test "a reload in the middle of a bite keeps that move, once, and it can still be undone" {
@@ -78,7 +78,7 @@ test "saved text that makes no sense gives the first meal" {
   tab.reload()
   expect text_of(tab, "#meals") == "1. First Bites" and tab.is_visible("Feed CATSUP")
   tab.click(css("#meals"))
-  expect text_of(tab, "#total-stars") == "0 of 36 stars"
+  expect text_of(tab, "#total-stars") == "0 of 45 stars"
 }
 
 test "two tabs that play at once both keep their stars" {
@@ -91,7 +91,7 @@ test "two tabs that play at once both keep their stars" {
   first.click("Feed PANTHER")
   play(second, "P")
   first.click(css("#meals"))
-  expect text_of(first, "#total-stars") == "5 of 36 stars"
+  expect text_of(first, "#total-stars") == "5 of 45 stars"
 }
 
 // Returns whether the move was to feed a word.
@@ -141,12 +141,15 @@ test "choosing a meal that's finished starts it again" {
   expect text_of(tab, "#nourishment") == "0" and tab.is_visible("Feed CATSUP")
 }
 
-test "the last meal leads on to the graze" {
-  var sitting = sitting_after(:feast, "")
+test "Midnight Feast leads on to Tea Time, and the last meal to the graze" {
+  (meal, label, next) =
+    each((Meal.feast, "Next meal", "13. Tea Time"), (Meal.castaway, "Go grazing", "The Long Graze"))
+
+  var sitting = sitting_after(meal, "")
   while sitting.hint() is some(:play(move)) { _ = sitting.play(move) }
   tab = open_saved(sitting)
-  tab.click("Go grazing")
-  expect text_of(tab, "#meals") == "The Long Graze"
+  tab.click(label)
+  expect text_of(tab, "#meals") == next
 }
 
 fn leaves_of(tab: BrowserTab) -> List<Text> {

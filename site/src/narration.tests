@@ -109,6 +109,18 @@ test "a leaf that a full dinosaur refuses says so" {
     == "I'm too full. / I can't eat with 12 or more letters waiting."
 }
 
+test "a cough that's refused gives the first reason that applies" {
+  (moves, stone, reason) = each(
+    ("", 'C', "I have no coughs left."),
+    ("BUTTERCUP ORCHARD", 'I', "I need a new stone first."),
+    ("ORCHARD SCARECROW", 'I', "I need a new stone first."),
+    ("BUTTERCUP ORCHARD E SCARECROW", 'E', "No stone could take its place."),
+    ("BUTTERCUP ORCHARD E SCARECROW -I D", 'E', "I have no coughs left."),
+  )
+
+  expect forecast(played(:farm, moves), :cough(u8(stone))).headline == reason
+}
+
 test "advice names its word, its stone or how far to undo" {
   expect advice(:play(:feed(word("CATSUP")))).headline == "Try feeding me CATSUP."
   expect advice(:play(:swallow('P'))).headline == "Try the P stone."

@@ -19,7 +19,7 @@ test "when a saved move is refused, the dinosaur says so and the records are kep
   play(tab, "PARSNIP")
   expect text_of(tab, ".bubble strong") == "PAR and NIP! That's 18 nourishment."
   tab.click(css("#meals"))
-  expect text_of(tab, "#total-stars") == "5 of 36 stars"
+  expect text_of(tab, "#total-stars") == "5 of 45 stars"
   expect text_of(tab, "#best-graze") == "Your best: 270"
 }
 
@@ -82,7 +82,7 @@ test "a game and records that an earlier version saved still open" {
 
   expect text_of(tab, "#nourishment") == "31" and text_of(tab, ".stone") == "T stone, 2 grinds left"
   tab.click(css("#meals"))
-  expect text_of(tab, "#total-stars") == "5 of 36 stars"
+  expect text_of(tab, "#total-stars") == "5 of 45 stars"
   expect text_of(tab, "#best-graze") == "Your best: 270"
 }
 

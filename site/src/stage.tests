@@ -310,6 +310,7 @@ test "every kind of result fits every shape of window" {
       sitting_after(:snack, "CATSUP PARSNIP T PANTHER"),
       sitting_after(:snack, "CATSUP PARSNIP P PANTHER"),
       played_on(:meal(:feast), 1000),
+      played_on(:meal(:castaway), 1000),
       grazed(1000),
     ),
     records: `{"best_graze": 9000}`,

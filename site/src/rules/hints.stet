@@ -1,4 +1,5 @@
 // Finds the way to a meal's three stars, by trying moves.
+import ./coughs { Coughs }
 import ./game { Game, Move }
 import ./stomach { Stone }
 import ./words { Word }
@@ -20,7 +21,13 @@ pub fn hint(history: [Game], best: Int) -> Hint? {
 }
 
 // All that the rest of a game depends on, so that different routes to it are searched only once.
-data Position { leaves: List<Word?>, stones: List<Stone>, waiting: List<Word>, nourishment: Int }
+data Position {
+  leaves: List<Word?>,
+  stones: List<Stone>,
+  waiting: List<Word>,
+  nourishment: Int,
+  coughs: Coughs?,
+}
 
 fn position_of(game: Game) -> Position {
   Position {
@@ -28,6 +35,7 @@ fn position_of(game: Game) -> Position {
     stones: game.stomach.stones.sorted_by(stone => stone.letter),
     waiting: game.stomach.waiting.map(piece => piece.letters).sorted(),
     nourishment: game.stomach.nourishment(),
+    coughs: game.coughs,
   }
 }
 

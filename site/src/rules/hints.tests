@@ -27,6 +27,29 @@ test "no way of eating a meal cleanly beats its best" {
   expect search(meal.start(), meal.best + 1, edit dead_ends) is none
 }
 
+fn can_be_cleaned_without_coughing(game: Game) -> Bool {
+  game.is_clean() or game.moves().any(move => {
+    move is not :cough(_)
+      and game.try_move(move) is some(turn)
+      and can_be_cleaned_without_coughing(turn.after)
+  })
+}
+
+test "a meal that has coughs can't be left clean without one" {
+  meal = each(Meal.all)
+  expect can_be_cleaned_without_coughing(meal.start()) == (meal.coughs is none)
+}
+
+fn positions_searched(meal: Meal) -> Int {
+  var dead_ends = Set<Position>()
+  expect search(meal.start(), meal.best + 1, edit dead_ends) is none
+  dead_ends.size
+}
+
+test "a hint has no more to search in a meal with coughs than in Stone Soup" {
+  expect positions_searched(each(Meal.tea, Meal.farm, Meal.castaway)) <= positions_searched(:rocks)
+}
+
 fn expect_alike_from(game: Game, edit finishes: Map<Position, Int?>) {
   finish = best_finish(game)
   expect finishes.get_or_insert(position_of(game), finish) == finish

@@ -1,4 +1,4 @@
-// What there is to play: twelve set meals, and a long graze through every word.
+// What there is to play: fifteen set meals, and a long graze through every word.
 import json { Json }
 import random
 import ./coughs { Coughs }
@@ -8,19 +8,24 @@ import ./words { long_words, word }
 
 // A stone is written as its letter and the grinds that it has left. `best` is the most nourishment
 // that a meal can give with nothing left over, which a test checks by trying every way to eat it.
-pub table Meal | title: Str        | stones: Str | hardness: Hardness | best: Int | words: Str {
-  snack        | "First Bites"     | "S2"        | 2                  | 67        | "CATSUP PARSNIP PANTHER"
-  garden       | "The Garden"      | "N1"        | 2                  | 62        | "PUMPKIN CHICKPEA PARSNIP"
-  zoo          | "Zoo Lunch"       | "G1 K1"     | 2                  | 80        | "PIGLET PANTHER MUSKRAT BOBCAT"
-  birds        | "Bird Table"      | "P1 T2"     | 2                  | 70        | "SPARROW MAGPIE WAGTAIL PARTRIDGE"
-  sea          | "Seafood"         | "H2 S2"     | 2                  | 81        | "SEASHORE SANDBOX FLAGSHIP SHIPMATE"
-  house        | "Home Cooking"    | "D2 M2"     | 2                  | 102       | "DOORMAT WINDOW ARMCHAIR WARDROBE BATHTUB"
-  woods        | "Forest Floor"    | "L1 S2"     | 2                  | 106       | "FOXGLOVE COWSLIP TOADSTOOL MARIGOLD BRACKEN"
-  sky          | "Pie in the Sky"  | "N2 T2 W1"  | 3                  | 127       | "SNOWFLAKE TORNADO HAILSTONE MOONBEAM AIRPLANE"
-  town         | "Out on the Town" | "C2 I2 M1"  | 3                  | 82        | "TAXICAB DENTIST LOLLIPOP MUSTACHE MASCOT"
-  castle       | "Royal Banquet"   | "E3 L2 M2"  | 3                  | 91        | "PALACE HELMET MERMAID DUNGEON RAMPART COSTUME"
-  rocks        | "Stone Soup"      | "H1 N2 P3"  | 3                  | 124       | "LIMESTONE ASPHALT CANYON WISHBONE FURNACE TOMBSTONE"
-  feast        | "Midnight Feast"  | "D3 S2 U1"  | 3                  | 111       | "AWESOME PARADOX THOUSAND PASTIME BANDAGE TEMPLATE"
+// `coughs` are those in hand at the start, and none if the meal is played without them.
+pub table Meal | title: Str | stones: Str | hardness: Hardness | coughs: Coughs? | best: Int
+    | words: Str {
+  snack    | "First Bites"      | "S2"       | 2 | none | 67  | "CATSUP PARSNIP PANTHER"
+  garden   | "The Garden"       | "N1"       | 2 | none | 62  | "PUMPKIN CHICKPEA PARSNIP"
+  zoo      | "Zoo Lunch"        | "G1 K1"    | 2 | none | 80  | "PIGLET PANTHER MUSKRAT BOBCAT"
+  birds    | "Bird Table"       | "P1 T2"    | 2 | none | 70  | "SPARROW MAGPIE WAGTAIL PARTRIDGE"
+  sea      | "Seafood"          | "H2 S2"    | 2 | none | 81  | "SEASHORE SANDBOX FLAGSHIP SHIPMATE"
+  house    | "Home Cooking"     | "D2 M2"    | 2 | none | 102 | "DOORMAT WINDOW ARMCHAIR WARDROBE BATHTUB"
+  woods    | "Forest Floor"     | "L1 S2"    | 2 | none | 106 | "FOXGLOVE COWSLIP TOADSTOOL MARIGOLD BRACKEN"
+  sky      | "Pie in the Sky"   | "N2 T2 W1" | 3 | none | 127 | "SNOWFLAKE TORNADO HAILSTONE MOONBEAM AIRPLANE"
+  town     | "Out on the Town"  | "C2 I2 M1" | 3 | none | 82  | "TAXICAB DENTIST LOLLIPOP MUSTACHE MASCOT"
+  castle   | "Royal Banquet"    | "E3 L2 M2" | 3 | none | 91  | "PALACE HELMET MERMAID DUNGEON RAMPART COSTUME"
+  rocks    | "Stone Soup"       | "H1 N2 P3" | 3 | none | 124 | "LIMESTONE ASPHALT CANYON WISHBONE FURNACE TOMBSTONE"
+  feast    | "Midnight Feast"   | "D3 S2 U1" | 3 | none | 111 | "AWESOME PARADOX THOUSAND PASTIME BANDAGE TEMPLATE"
+  tea      | "Tea Time"         | "B2"       | 2 | 1    | 63  | "TEACUP CORNBREAD KITCHEN"
+  farm     | "Down on the Farm" | "C2 I1"    | 2 | 0    | 117 | "BUTTERCUP ORCHARD SCARECROW WINDMILL"
+  castaway | "Castaway"         | "B3 D2"    | 3 | 1    | 103 | "CAPSTAN ISLAND PIRATE SAILBOAT ROWBOAT"
 }
 
 Meal is Json
@@ -30,7 +35,7 @@ pub fn Meal.number(self) -> Int { Int(self) + 1 }
 pub fn Meal.next(self) -> Meal? { Meal.all.get(@number()) }
 
 pub fn Meal.start(self) -> Game {
-  start_with(@words.words().map(word), @stones, @hardness, none)
+  start_with(@words.words().map(word), @stones, @hardness, @coughs)
 }
 
 // The same seed always gives the same graze, so that one can be resumed.

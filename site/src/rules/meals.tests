@@ -18,7 +18,8 @@ test "stars are for eating everything, then for leaving nothing, then for the be
 }
 
 test "each meal leads to the next, up to the last" {
-  expect Meal.snack.next() == :garden and Meal.feast.next() is none
+  expect Meal.snack.next() == :garden and Meal.feast.next() == :tea
+  expect Meal.castaway.next() is none
 }
 
 test "a graze has every word, in an order that its seed decides" {
@@ -45,4 +46,14 @@ test "no meal has a word or a stone twice" {
   game = each(Meal.all).start()
   expect Set.of(game.leaves).size == game.leaves.size
   expect Set.of(game.stomach.stone_letters()).size == game.room
+}
+
+test "only the last three meals have coughs" {
+  expect Meal.all[..12].all(meal => meal.start().coughs is none)
+  expect Meal.all[12..].map(meal => meal.start().coughs) == [some(1), some(0), some(1)]
+}
+
+test "a bare tree earns no star while a cough is allowed" {
+  expect Meal.tea.stars(played(:tea, "TEACUP CORNBREAD KITCHEN")) == 0
+  expect Meal.tea.stars(played(:tea, "TEACUP CORNBREAD KITCHEN -B C")) == 3
 }

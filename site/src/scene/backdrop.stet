@@ -13,10 +13,12 @@ pub table Sky | high: Str | low: Str  | sun: Str  | cloud: Str  | far: Str  | ne
   night       | "#131a42" | "#46559a" | "#f3f0d8" | "#8f9bd633" | "#323f7a" | "#274f62" | "#366a5c"
 }
 
-// The day goes by as the meals do.
+const meals_to_a_sky = 3
+
+// The day goes by as the meals do, and a new one dawns after Midnight Feast.
 pub fn sky_for(outing: Outing) -> Sky {
   :meal(meal) = outing else return :noon
-  Sky.all[Int(meal) * Sky.all.size / Meal.all.size]
+  Sky.all[Int(meal) / meals_to_a_sky % Sky.all.size]
 }
 
 pub fn draw(pen: Pen, sky: Sky, stage: Stage, visible: Box, time: F64) {
