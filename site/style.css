@@ -177,6 +177,15 @@ dialog.help { width: min(36rem, 100vw - 1.5rem); max-width: none; }
   .tally dd:has(#goal) { display: flex; flex-wrap: wrap; align-items: baseline; column-gap: 0.25rem; }
 }
 
+/* There's no room for a third figure, so the coughs go on a line under what's waiting. */
+@media (max-width: 24rem) {
+  .tally:has(.coughs) { display: grid; row-gap: 0; }
+  .tally:has(.coughs) > :first-child { grid-row: 1 / 3; }
+  .tally .coughs { display: flex; grid-column: 2; align-items: baseline; gap: 0.25rem; }
+  .tally .coughs dt, .tally .coughs dd { line-height: 1; }
+  .tally .coughs dd { font-size: 0.9rem; }
+}
+
 @media (max-height: 30rem) {
   .bar { padding-block: 0.15rem; }
 }

@@ -84,6 +84,9 @@ view Tally() {
       <dt>"Waiting"</dt>
       <dd id="weight">"{@stomach.weight()}" <small>" / {full_weight}"</small></dd>
     </div>
+    if play.shown.coughs is some(coughs) {
+      <div class="coughs"><dt>"Coughs"</dt><dd id="coughs">"{coughs}"</dd></div>
+    }
   </dl>
   <ul class="digested" aria-label="Digested words, newest first">
     for piece in @stomach.digested.reversed() key piece.start { <li>{spell(piece.letters)}</li> }

@@ -192,6 +192,7 @@ fn expect_showing(tab: BrowserTab, game: Game) {
     == stomach.stones.map(stone => (stone.letter, stone.grinds_left))
   expect text_of(tab, "#nourishment") == "{stomach.nourishment()}"
   expect text_of(tab, "#weight") == "{stomach.weight()} / 12"
+  expect text_of(tab, "#coughs") == (if game.coughs is some(coughs) { "{coughs}" } else { "" })
   expect tab.count(css(".target[aria-disabled=false]")) == game.moves().size
   expect game.moves().all(move => tab.is_enabled(label_of(move)))
   expect tab.count(css(".outcome")) == (if game.moves().is_empty() { 1 } else { 0 })
@@ -202,9 +203,10 @@ type Interruption = undo | reload | hint | start_over
 test "whatever interrupts a move, the page ends up showing the game that the rules give" {
   set_time_limit(2m)
   interruption = each(Interruption.all)
-  tab = open_saved(Sitting(:meal(:town)))
-  var game = Meal.town.start(), made = ""
-  for text in ["MUSTACHE", "T", "MASCOT", "M", "TAXICAB"] {
+  (meal, moves) = each((Meal.town, "MUSTACHE T MASCOT M TAXICAB"), (Meal.tea, "-B C CORNBREAD"))
+  tab = open_saved(Sitting(:meal(meal)))
+  var game = meal.start(), made = ""
+  for text in moves.words() {
     tab.click(label_of(move_for(text)))
     wait(500ms)
     match interruption {
@@ -217,7 +219,7 @@ test "whatever interrupts a move, the page ends up showing the game that the rul
       :hint => tab.click("Hint")
       :start_over => {
         tab.click("Start over")
-        expect_showing(tab, Meal.town.start())
+        expect_showing(tab, meal.start())
         play(tab, made + text)
       }
     }

@@ -1,8 +1,8 @@
 import json
 import random
 import test_tabs { BrowserTab, css, wait }
-import ./helpers { open_phone, play, speech_in, text_of }
-import ./rules/helpers as games { grazed, move_for }
+import ./helpers { open_phone, open_saved, play, speech_in, text_of }
+import ./rules/helpers as games { grazed, move_for, sitting_after }
 import ./rules/sitting { Bookmark }
 
 with test_tabs
@@ -51,6 +51,29 @@ test "a leaf that has to wait only says why, and a hint drops a selected stone" 
     == "The gray letters show where words would break. Tap again to swallow."
   tap_all(tab, ["Swallow T"])
   expect text_of(tab, ".stone") == "T stone, 2 grinds left"
+}
+
+test "a held stone takes two taps in a row, on a small phone that's held either way" {
+  set_time_limit(2m)
+  tab = open_saved(sitting_after(:tea, ""), has_touch: true)
+  (width, height) = each((320, 480), (740, 360))
+  tab.resize(width, height)
+  wait(1s)
+  expect tab.is_visible(css("#coughs")) and text_of(tab, "#coughs") == "1"
+  tap_all(tab, ["Cough up B"])
+  expect speech_in(tab)
+    == "Coughing up B would offer me B, C and N.|I'd have 0 coughs left. Tap again to cough."
+  expect not tab.bounding_box(css(".bubble")).overlaps(tab.bounding_box("Cough up B"))
+  tap_all(tab, ["Feed TEACUP", "Cough up B"])
+  expect saved_moves(tab) == []
+  tap_all(tab, ["Cough up B"])
+  expect text_of(tab, ".stone") == ""
+  tap_all(tab, ["Swallow B", "Swallow B"])
+  expect text_of(tab, ".stone") == "B stone, 2 grinds left"
+
+  // There's no cough left for the new one.
+  tap_all(tab, ["Cough up B", "Cough up B"])
+  expect speech_in(tab) == "I have no coughs left." and saved_moves(tab).size == 2
 }
 
 test "a move that a hint has lit needs two taps too" {

@@ -344,6 +344,11 @@ test "nothing in either bar is cut off, for any meal or a long graze, in any sha
     tab.resize(width, height)
     expect not tab.overflows_horizontally(css(".bar, .bar button, .tally"))
     for icon in tab.bounding_boxes(css(".bar svg")) { expect icon.width >= 12.0 }
+    (footer, buttons) = (tab.bounding_box(css("footer")), tab.bounding_boxes(css("footer button")))
+    for part in tab.bounding_boxes(css(".tally dt, .tally dd")) {
+      expect is_inside(part, footer) and part.height >= 11.0
+      expect not buttons.any(button => button.overlaps(part))
+    }
   }
 }
 
