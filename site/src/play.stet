@@ -103,7 +103,12 @@ action act_out(turn: Turn) {
 
   @is_chewing = true
   @acting = if prefers_stillness() { none } else { Acting { turn, began: Clock.monotonic() } }
-  sound.gulp(if @acting is none { 0.0 } else { timeline.bite })
+  if turn.move is :cough(_) {
+    sound.cough(if @acting is none { 0.0 } else { timeline.spit })
+  } else {
+    sound.gulp(if @acting is none { 0.0 } else { timeline.bite })
+  }
+
   await sleep(if @acting is none { 400ms } else { seconds(timeline.crack) })
   @is_chewing = false
   sound.grind(turn)

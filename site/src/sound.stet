@@ -51,6 +51,13 @@ pub fn gulp(delay: F64) {
   sound(Note { from: 260.0, to: 70.0, length: 0.25, delay: delay + 0.15, volume: 0.3 })
 }
 
+// Two rasps, and then the stone whistles away. `delay` is how long it takes to reach the mouth.
+pub fn cough(delay: F64) {
+  sound(Note { from: 210.0, to: 80.0, length: 0.1, delay: delay / 2.0, volume: 0.08, is_harsh: true })
+  sound(Note { from: 280.0, to: 70.0, length: 0.16, delay, volume: 0.1, is_harsh: true })
+  sound(Note { from: 1100.0, to: 300.0, length: 0.6, delay: delay + 0.1 })
+}
+
 const scale = [523.25, 659.25, 783.99, 1046.5, 1318.5]
 
 // A knock if anything broke, then a rising note for each word, and a groan if the load got heavier.

@@ -1,7 +1,7 @@
 // These read the canvas back, since the markup could be right while the picture is wrong.
 import test_tabs { BoundingBox, BrowserTab, css, wait }
 import ./helpers { open_game, open_phone, open_saved, play }
-import ./rules/helpers as games { grazed, played_on, sitting_after }
+import ./rules/helpers as games { grazed, outing_after, played_on, sitting_after }
 import ./rules/meals { Meal }
 import ./scene/geometry { Point, at }
 import ./scene/layout { pitch }
@@ -15,6 +15,7 @@ const marked_gray = "4b5678"
 const scrap_brown = "c9a985"
 const word_gold = "ffe873"
 const figure_cream = "fff6c2"
+const stone_gray = "c3cde0"
 const wear_red = "b3402e"
 
 // With less motion nothing sways or bobs, so each thing is on the same pixels every time.
@@ -226,6 +227,80 @@ test "just after the stone strikes, a figure can be seen above each digested wor
     expect color(tab, word.plus(at(0.0, -14.0))) == word_gold
     expect has_figure(tab, word.plus(above)) == [true, true]
   }
+}
+
+// The color of the ring round each held stone, where it passes to the left of it.
+fn rings(tab: BrowserTab) -> List<Text> {
+  tab.texts(css(".stone")).map(text => {
+    found = color(tab, middle_of(tab, "Cough up {Char(text[0])}").plus(at(-48.0, 2.0)))
+    if found == word_gold or found == lit_halo { found } else { "" }
+  })
+}
+
+test "the stones that can go stand out when coughing is the only move left, and not before" {
+  (sitting, is_ringed) = each(
+    (sitting_after(:castaway, "PIRATE ISLAND"), [false, false].list()),
+    (sitting_after(:castaway, "PIRATE CAPSTAN"), [true, true].list()),
+    // B, R and A are held, and only R could be replaced.
+    (
+      outing_after(:graze(16851), "SOURDOUGH NAPKIN POLECAT R -S A DOORMAT"),
+      [false, true, false].list(),
+    ),
+  )
+
+  tab = open_saved(sitting)
+  tab.set_reduced_motion(true)
+  wait(1s)
+  expect rings(tab).map(found => found == word_gold) == is_ringed
+}
+
+test "a held stone lights up for a pointer or a first tap, but not if it can't go" {
+  tab = open_still_meal(:castaway, "")
+  if each(true, false) { tab.hover("Cough up D") } else { tab.tap("Cough up D") }
+  wait(1s)
+  expect rings(tab) == ["", lit_halo]
+
+  farm = open_still_meal(:farm, "")
+  farm.hover("Cough up C")
+  wait(1s)
+  expect rings(farm) == ["", ""]
+}
+
+test "the stone under each button bears the letter that it coughs up" {
+  tab = open_still_meal(:farm, "")
+  for letter in ["C", "I"] {
+    expect_letters(tab, letter, middle_of(tab, "Cough up {letter}").plus(at(0.0, -6.0)))
+  }
+}
+
+fn has_stone(tab: BrowserTab, center: Point) -> Bool {
+  [at(-20.0, 0.0), at(20.0, 0.0), at(0.0, -20.0), at(0.0, 20.0)].any(
+    offset => color(tab, center.plus(offset)) == stone_gray
+  )
+}
+
+test "a stone that's coughed up leaves the belly and flies from the mouth, unless motion is reduced" {
+  set_time_limit(2m)
+  is_still = each(false, true)
+  tab = open_saved(sitting_after(:tea, ""))
+  tab.set_reduced_motion(is_still)
+  tab.set_frame_rate(10)
+  (belly, air) = (at(815.0, 337.0), at(330.0, 150.0))
+  expect has_stone(tab, belly) and not has_stone(tab, air)
+  tab.click("Cough up B")
+  wait(1s)
+  expect not has_stone(tab, belly) and has_stone(tab, air) == not is_still
+  wait(1s)
+  expect not has_stone(tab, air)
+}
+
+test "when a stone wears away, the next is under its button as soon as it can be picked" {
+  tab = open_saved(sitting_after(:farm, "BUTTERCUP"))
+  tab.set_frame_rate(10)
+  tab.click("Feed ORCHARD")
+  wait(1.7s)
+  expect tab.count(css(".stone")) == 1 and not has_stone(tab, at(871.0, 337.0))
+  expect has_stone(tab, middle_of(tab, "Cough up I"))
 }
 
 test "a phone fits the page, and a finger plays it" {

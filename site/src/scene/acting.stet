@@ -1,5 +1,6 @@
 // How the dinosaur holds its head, and what its face says.
 import ../rules/game { Game, Move, Turn }
+import ./coughing
 import ./dinosaur { Mood, Pose, mouth_offset }
 import ./geometry { Point, arch, at, ease, progress }
 import ./layout { Stage }
@@ -38,7 +39,8 @@ pub fn eating_pose(stage: Stage, rest: Pose, showing: Showing) -> Pose {
   reach = ease(progress(now, 0.0, bite)) - ease(progress(now, bite + 0.08, arrival + 0.25))
   outstretched = match turn.move {
     :feed(_) => source.plus(at(30.0, 0.0)).minus(mouth_offset)
-    :swallow(_) | :cough(_) => rest.head.plus(at(-10.0, 22.0))
+    :swallow(_) => rest.head.plus(at(-10.0, 22.0))
+    :cough(_) => return coughing.pose(stage, rest, now)
   }
 
   Pose {

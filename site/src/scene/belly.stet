@@ -1,8 +1,9 @@
 // The window into the stomach. Everything here is drawn around its middle.
 import browser
-import ../rules/game { Game }
-import ../rules/stomach { full_weight }
-import ./geometry { Box, at, scatter }
+import ../rules/game { Game, Move }
+import ../rules/grinding { Piece }
+import ../rules/stomach { Stone, full_weight }
+import ./geometry { Box, Point, at, scatter }
 import ./layout { pile, pitch, spread, stone_place }
 import ./paint { Pen, disc, line, placed, polygon, shape, slab, write }
 import ./stones { draw_stone }
@@ -10,6 +11,9 @@ import ./tree { draw_marked }
 
 const window_outline =
   "M-246 0C-246-112-170-136 0-136S246-112 246 0C246 116 220 130 0 130S-246 116-246 0z"
+
+// Where the neck opens into the stomach.
+pub const gullet = at(-205.0, -75.0)
 
 pub table Tile | face: Str | edge: Str | ink: Str {
   fresh        | "#bfe676" | "#6f9e3e" | "#17351f"
@@ -76,14 +80,30 @@ pub fn bob(letter: u8, time: F64) -> F64 { (time * 1.4 + F64(letter)).sin() }
 pub fn draw_at_rest(pen: Pen, game: Game, marked: [u8], time: F64) {
   draw_window(pen, F64(game.stomach.weight()), time)
   draw_sockets(pen, game.room)
-  for place, stone in game.stomach.stones {
-    sway = bob(stone.letter, time)
-    center = stone_place(place, game.room).plus(at(0.0, 3.0 * sway))
-    placed(pen, center, () => draw_stone(pen, stone), tilt: 0.06 * sway)
-  }
+  for place, stone in game.stomach.stones { draw_held(pen, stone, stone_place(place, game.room), time) }
+  draw_pile(pen, game.stomach.waiting, marked)
+}
 
-  centers = pile(game.stomach.waiting)
-  for place, piece in game.stomach.waiting {
+pub fn draw_held(pen: Pen, stone: Stone, center: Point, time: F64, scale: F64 = 1.0) {
+  sway = bob(stone.letter, time)
+  placed(pen, center.plus(at(0.0, 3.0 * sway)), () => draw_stone(pen, stone), scale: scale, tilt: 0.06 * sway)
+}
+
+pub fn draw_pile(pen: Pen, waiting: [Piece], marked: [u8]) {
+  centers = pile(waiting)
+  for place, piece in waiting {
     placed(pen, centers[place], () => draw_piece(pen, piece.letters, :heavy, marked))
+  }
+}
+
+// A stone that can go is ringed while it's considered, or when coughing is the only move left.
+pub fn draw_rings(pen: Pen, game: Game, considered: Move?, time: F64) {
+  for place, letter in game.stomach.stone_letters() {
+    if not game.coughable.has(letter) { continue }
+    is_lit = considered == Move.cough(letter)
+    if not is_lit and game.phase() != :coughing { continue }
+    (color, width) = if is_lit { ("#fffbe0", 9.0) } else { ("#ffe873", 7.0 + 2.0 * (time * 4.0).sin()) }
+    center = stone_place(place, game.room).plus(at(0.0, 2.0 + 3.0 * bob(letter, time)))
+    placed(pen, center, () => line(pen, color, width, "M-48 0a48 48 0 1 0 96 0a48 48 0 1 0-96 0"))
   }
 }

@@ -3,14 +3,13 @@ import ../rules/game { Turn }
 import ../rules/grinding { Piece }
 import ../rules/stomach { Stone }
 import ../rules/words { nourishment_of, worth }
-import ./belly { Tile, bob, draw_piece, draw_sockets, draw_window }
+import ./belly { Tile, bob, draw_piece, draw_sockets, draw_window, gullet }
 import ./geometry { Point, arch, at, direction, ease, progress, scatter }
 import ./layout { pile, pitch, spread, stone_place }
 import ./paint { Pen, disc, placed, write }
 import ./stones { draw_stone, stone_color }
 import ./timeline { Showing, arrival, crack }
 
-const gullet = at(-205.0, -75.0)
 const workbench = at(0.0, 6.0)
 
 pub fn draw(pen: Pen, showing: Showing, time: F64) {
@@ -66,10 +65,13 @@ fn striking_stone(pen: Pen, showing: Showing, place: Int, stone: Stone, time: F6
   stones_after = turn.after.stomach.stones
   new_place = stones_after.find_where(other => other.letter == stone.letter)
   sway = bob(stone.letter, time)
+
+  // Stones that can be picked go straight to their new places, since their buttons are there.
+  (sets_off, settles) = if turn.after.coughs is none { (crack + 0.7, crack + 1.1) } else { (crack, crack + 0.2) }
   home = stone_place(place, turn.before.room)
     .toward(
       stone_place(new_place else place, turn.before.room),
-      ease(progress(now, crack + 0.7, crack + 1.1)),
+      ease(progress(now, sets_off, settles)),
     )
     .plus(at(0.0, 3.0 * sway))
 

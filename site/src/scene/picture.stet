@@ -5,6 +5,7 @@ import ./acting
 import ./backdrop { Sky }
 import ./belly
 import ./churning
+import ./coughing
 import ./dinosaur { Pose, mouth_offset }
 import ./geometry { arch, at, ease, progress }
 import ./layout { Fit }
@@ -36,12 +37,17 @@ pub fn draw(pen: Pen, frame: Frame) {
   placed(pen, stage.body(), () => dinosaur.draw_body(pen, pose.mood, time))
   dinosaur.draw_neck(pen, pose, stage.body())
   placed(pen, stage.body(), () => match frame.showing {
+    some(showing) if showing.turn.move is :cough(_) => coughing.draw_stomach(pen, showing, time)
     some(showing) => churning.draw(pen, showing, time)
     none => belly.draw_at_rest(pen, frame.game, frame.considered_stone(), time)
   })
 
   placed(pen, stage.ledge(), () => draw_ledge(pen))
-  if not frame.is_chewing() { offers(pen, frame) }
+  if not frame.is_chewing() {
+    offers(pen, frame)
+    placed(pen, stage.body(), () => belly.draw_rings(pen, frame.game, frame.considered, time))
+  }
+
   if frame.showing is some(showing) { mouthful(pen, frame, showing, pose) }
   dinosaur.draw_head(pen, pose, time)
   if frame.game.is_clean() {
@@ -94,7 +100,7 @@ fn offers(pen: Pen, frame: Frame) {
   }
 }
 
-// The leaf or the stone on its way into the mouth.
+// The leaf or the stone on its way into the mouth, or out of it.
 fn mouthful(pen: Pen, frame: Frame, showing: Showing, pose: Pose) {
   (before, now) = (showing.turn.before, showing.seconds)
   source = acting.source_of(frame.fit.stage, before, showing.turn.move)
@@ -122,6 +128,6 @@ fn mouthful(pen: Pen, frame: Frame, showing: Showing, pose: Pose) {
         tilt: flight * 5.0,
       )
     }
-    :cough(_) => {}
+    :cough(letter) => coughing.draw_flight(pen, frame.fit.stage, showing, letter)
   }
 }

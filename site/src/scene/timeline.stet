@@ -13,4 +13,10 @@ pub const crack = 1.15
 // The last digested word has floated away.
 pub const end = 2.7
 
+// A stone that's coughed up has left the stomach, comes out of the mouth, and reaches the ground.
+// The page shows the result at `crack`, as for any other move.
+pub const heave = 0.3
+pub const spit = 0.65
+pub const landing = 1.6
+
 pub data Showing { turn: read Turn, seconds: F64 }
