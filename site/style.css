@@ -47,11 +47,17 @@
   animation: appear 300ms;
 }
 
+/* The bubble is level with the head until it reaches the stones, and then it grows upward. */
+.over:has(> .bubble:not(.below)) { display: flex; flex-direction: column; justify-content: flex-end; }
+.over:has(> .bubble:not(.below))::before { content: ""; flex: 1 0 0; }
+.over:has(> .bubble:not(.below))::after { content: ""; flex: 1 1 3.5em; }
+
 .bubble {
   position: relative;
+  flex: none;
   display: grid;
   gap: 0.2em;
-  place-self: safe center start;
+  align-self: flex-start;
   font-size: max(1em, 11px);
   pointer-events: none;
   padding: 0.7em 1em;
@@ -74,6 +80,8 @@
   clip-path: polygon(100% 0, 100% 80%, 0 100%);
   translate: 0 -30%;
 }
+.bubble.below { place-self: safe end center; }
+.bubble.below::before { display: none; }
 
 .outcome {
   display: grid;
@@ -188,6 +196,7 @@ dialog.help { width: min(36rem, 100vw - 1.5rem); max-width: none; }
 
 @media (max-height: 30rem) {
   .bar { padding-block: 0.15rem; }
+  .bubble { padding-block: 0.4em; }
 }
 
 @media (prefers-reduced-motion: reduce) {

@@ -60,6 +60,7 @@ fn match_screen(canvas: HTMLCanvasElement) -> F64 {
 pub view Stage() {
   live game = play.shown
   live is_over = @game.phase() == :over
+  live bubble = @fit.bubble(@is_over, play.speech.headline.size + play.speech.detail.size)
 
   <div class="scene" tabindex="-1">
     <canvas
@@ -68,8 +69,8 @@ pub view Stage() {
       on.mount={await animate(element)}
       on.pointerup={play.drop_selection()}
     ></canvas>
-    <Over box={@fit.bubble(@is_over)}>
-      <div class="bubble" role="status">
+    <Over box={@bubble.box}>
+      <div class="bubble" class.below={@bubble.is_below_stones} role="status">
         <strong>{play.speech.headline}</strong>
         <span>{play.speech.detail}</span>
       </div>

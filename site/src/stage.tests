@@ -395,6 +395,44 @@ test "every kind of result fits every shape of window" {
   for (width, height) in windows { expect_card_fits(tab, width, height) }
 }
 
+// The longest reports that 40,000 random grazes gave, of a game that goes on and of one that's
+// over.
+const long_report = "PILGRIM PANTHER I LOLLIPOP BEEFSTEAK R DOCTOR ARTICHOKE"
+const long_ending = "TORNADO -S R GARLAND TEMPLATE STARLIT N MANDRAKE -P A ALLIGATOR WARDROBE"
+
+test "the bubble shows whole and covers no place of a held stone, in any shape of window" {
+  set_time_limit(5m)
+  sitting = each(
+    sitting_after(:sky, ""),
+    sitting_after(:woods, "FOXGLOVE I BRACKEN"),
+    outing_after(:graze(21302), long_report),
+    outing_after(:graze(16693), long_ending),
+  )
+
+  tab = open_saved(sitting, records: `{"best_graze": 9000}`, has_touch: each(false, true))
+  for (width, height) in windows {
+    tab.resize(width, height)
+    wait(1s)
+    (canvas, bubble) = (tab.bounding_box(css("canvas")), tab.bounding_box(css(".bubble")))
+    expect is_inside(bubble, canvas)
+    for line in tab.bounding_boxes(css(".bubble *")) { expect is_inside(line, bubble) }
+    if sitting.game.phase() == :over {
+      expect not tab.bounding_box(css(".outcome")).overlaps(bubble)
+    }
+
+    placing = fit_to(canvas.width, canvas.height)
+    for place in 0..3 {
+      stone = placing.stage.held_stone(place, 3)
+      expect not bubble.overlaps(BoundingBox {
+        x: canvas.x + placing.corner.x + stone.left() * placing.scale,
+        y: canvas.y + placing.corner.y + stone.top() * placing.scale,
+        width: stone.width * placing.scale,
+        height: stone.height * placing.scale,
+      })
+    }
+  }
+}
+
 test "on a small phone, a meal with a long name keeps its number and its arrow" {
   tab = open_saved(sitting_after(:town, ""), has_touch: each(false, true))
   tab.resize(320, 480)

@@ -127,14 +127,18 @@ pub fn Fit.visible(self) -> Box {
 // What's kept clear between the card, the bubble and the canvas's edges.
 const margin_pixels = 5.0
 
+// Whether the card lies across the top. A narrow canvas has no room for it beside the bubble.
+fn Fit.has_card_on_top(self) -> Bool { @stage == :tall or @visible().width * @scale < 460.0 }
+
 // The card's text stops shrinking before the stage does. So on a small screen the card takes more
 // than its share, away from the dinosaur as far as the canvas allows.
 pub fn Fit.card(self) -> Box {
   (usual, visible, margin) = (@stage.card(), @visible(), margin_pixels / @scale)
-  least_pixels = if @stage == :wide { at(224.0, 184.0) } else { at(304.0, 116.0) }
+  least_pixels = if @has_card_on_top() { at(304.0, 116.0) } else { at(224.0, 184.0) }
   width = min(max(usual.width, least_pixels.x / @scale), visible.width - 2.0 * margin)
   height = min(max(usual.height, least_pixels.y / @scale), visible.height - 2.0 * margin)
   wanted = match @stage {
+    :wide if @has_card_on_top() => at(visible.center.x - width / 2.0, visible.top())
     :wide => at(usual.right() - width, usual.center.y - height / 2.0)
     :tall => at(usual.center.x - width / 2.0, usual.bottom() - height)
   }
@@ -143,16 +147,51 @@ pub fn Fit.card(self) -> Box {
   box_between(corner, corner.plus(at(width, height)))
 }
 
+// The bubble's box is wholly above the held stones or wholly below them, and a bubble that outgrows
+// it grows away from them.
+pub data BubblePlace { box: Box, is_below_stones: Bool = false }
+
+// About how many characters there are in the longest speech.
+const longest_speech = 140
+
 // The bubble gives way to the card, when there is one. If it's narrow it spreads into the scenery,
-// since it would otherwise run down over the stones.
-pub fn Fit.bubble(self, has_card: Bool) -> Box {
-  (usual, card, margin) = (@stage.bubble(), @card(), margin_pixels / @scale)
-  corner = match @stage {
-    _ if not has_card => at(usual.left(), usual.top())
-    :wide => at(max(usual.left(), card.right() + margin), usual.top())
-    :tall => at(usual.left(), max(usual.top(), card.bottom() + margin))
+// and over the head too if that's the only way to hold this many characters.
+pub fn Fit.bubble(self, has_card: Bool, characters: Int) -> BubblePlace {
+  (usual, card, visible, margin) = (@stage.bubble(), @card(), @visible(), margin_pixels / @scale)
+  stone = @stage.held_stone(0, 1)
+  is_under_card = has_card and @has_card_on_top()
+  left = if has_card and not is_under_card {
+    max(usual.left(), card.right() + margin)
+  } else {
+    usual.left()
   }
 
-  roomy_right = min(corner.x + 200.0 / @scale, @visible().right() - margin)
-  box_between(corner, at(max(usual.right(), roomy_right), corner.y + usual.height))
+  right = max(usual.right(), min(left + 280.0 / @scale, visible.right() - margin))
+  bottom = stone.top() - margin
+
+  // It shouldn't grow into the card, over the letters of the lowest leaves, or off the canvas.
+  ceiling = match @stage {
+    _ if is_under_card => card.bottom() + margin
+    :tall => @stage.leaf(5, 6).center.y + 18.0
+    :wide => visible.top() + margin
+  }
+
+  // It doesn't jump from one side of the stones to the other as the speech changes.
+  if is_under_card and right - left < @width_for(longest_speech, bottom - ceiling) {
+    corner = at(card.left(), max(stone.bottom(), card.bottom()) + margin)
+    box = box_between(corner, at(card.right(), visible.bottom() - margin))
+    return BubblePlace { box, is_below_stones: true }
+  }
+
+  wanted_left = if has_card { left } else { right - @width_for(characters, bottom - ceiling) }
+  corner = at(max(min(left, wanted_left), visible.left() + margin), max(usual.top(), ceiling))
+  BubblePlace { box: box_between(corner, at(right, bottom)) }
+}
+
+// How wide a bubble of this height has to be for so many characters of its smallest text, in a
+// broad typeface. One line is left spare for those that end early.
+fn Fit.width_for(self, characters: Int, height: F64) -> F64 {
+  (character_pixels, line_pixels, padding_pixels) = (7.0, 14.2, at(20.0, 12.0))
+  lines = ((height * @scale - padding_pixels.y) / line_pixels).floor() - 1.0
+  (F64(characters) * character_pixels / max(lines, 1.0) + padding_pixels.x) / @scale
 }

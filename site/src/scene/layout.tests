@@ -31,10 +31,24 @@ test "on any canvas, the card's place is within the edges and clear of the bubbl
   height: Height,
 ) {
   fit = fit_to(F64(width), F64(height))
-  (card, bubble, visible) = (fit.card(), fit.bubble(true), fit.visible())
+  (card, bubble, visible) = (fit.card(), fit.bubble(true, 140).box, fit.visible())
   expect visible.left() < card.left() and card.right() < visible.right()
   expect visible.top() < card.top() and card.bottom() < visible.bottom()
   expect not overlap(card, bubble) and bubble.width > 0.0 and bubble.height > 0.0
+}
+
+test "on any canvas, the bubble's place is within the edges and clear of the held stones" (
+  width: Width,
+  height: Height,
+  has_card: Bool,
+  characters: u8,
+) {
+  fit = fit_to(F64(width), F64(height))
+  (place, visible) = (fit.bubble(has_card, characters), fit.visible())
+  (box, stone) = (place.box, fit.stage.held_stone(0, 3))
+  expect visible.left() < box.left() < box.right() < visible.right()
+  expect visible.top() < box.top() < box.bottom() < visible.bottom()
+  expect if place.is_below_stones { stone.bottom() < box.top() } else { box.bottom() < stone.top() }
 }
 
 test "whatever waits fits in the belly, with no piece on another" (seed: u16) {
