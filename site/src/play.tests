@@ -124,3 +124,16 @@ test "one of the first twelve meals shows no coughs, and its stones can't be pic
   wait(1.5s)
   expect tab.screen() == screen
 }
+
+test "How to play explains coughs" {
+  tab = open_saved(sitting_after(:tea, ""))
+  tab.click("How to play")
+  for words in [
+    "click a stone in the stomach",
+    "word of 5 or more letters earns another",
+    "keeps 3 at most",
+    "cough up the held stones from left to right",
+  ] {
+    expect tab.has_text(css("dialog"), words)
+  }
+}

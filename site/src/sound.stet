@@ -53,7 +53,15 @@ pub fn gulp(delay: F64) {
 
 // Two rasps, and then the stone whistles away. `delay` is how long it takes to reach the mouth.
 pub fn cough(delay: F64) {
-  sound(Note { from: 210.0, to: 80.0, length: 0.1, delay: delay / 2.0, volume: 0.08, is_harsh: true })
+  sound(Note {
+    from: 210.0,
+    to: 80.0,
+    length: 0.1,
+    delay: delay / 2.0,
+    volume: 0.08,
+    is_harsh: true,
+  })
+
   sound(Note { from: 280.0, to: 70.0, length: 0.16, delay, volume: 0.1, is_harsh: true })
   sound(Note { from: 1100.0, to: 300.0, length: 0.6, delay: delay + 0.1 })
 }

@@ -80,13 +80,22 @@ pub fn bob(letter: u8, time: F64) -> F64 { (time * 1.4 + F64(letter)).sin() }
 pub fn draw_at_rest(pen: Pen, game: Game, marked: [u8], time: F64) {
   draw_window(pen, F64(game.stomach.weight()), time)
   draw_sockets(pen, game.room)
-  for place, stone in game.stomach.stones { draw_held(pen, stone, stone_place(place, game.room), time) }
+  for place, stone in game.stomach.stones {
+    draw_held(pen, stone, stone_place(place, game.room), time)
+  }
+
   draw_pile(pen, game.stomach.waiting, marked)
 }
 
 pub fn draw_held(pen: Pen, stone: Stone, center: Point, time: F64, scale: F64 = 1.0) {
   sway = bob(stone.letter, time)
-  placed(pen, center.plus(at(0.0, 3.0 * sway)), () => draw_stone(pen, stone), scale: scale, tilt: 0.06 * sway)
+  placed(
+    pen,
+    center.plus(at(0.0, 3.0 * sway)),
+    () => draw_stone(pen, stone),
+    scale: scale,
+    tilt: 0.06 * sway,
+  )
 }
 
 pub fn draw_pile(pen: Pen, waiting: [Piece], marked: [u8]) {
@@ -102,7 +111,12 @@ pub fn draw_rings(pen: Pen, game: Game, considered: Move?, time: F64) {
     if not game.coughable.has(letter) { continue }
     is_lit = considered == Move.cough(letter)
     if not is_lit and game.phase() != :coughing { continue }
-    (color, width) = if is_lit { ("#fffbe0", 9.0) } else { ("#ffe873", 7.0 + 2.0 * (time * 4.0).sin()) }
+    (color, width) = if is_lit {
+      ("#fffbe0", 9.0)
+    } else {
+      ("#ffe873", 7.0 + 2.0 * (time * 4.0).sin())
+    }
+
     center = stone_place(place, game.room).plus(at(0.0, 2.0 + 3.0 * bob(letter, time)))
     placed(pen, center, () => line(pen, color, width, "M-48 0a48 48 0 1 0 96 0a48 48 0 1 0-96 0"))
   }

@@ -67,7 +67,12 @@ fn striking_stone(pen: Pen, showing: Showing, place: Int, stone: Stone, time: F6
   sway = bob(stone.letter, time)
 
   // Stones that can be picked go straight to their new places, since their buttons are there.
-  (sets_off, settles) = if turn.after.coughs is none { (crack + 0.7, crack + 1.1) } else { (crack, crack + 0.2) }
+  (sets_off, settles) = if turn.after.coughs is none {
+    (crack + 0.7, crack + 1.1)
+  } else {
+    (crack, crack + 0.2)
+  }
+
   home = stone_place(place, turn.before.room)
     .toward(
       stone_place(new_place else place, turn.before.room),
