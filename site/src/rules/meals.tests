@@ -57,3 +57,19 @@ test "a bare tree earns no star while a cough is allowed" {
   expect Meal.tea.stars(played(:tea, "TEACUP CORNBREAD KITCHEN")) == 0
   expect Meal.tea.stars(played(:tea, "TEACUP CORNBREAD KITCHEN -B C")) == 3
 }
+
+// How many ways there are to play on from here, and the nourishment at the end of each, added up.
+fn endings(game: Game) -> (Int, Int) {
+  if game.phase() == :over { return (1, game.stomach.nourishment()) }
+  all = game.moves().filter_map(move => endings((try game.try_move(move)).after))
+  (all.sum(ending => ending.0), all.sum(ending => ending.1))
+}
+
+// These figures were taken from the last version that had no coughs.
+test "the first twelve meals can be played in as many ways as before, for the same scores" {
+  set_time_limit(2m)
+  expect Meal.all[..12].map(meal => endings(meal.start())) == [
+    (18, 978), (33, 1303), (165, 9714), (199, 12479), (496, 27088), (1040, 69410), (1154, 100902),
+    (2853, 211792), (1698, 106904), (9696, 525150), (9669, 753028), (14025, 1145159),
+  ]
+}
