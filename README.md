@@ -40,7 +40,8 @@ The browser keeps your stars, your best graze and the game in progress. If two t
 - It's allowed, full or not, just when no stone is on offer, a cough is in hand, and some stone would then be offered. Otherwise the dinosaur gives the first of those reasons that applies.
 - A game isn't over while a cough is allowed, even if the tree is bare, so a meal earns no star until then. An older saved graze has the coughs that its moves would have earned, and a finished one may go on.
 - A report gives the count when it has risen. When coughing is the only move left, the report asks for a stone, and those that can go stand out.
-- The coughs in hand are always on show in a game that has them. The bubble never covers a held stone, in any game.
+- The coughs in hand are always on show in the bottom bar, in a game that has them.
+- The bubble never covers a held stone, in any game. On a small screen a long speech grows upward, and over the dinosaur's head if it must. If the result card leaves it no room there, it goes below the stomach.
 
 ### With a finger
 
@@ -58,14 +59,16 @@ These hold for every input, in calls that return. That no call panics is only te
 - **Grinding removes exactly the letters that match a stone, and keeps the others in order.** Each piece is a run of neighboring letters, and a word breaks nowhere else.
 - **The word that's fed is the word that's ground.** Its own leaf goes, the next bud takes that place, and the other leaves stay. A letter that matches no stone is never lost or doubled.
 - **Each piece is digested only once, and scores once.** No letter that was eaten is in two digested pieces, or is both digested and waiting. Nourishment is the sum of each digested piece's length times itself, and a move never takes one back.
-- **Words are digested, and the rest wait.** In each turn, every stone grinds every waiting piece. The results that are in the word list are digested, and all the others wait.
+- **Words are digested, and the rest wait.** In each turn but a cough, every stone grinds every waiting piece. The results that are in the word list are digested, and all the others wait.
 - **A stone loses one dot in a turn when it crushes anything,** and none otherwise. It goes with its last dot. A new one has the game's full number, and there are never more stones than room for them.
 - **Every stone on offer usefully splits a word on the tree or a waiting piece,** by getting more nourishment out of it than the held stones do alone. The claims define that apart from the code that picks the offers. Taking one either nourishes at once, or leaves a leaf worth more and the dinosaur able to eat. It never adds to what's waiting, but it may make other leaves worth less.
 - **Stones are offered whenever there's room and one can be used.** That's any useful stone, except one that only suits a leaf and would leave the dinosaur full. There are three different ones, or all of them if there are fewer, and none that's left out would clear more waiting letters. So a backlog never ends the game while there's room for a stone that would free a word from it, or for a useful one that would let the dinosaur eat again.
-- **The moves are just those that the rules allow:** an offered stone, or if there's none, any leaf while fewer than 12 letters wait. A refused move changes nothing. A game is over exactly when there's no move, and that happens with words left only if the dinosaur is full.
+- **The moves are just those that the rules allow:** an offered stone, or if there's none, any leaf while fewer than 12 letters wait, and any held stone that some stone could replace while a cough is in hand. A refused move changes nothing. A game is over exactly when there's no move, and that happens with words left only if the dinosaur is full.
+- **A cough takes away just one stone, with the chosen letter, and always puts a useful stone on offer.** The other stones keep their order and their dots, and no leaf or piece is touched.
+- **Coughs in hand stay between 0 and 3.** A cough spends one. Any other move adds one for each word of five or more letters that it digests, up to three, and takes none. A game that starts without coughs never has any. Which games those are, and how many the others start with, is only tested.
 - **Undo gives back the game as it was before the last move,** and does nothing in a graze. Replaying a game's saved moves gives back that same game, and replaying any others stops at the first that isn't allowed. Writing those moves to the browser and reading them back is only tested.
 - **A finished meal earns its stars as described above,** measured against the best score in its row of meals.stet. That those scores are the best possible is only tested. Noting a result raises just that meal's stars or the best graze, and never lowers either. Looking a meal's stars up again is only tested.
-- **A forecast says "It would leave no scraps." only if nothing would be waiting,** and says it of every leaf for which that's so. Its other sentences, and their counts of letters, are only tested.
+- **A forecast says "It would leave no scraps." only if nothing would be waiting,** and says it of every leaf for which that's so. Its other sentences, their counts of letters and coughs, and its reasons for refusing a cough are only tested.
 - **A tap counts as a second one only if that move's forecast is the one being given,** and the move is allowed. Any other tap gives the move's forecast, and adds to it only if the move is allowed. Telling a finger from a mouse, ignoring taps while the dinosaur chews, dropping the selection when the game changes, and putting the forecast in the bubble are only tested.
 - The functions that draw a leaf, a piece and a stone write the letters that they're given, and the figure over a digested word is what it scores. That they're given the right ones, and that those can be seen, is only tested.
 - The function that every note goes through starts no tone while the sound is off. This and the last rest on Stet's experimental model of a page.
@@ -78,12 +81,12 @@ A meal starts with one to three stones, and no more than it has room for. Saved 
 
 ## What's only tested
 
-- **The meals and the graze.** Each meal starts with built-in words and the stones in its row, and has no word or stone twice. A graze deals each of the 174 words once, and one recorded graze has to replay to the same score. In random games, no stone is ever held twice.
-- **Best scores and hints.** A plain search of every way to eat each meal finds exactly its best score. Following the hints earns three stars, and after random moves a hint undoes no more than it has to.
+- **The meals and the graze.** Each meal starts with built-in words and the stones in its row, and has no word or stone twice. A graze deals each of the 174 words once, and one recorded graze has to replay to the same score. In random games, no stone is ever held twice. The first twelve meals have as many endings as they had before coughs, with the same total score.
+- **Best scores and hints.** A plain search of every way to eat each meal finds exactly its best score. Following the hints earns three stars, and after random moves a hint undoes no more than it has to. None of the last three meals can be left clean without a cough, and none has more positions for a hint to search than Stone Soup.
 - Which stones are preferred among those that clear as many waiting letters, by a few examples.
 - **The page:** saving, two tabs, the menus, the keys, taps, and what the dinosaur says, including that it has forgotten moves. Page tests read back the figures and lists, and compare them with the rules' when a move is interrupted by undo, a hint, a reload or starting over.
-- **Small screens.** In thirteen windows from 320 pixels wide, with and without a touch screen, the result card is clear of the bars and the bubble, and has no text under 12 pixels. Nothing in a bar is cut off but the end of a meal's name. Text is measured by the height of its lines, and touch is only tried in Chromium's emulation.
-- **The picture,** by pixels of the leaves, stones and pieces, and of the figures over CAT and UP. Letters are read back only where they're C, D, I, O, T or U.
+- **Small screens.** In thirteen windows from 320 pixels wide, with and without a touch screen, the result card is clear of the bars and the bubble, and has no text under 12 pixels. Nothing in a bar is cut off but the end of a meal's name. The bubble shows whole and is clear of the held stones, with the longest reports that random grazes gave. Text is measured by the height of its lines, and touch is only tried in Chromium's emulation.
+- **The picture,** by pixels of the leaves, stones and pieces, of the rings round stones that can go, of a coughed stone in flight, and of the figures over CAT and UP. Letters are read back only where they're C, D, I, O, T or U.
 
 Nothing checks the dinosaur's poses or the scenery. No test compares the word list with a dictionary. Tests play the sounds, but don't listen to them.
 
