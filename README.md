@@ -9,12 +9,16 @@ It's written in Stet, whose pages are experimental. It has only been tried in Ch
     stet prove
     stet release        # writes the site to site/dist
 
+## An open question
+
+**Should a worn stone's letter be offered again even when it's of no use?** The ticket that added this made no exception. But SPEC.md says that every stone on offer can usefully split something, and a full dinosaur is never offered a stone that only suits a leaf and would leave it full. Those rules were kept, so the letter is left off the rock in just those two cases. With seed 33, WARDROBE wears B away, no leaf would gain from a B, and just A, D and E are offered. With seed 45, ALLIGATOR and BUTTERCUP leave the dinosaur full, so B isn't offered for SAILBOAT.
+
 ## Playing
 
 Click a leaf to feed the dinosaur its word, or point at it first to hear what would happen. When a stone wears away, choose its replacement from the rock. Where there are coughs, click a stone in the stomach to cough it up. With a finger, tap once to hear what would happen, and again to do it. From the keyboard, 1 to 6 feed the leaves, a stone's letter swallows it, 7 to 9 cough up the held stones from left to right, Ctrl+Z or ⌘Z undoes, and ? gives a hint.
 
 - **Fifteen meals** are puzzles, with undo and hints. The last three have coughs. Eating every leaf earns a star, also leaving nothing waiting earns two, and doing that with the most nourishment possible earns three.
-- **The Long Graze** deals all 174 words in a random order, with coughs and no undo, until the dinosaur is too full.
+- **The Long Graze** deals all 174 words in a random order, with coughs and no undo, until the dinosaur is too full. A stone that wears away there can be had again, if it's still of use.
 
 The browser keeps your stars, your best graze and the game in progress. If two tabs are playing meals, the one that moved last is resumed. A move in a graze brings every tab to that graze, so that none can save over it.
 
@@ -25,10 +29,20 @@ The browser keeps your stars, your best graze and the game in progress. If two t
 - "Only once" is about a piece, and not its spelling. The CAT in CATSUP and the one in BOBCAT both nourish.
 - A stone wears by one dot in each turn that it crushes anything, however many letters that is. A new stone grinds what's waiting as soon as it's swallowed.
 - A split is useful if it gets more nourishment out of a word or a piece than the stones already held would. Cracking a letter off the end counts, so P is offered for the I in IP, but merely crushing a scrap doesn't.
-- Up to three stones are offered, and those that clear the most waiting letters are preferred. One has to be taken before the next leaf, even if each would spoil more than it frees. If no stone would be useful, the place stays empty until one would.
+- Up to three stones are usually offered, and those that clear the most waiting letters are preferred. A graze can add a fourth, as below. One has to be taken before the next leaf, even if each would spoil more than it frees. If no stone would be useful, the place stays empty until one would.
 - With 12 or more letters waiting the dinosaur won't eat. It's offered stones for what's waiting, and a stone for a leaf only if that would crush enough to let it eat again. If it holds all that it has room for, it's offered none unless it coughs one up. A game ends when there's no move left.
 - A forecast says "It would leave no scraps." only when nothing would be waiting. If only older scraps would be, it counts their letters, and says whether the dinosaur would be full.
 - Records must outlast an update, but a game in progress needn't. It's saved as its moves, and resumes from before the first that the rules refuse. The dinosaur then says "I've forgotten my last few moves." in place of its report or greeting, until the game next changes. It adds "Let's go on from here." unless the game is over. Forecasts and hints still show.
+
+### The same stone again
+
+**The usual offers are always on the rock, and no letter is there twice. Every stone on it can be used, including this one.**
+
+- When a stone wears away in a graze, a fresh one with its letter joins the usual offers, if it would usefully split a leaf and the dinosaur isn't full. The rock is in order from A to Z, and can hold four.
+- If several wear away in one move, this is for the leftmost only. If that one is of no use, no other takes its turn.
+- It's there for the choice that follows that move, and no later one. In every other way it's an offer like the rest.
+- A coughed stone hasn't worn away, and the fifteen meals have only the usual offers.
+- Four stones and their labels fit on the rock without overlapping, in every window from 320 pixels wide.
 
 ### Coughs
 
