@@ -21,6 +21,8 @@ pub data Setup {
   room: Room,
   hardness: Hardness,
   coughs: Coughs? = none,
+  // Whether a stone that wears away can be had again.
+  renews_stones: Bool = false,
 } where stones.size <= room
 
 pub type Move = feed(Word) | swallow(u8) | cough(u8)
@@ -42,6 +44,11 @@ pub type Game {
   pub readonly coughs: Coughs?,
   // The letters of the held stones that can be coughed up now.
   pub readonly coughable: List<u8>,
+  renews_stones: Bool,
+  // The offers that don't depend on which stone has worn away.
+  usual_offers: List<u8>,
+  // The letter of the leftmost stone that the last move wore away, in a game that renews stones.
+  worn: u8?,
 }
   // Every stone on offer can usefully split at least one uneaten word or waiting piece.
   claim every stone in @offers {
@@ -53,12 +60,21 @@ pub type Game {
   // Whenever there's room, the stones that the dinosaur can use are on offer.
   claim if @stomach.stones.size < @room {
     offers.are_right(
-      @offers,
+      @usual_offers,
       @stomach.stone_letters(),
       @stomach.waiting.map(piece => piece.letters),
       @leaves.filter_map(leaf => leaf),
     )
   }
+  claim offers.are_joined(
+    @offers,
+    @usual_offers,
+    @worn,
+    @stomach.stone_letters(),
+    @stomach.waiting.map(piece => piece.letters),
+    @leaves.filter_map(leaf => leaf),
+  )
+  claim @renews_stones or @offers == @usual_offers
   claim every letter: u8 {
     @coughable.has(letter) == (@offers.is_empty() and can_cough(letter, @coughs, @stomach, @leaves))
   }
@@ -71,6 +87,11 @@ fn waiting_words(stomach: Stomach) -> List<Word> { stomach.waiting.map(piece => 
 fn offers_for(leaves: [Word?], stomach: Stomach, room: Room) -> List<u8> {
   if stomach.stones.size >= room { return [] }
   offers.choose(stomach.stone_letters(), waiting_words(stomach), leaves.filter_map(leaf => leaf))
+}
+
+fn offers_with(worn: u8?, usual: [u8], leaves: [Word?], stomach: Stomach) -> List<u8> {
+  uneaten = leaves.filter_map(leaf => leaf)
+  offers.join(usual, worn, stomach.stone_letters(), waiting_words(stomach), uneaten)
 }
 
 // Whether there's a cough in hand, and some stone could take the place of this held one.
@@ -101,6 +122,7 @@ pub fn Game.new(setup: Setup) -> Game {
   claim result.stomach == Stomach(setup.stones)
   claim result.room == setup.room and result.hardness == setup.hardness
   claim result.coughs == setup.coughs
+  claim result.renews_stones == setup.renews_stones and result.worn is none
   claim every word: Word {
     result.uneaten_copies_of(word) == setup.words.count(other => other == word)
   }
@@ -118,6 +140,9 @@ pub fn Game.new(setup: Setup) -> Game {
     hardness: setup.hardness,
     coughs: setup.coughs,
     coughable: coughable_in(leaves, stomach, offered, setup.coughs),
+    renews_stones: setup.renews_stones,
+    usual_offers: offered,
+    worn: none,
   }
 }
 
@@ -249,6 +274,14 @@ pub fn Game.play(edit self, move: Move) -> Churn? {
       and has - had <= @stomach.long_words_digested() - (old @stomach).long_words_digested()
   }
 
+  // A stone can be had again only straight after the move that wore it away, and never by a cough.
+  claim @renews_stones == old @renews_stones
+  claim if result is some(churn) {
+    @worn == (if @renews_stones { churn.first_worn() } else { none })
+  }
+
+  claim if result is not none and move is not :feed(_) { @offers == @usual_offers }
+
   if not @moves().has(move) { return none }
   digested_before = @stomach.digested.size
   churn = match move {
@@ -269,7 +302,9 @@ pub fn Game.play(edit self, move: Move) -> Churn? {
     }
   }
 
-  @offers = offers_for(@leaves, @stomach, @room)
+  @worn = if @renews_stones { churn.first_worn() } else { none }
+  @usual_offers = offers_for(@leaves, @stomach, @room)
+  @offers = offers_with(@worn, @usual_offers, @leaves, @stomach)
   @coughable = coughable_in(@leaves, @stomach, @offers, @coughs)
   churn
 }

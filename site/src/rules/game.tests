@@ -118,6 +118,35 @@ test "a graze is over with a cough in hand, if no stone could take the place of 
   expect game.coughs == 1 and spell(game.stomach.stone_letters()) == "S" and game.phase() == :over
 }
 
+fn rock_after(seed: Int, moves: Str) -> Text {
+  spell(outing_after(:graze(seed), moves).game.offers)
+}
+
+test "in a graze, a worn stone's letter joins the usual offers, in order and just once" {
+  expect rock_after(9, "ROWBOAT") == "BCER" and rock_after(9, "SANDBOX") == "BCR"
+  expect rock_after(18, "MOONBEAM") == "BEGN" and rock_after(3, "LULLABY") == "ABLY"
+}
+
+test "of two stones that wear away, only the leftmost can be had again, and only at once" {
+  expect rock_after(9, "AIRPLANE BUTTERCUP") == "BCTU"
+  expect rock_after(9, "AIRPLANE BUTTERCUP U") == "IRT"
+}
+
+test "a coughed stone, or one that wears away in a meal, adds nothing to the usual offers" {
+  expect rock_after(3, "-B") == "ATY"
+  expect spell(played(:garden, "PUMPKIN").offers) == "KPR"
+}
+
+test "a worn stone isn't offered again if it's of no use, or if the dinosaur is too full for it" {
+  expect rock_after(33, "WARDROBE") == "ADE"
+
+  // B would free OAT from SAILBOAT.
+  expect rock_after(45, "ALLIGATOR BUTTERCUP") == "ACI"
+
+  // P and E both go, and P is of no use. E would free DUNG and ON, but it wasn't the leftmost.
+  expect rock_after(673, "SHERBET E PIRATE PEASANT") == "IRT"
+}
+
 // The words in a text once the stones' letters are blanked out, worked out without `grind`.
 fn plain_harvest(letters: [u8], stones: [u8]) -> Int {
   blanked = letters.map(letter => if stones.has(letter) { u8(' ') } else { letter })
@@ -126,17 +155,46 @@ fn plain_harvest(letters: [u8], stones: [u8]) -> Int {
 
 // Whether a stone would be offered to a stomach with room, worked out without the rules' code.
 fn plain_would_offer(game: Game, held: [u8]) -> Bool {
-  waiting = game.stomach.waiting.map(piece => piece.letters)
-  "ABCDEFGHIJKLMNOPQRSTUVWXYZ".bytes.any(stone => {
-    stones = held + [stone]
-    left = waiting.sum(letters => {
-      blanked = letters.map(letter => if stones.has(letter) { u8(' ') } else { letter })
-      blanked.words().list().filter(part => not is_digestible(part)).sum(part => part.size)
-    })
+  "ABCDEFGHIJKLMNOPQRSTUVWXYZ".bytes.any(stone => plain_can_use(game, held, stone))
+}
 
-    targets = if left < 12 { waiting + game.leaves.filter_map(leaf => leaf) } else { waiting }
-    targets.any(letters => plain_harvest(letters, stones) > plain_harvest(letters, held))
+fn plain_can_use(game: Game, held: [u8], stone: u8) -> Bool {
+  waiting = game.stomach.waiting.map(piece => piece.letters)
+  stones = held + [stone]
+  left = waiting.sum(letters => {
+    blanked = letters.map(letter => if stones.has(letter) { u8(' ') } else { letter })
+    blanked.words().list().filter(part => not is_digestible(part)).sum(part => part.size)
   })
+
+  targets = if left < 12 { waiting + game.leaves.filter_map(leaf => leaf) } else { waiting }
+  targets.any(letters => plain_harvest(letters, stones) > plain_harvest(letters, held))
+}
+
+test "in any graze, the rock has the usual offers, and the leftmost worn stone if it's of use" (
+  seed: u16,
+) {
+  var rng = random.new(seed), game = start_graze(seed)
+  while rng.choice(game.moves()) is some(move) {
+    had = game.stomach.stone_letters()
+    _ = game.play(move)
+    held = game.stomach.stone_letters()
+    var rock = Set.of(offers_for(game.leaves, game.stomach, 3))
+    if move is not :cough(_)
+        and had.first_where(letter => not held.has(letter)) is some(worn)
+        and plain_can_use(game, held, worn) {
+      _ = rock.add(worn)
+    }
+
+    expect game.offers == "ABCDEFGHIJKLMNOPQRSTUVWXYZ".bytes.filter(letter => rock.has(letter))
+  }
+}
+
+test "any graze from before stones could be had again still plays, move for move" (seed: u16) {
+  var rng = random.new(seed), game = start_graze(seed)
+  var earlier = Game { ..game, renews_stones: false }
+  while rng.choice(earlier.moves()) is some(move) {
+    expect game.play(move) == earlier.play(move) and game.phase() == earlier.phase()
+  }
 }
 
 test "in any graze, coughs are earned, allowed and spent as a plain count says" (seed: u16) {
@@ -171,9 +229,11 @@ test "in any game, letters are all accounted for and each offer really pays" (
   room: Room,
   hardness: Hardness,
   coughs: Coughs?,
+  renews_stones: Bool,
 ) {
   var rng = random.new(seed)
-  var game = Game(Setup { words: rng.sample(long_words, 9), stones: [], room, hardness, coughs })
+  words = rng.sample(long_words, 9)
+  var game = Game(Setup { words, stones: [], room, hardness, coughs, renews_stones })
   var crushed = 0
   while rng.choice(game.moves()) is some(move) {
     for stone in game.offers { expect pays_off(game, stone) }

@@ -35,13 +35,14 @@ pub fn Meal.number(self) -> Int { Int(self) + 1 }
 pub fn Meal.next(self) -> Meal? { Meal.all.get(@number()) }
 
 pub fn Meal.start(self) -> Game {
-  start_with(@words.words().map(word), @stones, @hardness, @coughs)
+  start_with(@words.words().map(word), @stones, @hardness, @coughs, renews_stones: false)
 }
 
 // The same seed always gives the same graze, so that one can be resumed.
 pub fn start_graze(seed: Int) -> Game {
   var rng = random.new(seed)
-  start_with(rng.sample(long_words, long_words.size), "B1 P2 S3", hardness: 3, coughs: 1)
+  words = rng.sample(long_words, long_words.size)
+  start_with(words, "B1 P2 S3", hardness: 3, coughs: 1, renews_stones: true)
 }
 
 // The stomach has room for as many stones as it starts with.
@@ -50,10 +51,11 @@ fn start_with(
   stones_text: Str,
   hardness: Hardness,
   coughs: Coughs?,
+  renews_stones: Bool,
 ) -> Game {
   stones = stones_text.words().map(text => Stone { letter: text[0], grinds_left: text[1] - '0' })
   room = Room.of(stones.size) else panic("a stomach starts with one to three stones")
-  Game(Setup { words, stones, room, hardness, coughs })
+  Game(Setup { words, stones, room, hardness, coughs, renews_stones })
 }
 
 pub type Stars = Int where 0 <= it <= 3

@@ -73,3 +73,10 @@ test "the first twelve meals can be played in as many ways as before, for the sa
     (2853, 211792), (1698, 106904), (9696, 525150), (9669, 753028), (14025, 1145159),
   ]
 }
+
+// These were taken from the last version in which no worn stone could be had again.
+test "the last three meals can be played in as many ways as before, for the same scores" {
+  set_time_limit(2m)
+  expect Meal.all[12..].map(meal => endings(meal.start()))
+    == [(154, 6165), (356, 28557), (15522, 1019272)]
+}

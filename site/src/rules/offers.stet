@@ -29,9 +29,7 @@ pub spec fn can_be_used(stone: u8, held: [u8], waiting: [Word], uneaten: [Word])
 // Whether these are the stones to offer: three that can be used, or all of them if there are fewer.
 pub spec fn are_right(offers: [u8], held: [u8], waiting: [Word], uneaten: [Word]) -> Bool {
   offers.size <= 3
-    and (every later in 0..offers.size {
-      every earlier in 0..later { offers[earlier] < offers[later] }
-    })
+    and is_ascending(offers)
     and (every stone in offers { can_be_used(stone, held, waiting, uneaten) })
     and every stone: u8 {
       if 'A' <= stone <= 'Z'
@@ -42,6 +40,28 @@ pub spec fn are_right(offers: [u8], held: [u8], waiting: [Word], uneaten: [Word]
         }
       }
     }
+}
+
+// Whether these are the usual offers and the worn letter if it can be used, from A to Z and once
+// each.
+pub spec fn are_joined(
+  offers: [u8],
+  usual: [u8],
+  worn: u8?,
+  held: [u8],
+  waiting: [Word],
+  uneaten: [Word],
+) -> Bool {
+  is_ascending(offers) and offers.size <= usual.size + 1 and every stone: u8 {
+    offers.has(stone)
+      == (usual.has(stone) or (worn == stone and can_be_used(stone, held, waiting, uneaten)))
+  }
+}
+
+spec fn is_ascending(stones: [u8]) -> Bool {
+  every later in 0..stones.size {
+    every earlier in 0..later { stones[earlier] < stones[later] }
+  }
 }
 
 pub spec fn can_use_some(held: [u8], waiting: [Word], uneaten: [Word]) -> Bool {
@@ -124,6 +144,16 @@ pub fn choose(held: [u8], waiting: [Word], uneaten: [Word]) -> List<u8> {
   chosen = useful.sorted()
   prove every stone: u8 { chosen.has(stone) == best.has(stone) }
   chosen
+}
+
+// Adds the letter of a stone that has just worn away. Like any other offer, it has to be of use.
+pub fn join(usual: [u8], worn: u8?, held: [u8], waiting: [Word], uneaten: [Word]) -> List<u8> {
+  proved require is_ascending(usual)
+  claim are_joined(result, usual, worn, held, waiting, uneaten)
+
+  stone = worn else return usual
+  if usual.has(stone) or not is_usable(stone, held, waiting, uneaten) { return usual }
+  (usual + [stone]).sorted()
 }
 
 // Whether `choose` would offer anything, which is quicker to tell than what.

@@ -98,6 +98,13 @@ pub fn Stomach.is_full(self) -> Bool {
 // What one turn of the stomach did, for the page to show.
 pub data Churn { stones: List<Stone>, pieces: List<Piece>, parts: List<Piece> }
 
+// The letter of the leftmost stone that this turn wore away.
+pub fn Churn.first_worn(self) -> u8? {
+  claim result == @stones.first_where(stone => grinds_after(stone, @pieces) == 0)?.letter
+
+  @stones.first_where(stone => stone.after_grinding(@pieces) is none)?.letter
+}
+
 // Grinds a new word, together with whatever is waiting.
 pub fn Stomach.eat(edit self, letters: [u8]) -> Churn {
   claim (old self).eats(letters, result, self)
