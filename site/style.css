@@ -28,17 +28,18 @@
 .target:focus-visible { outline: 3px solid #fff; box-shadow: 0 0 0 6px #17351f; outline-offset: 0; }
 .target[aria-disabled="true"] { cursor: not-allowed; opacity: 1; }
 
+/* A label hangs from the foot of its stone, so that a second line doesn't cover the stone. */
 .frees {
   position: absolute;
-  bottom: 0.2em;
+  top: 73.5%;
   left: 50%;
   translate: -50%;
-  padding: 0.1em 0.5em;
+  padding: 0.15em 0.5em;
   font-size: 0.85em;
   font-weight: bold;
   width: max-content;
   max-width: 8em;
-  line-height: 1.2;
+  line-height: 1;
   text-align: center;
   color: #4a3200;
   background: #ffe873;

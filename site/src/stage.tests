@@ -17,6 +17,7 @@ const word_gold = "ffe873"
 const figure_cream = "fff6c2"
 const stone_gray = "c3cde0"
 const wear_red = "b3402e"
+const rock_grays: List<Text> = ["aaa3a0", "77717a"]
 
 // With less motion nothing sways or bobs, so each thing is on the same pixels every time.
 fn open_still_game() -> BrowserTab {
@@ -429,6 +430,61 @@ test "the bubble shows whole and covers no place of a held stone, in any shape o
         width: stone.width * placing.scale,
         height: stone.height * placing.scale,
       })
+    }
+  }
+}
+
+test "four stones and their labels show whole and apart, in any shape of window" {
+  set_time_limit(5m)
+  (sitting, labels) = each(
+    (outing_after(:graze(18), "MOONBEAM"), "ICE + ERG|AM|MAN + ROVE|MA + GROVE"),
+    (
+      outing_after(:graze(5646), "-S S ISLAND ROWBOAT"),
+      "AIL + OAT|WIN + MILL|WHIR + WIND|WIND + ILL",
+    ),
+  )
+
+  tab = open_saved(sitting, has_touch: each(false, true))
+  expect tab.texts(css(".frees")).join("|") == labels
+  for (width, height) in windows {
+    tab.resize(width, height)
+    wait(1s)
+    canvas = tab.bounding_box(css("canvas"))
+    scale = fit_to(canvas.width, canvas.height).scale
+    boxes = tab.bounding_boxes(css(".frees"))
+
+    // A stone reaches 45 units from its middle, hops up by 7, and has an edge of 5 under it.
+    stones = tab.bounding_boxes(css("[aria-label^=Swallow]")).map(button => BoundingBox {
+      x: button.x + button.width / 2.0 - 45.0 * scale,
+      y: button.y + button.height / 2.0 - 66.0 * scale,
+      width: 90.0 * scale,
+      height: 102.0 * scale,
+    })
+
+    all = boxes + stones + tab.bounding_boxes(css(".bubble"))
+    expect all.size == 9 and not tab.overflows_horizontally(css(".frees"))
+    for box in all {
+      expect is_inside(box, canvas) and all.count(other => box.overlaps(other)) == 1
+    }
+  }
+}
+
+test "the rock lies under four stones and the longest labels, and each stone has three dots" {
+  tab = open_saved(outing_after(:graze(18), "MOONBEAM"))
+  tab.set_reduced_motion(true)
+  (width, height) = each((1280, 800), (768, 1024))
+  tab.resize(width, height)
+  wait(1s)
+  for letter in ["B", "E", "G", "N"] {
+    middle = middle_of(tab, "Swallow {letter}")
+    expect has_stone(tab, middle.plus(at(0.0, -14.0)))
+
+    // Each stone stands still at its own height in its hop, and this is halfway up that.
+    expect [-13.0, 0.0, 13.0].all(x => color(tab, middle.plus(at(x, 3.0))) == wear_red)
+
+    // These are beside the foot of the stone, and at the bottom corners of a two-line label.
+    for spot in [at(-50.0, 30.0), at(50.0, 30.0), at(-62.0, 74.0), at(62.0, 74.0)] {
+      expect rock_grays.has(color(tab, middle.plus(spot)))
     }
   }
 }

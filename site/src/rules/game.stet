@@ -44,7 +44,7 @@ pub type Game {
   pub readonly coughs: Coughs?,
   // The letters of the held stones that can be coughed up now.
   pub readonly coughable: List<u8>,
-  renews_stones: Bool,
+  pub readonly renews_stones: Bool,
   // The offers that don't depend on which stone has worn away.
   usual_offers: List<u8>,
   // The letter of the leftmost stone that the last move wore away, in a game that renews stones.

@@ -63,8 +63,9 @@ pub fn Stage.ledge(self) -> Point {
   if self == :wide { at(300.0, 604.0) } else { at(300.0, 930.0) }
 }
 
+// An offered stone, with room under it for a label of two lines.
 pub fn Stage.offer(self, place: Int, count: Int) -> Box {
-  Box { center: @ledge().plus(at(spread(place, count, 140.0), -8.0)), width: 130.0, height: 130.0 }
+  Box { center: @ledge().plus(at(spread(place, count, 140.0), -8.0)), width: 130.0, height: 154.0 }
 }
 
 // The offset of one of several things that are spaced evenly around a middle.

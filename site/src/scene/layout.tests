@@ -13,9 +13,9 @@ fn overlap(a: Box, b: Box) -> Bool {
 }
 
 test "leaves and offers are all on the stage, and none covers another" {
-  (stage, count) = (each(Stage.all), each(1..=6))
+  (stage, count, offered) = (each(Stage.all), each(1..=6), each(1..=4))
   boxes = List.filled_by(count, place => stage.leaf(place, count))
-    + List.filled_by(3, place => stage.offer(place, 3))
+    + List.filled_by(offered, place => stage.offer(place, offered))
   for box in boxes {
     expect 0.0 <= box.left() <= stage.width - box.width
     expect 0.0 <= box.top() <= stage.height - box.height

@@ -10,7 +10,7 @@ import ./dinosaur { Pose, mouth_offset }
 import ./geometry { arch, at, ease, progress }
 import ./layout { Fit }
 import ./paint { Pen, oval, placed }
-import ./stones { draw_ledge, draw_stone }
+import ./stones { draw_broad_ledge, draw_ledge, draw_stone }
 import ./timeline { Showing, bite, crack }
 import ./tree { draw_celebration, draw_leaf, draw_tree }
 
@@ -42,7 +42,9 @@ pub fn draw(pen: Pen, frame: Frame) {
     none => belly.draw_at_rest(pen, frame.game, frame.considered_stone(), time)
   })
 
-  placed(pen, stage.ledge(), () => draw_ledge(pen))
+  placed(pen, stage.ledge(), () => {
+    if frame.game.renews_stones { draw_broad_ledge(pen) } else { draw_ledge(pen) }
+  })
   if not frame.is_chewing() {
     offers(pen, frame)
     placed(pen, stage.body(), () => belly.draw_rings(pen, frame.game, frame.considered, time))

@@ -32,6 +32,14 @@ pub fn draw_ledge(pen: Pen) {
   line(pen, "#5f5a66", 2.5, "M-91 45l6 9l-4 8M56 47l-5 8M150 41l7 8l-3 9")
 }
 
+// This one has room for a fourth stone, and its label.
+pub fn draw_broad_ledge(pen: Pen) {
+  oval(pen, "#1d3a2a30", at(2.0, 62.0), 298.0, 13.0)
+  shape(pen, "#77717a", "M-288 20l-4 36l9 13l172 1l226 0l167-1l9-12l-2-39z")
+  shape(pen, "#aaa3a0", "M-288 20l38-18l130-8l200-1l160 7l49 18l-34 22l-164 8l-208-2l-140-7z")
+  line(pen, "#5f5a66", 2.5, "M-141 46l6 10l-4 9M6 48l-5 10M138 46l7 9l-3 10")
+}
+
 // Each letter's stone has a lumpy shape of its own.
 fn outline(letter: u8, radius: F64) -> List<Point> {
   List.filled_by(11, corner => {
