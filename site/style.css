@@ -139,8 +139,8 @@ dialog > header h2 { margin: 0 auto 0 0; }
 dialog.help { width: min(36rem, 100vw - 1.5rem); max-width: none; }
 .help ol { display: grid; gap: 0.5rem; padding-inline-start: 1.4rem; }
 .help li { margin: 0; }
-.example { display: flex; justify-content: center; align-items: center; gap: 0.5rem; padding: 1rem 0; font-size: 1.3rem; color: #fcd9a0; background: #431f3d; border-radius: var(--radius); }
-.example b { padding: 0.15rem 0.5rem; color: #4a3200; background: #ffe873; border-radius: 8px; }
+.example { display: flex; justify-content: center; align-items: center; gap: 0.385em; padding: 1rem 0; font-size: min(1.3rem, 5.3vw); color: #fcd9a0; background: #431f3d; border-radius: var(--radius); }
+.example b { padding: 0.15rem 0.385em; color: #4a3200; background: #ffe873; border-radius: 8px; }
 .example .leaf { color: #17351f; background: #bfe676; }
 .example i { margin: 0 0.1rem; padding: 0 0.25rem; font-style: normal; color: #c3cde0; background: #4b5678; border-radius: 6px; }
 @media (hover: none) { .help .keys { display: none; } }

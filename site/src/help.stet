@@ -34,7 +34,8 @@ pub view Help(on.close) {
       </li>
       <li>
         <strong>"Stones wear away. "</strong>
-        "The dots count the grinds that each has left. You choose its replacement, from stones that can each free a word."
+        "The dots count the grinds that each has left. You choose its replacement, from stones that can each free a word. "
+        "In The Long Graze, a fresh stone with the same letter joins them (the leftmost one's, if several wear away), so long as it would help with a leaf and the dinosaur isn't full."
       </li>
       <li>
         <strong>"Cough up a stone to make room for a better one. "</strong>

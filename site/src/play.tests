@@ -137,3 +137,9 @@ test "How to play explains coughs" {
     expect tab.has_text(css("dialog"), words)
   }
 }
+
+test "How to play says that a graze offers a worn stone again" {
+  tab = open_saved(sitting_after(:snack, ""))
+  tab.click("How to play")
+  expect tab.has_text(css("dialog"), "a fresh stone with the same letter joins them")
+}

@@ -489,6 +489,19 @@ test "the rock lies under four stones and the longest labels, and each stone has
   }
 }
 
+test "the example in How to play is inside its panel, in any shape of window" {
+  set_time_limit(2m)
+  tab = if each(false, true) { open_phone() } else { open_game() }
+  tab.click("How to play")
+  for (width, height) in windows {
+    tab.resize(width, height)
+    wait(1s)
+    (panel, words) = (tab.bounding_box(css(".example")), tab.bounding_boxes(css(".example b")))
+    expect words.size == 3 and words.all(word => is_inside(word, panel))
+    expect not tab.overflows_horizontally(css("dialog, .example"))
+  }
+}
+
 test "on a small phone, a meal with a long name keeps its number and its arrow" {
   tab = open_saved(sitting_after(:town, ""), has_touch: each(false, true))
   tab.resize(320, 480)

@@ -45,6 +45,7 @@ pub fn draw(pen: Pen, frame: Frame) {
   placed(pen, stage.ledge(), () => {
     if frame.game.renews_stones { draw_broad_ledge(pen) } else { draw_ledge(pen) }
   })
+
   if not frame.is_chewing() {
     offers(pen, frame)
     placed(pen, stage.body(), () => belly.draw_rings(pen, frame.game, frame.considered, time))
