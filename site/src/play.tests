@@ -1,6 +1,6 @@
-// Whole games with coughs, played through the page.
+// Games with coughs or with a stone that's had again, played through the page.
 import test_tabs { BrowserTab, css, wait }
-import ./helpers { open_saved, play, speech_in, text_of }
+import ./helpers { open_game, open_saved, play, speech_in, text_of }
 import ./rules/helpers as games { outing_after, sitting_after }
 import ./scene/layout { fit_to }
 
@@ -136,6 +136,60 @@ test "How to play explains coughs" {
   ] {
     expect tab.has_text(css("dialog"), words)
   }
+}
+
+// The stones on offer, from left to right.
+fn rock_in(tab: BrowserTab) -> Text {
+  letters = offers_in(tab).chars.map(letter => "{letter}")
+  letters.sorted_by(letter => tab.bounding_box("Swallow {letter}").x).join("")
+}
+
+test "a grazer takes a fresh B by its key or a click, and carries on" {
+  set_time_limit(2m)
+  tab = open_saved(outing_after(:graze(9), ""))
+  play(tab, "ROWBOAT")
+  expect speech_in(tab)
+    == "ROW and OAT! That's 18 nourishment.|My B stone wore away. Pick a new stone from the rock."
+  expect rock_in(tab) == "BCER" and tab.texts(css(".frees"))[0] == "AND + OX"
+  tab.hover("Swallow B")
+  expect text_of(tab, ".bubble strong") == "B would free AND and OX from SANDBOX."
+  if each(true, false) { tab.press("b") } else { tab.click("Swallow B") }
+  wait(1.5s)
+  expect text_of(tab, ".stone")
+    == "P stone, 2 grinds left|S stone, 3 grinds left|B stone, 3 grinds left"
+  play(tab, "SANDBOX")
+  expect text_of(tab, "#nourishment") == "31"
+}
+
+test "the rock shows a worn letter once, and only for the choice that follows it in a graze" {
+  set_time_limit(2m)
+  (start, moves, rock) = each(
+    (outing_after(:graze(9), ""), "SANDBOX", "BCR"),
+    (outing_after(:graze(9), ""), "AIRPLANE BUTTERCUP", "BCTU"),
+    (outing_after(:graze(9), ""), "AIRPLANE BUTTERCUP U", "IRT"),
+    (outing_after(:graze(3), ""), "-B", "ATY"),
+    (outing_after(:graze(3), ""), "LULLABY", "ABLY"),
+    (sitting_after(:garden, ""), "PUMPKIN", "KPR"),
+  )
+
+  tab = open_saved(start)
+  play(tab, moves)
+  expect rock_in(tab) == rock and tab.count(css(".frees")) == rock.size
+}
+
+test "a reload and another tab show the same four stones, and keep the one that's had again" {
+  set_time_limit(2m)
+  (tab, other) = (open_saved(outing_after(:graze(18), "")), open_game())
+  play(tab, "MOONBEAM")
+  expect rock_in(tab) == "BEGN" and rock_in(other) == "BEGN"
+  tab.reload()
+  wait(500ms)
+  expect rock_in(tab) == "BEGN"
+  play(tab, "B ICEBERG")
+  expect text_of(tab, "#nourishment") == "34"
+  tab.reload()
+  wait(500ms)
+  for shown in [tab, other] { expect text_of(shown, "#nourishment") == "34" }
 }
 
 test "How to play says that a graze offers a worn stone again" {

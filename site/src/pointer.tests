@@ -2,7 +2,7 @@ import json
 import random
 import test_tabs { BrowserTab, css, wait }
 import ./helpers { open_phone, open_saved, play, speech_in, text_of }
-import ./rules/helpers as games { grazed, move_for, sitting_after }
+import ./rules/helpers as games { grazed, move_for, outing_after, sitting_after }
 import ./rules/sitting { Bookmark }
 
 with test_tabs
@@ -74,6 +74,19 @@ test "a held stone takes two taps in a row, on a small phone that's held either 
   // There's no cough left for the new one.
   tap_all(tab, ["Cough up B", "Cough up B"])
   expect speech_in(tab) == "I have no coughs left." and saved_moves(tab).size == 2
+}
+
+test "a stone at either end of four takes two taps, on a small phone that's held either way" {
+  set_time_limit(2m)
+  tab = open_saved(outing_after(:graze(18), ""), has_touch: true)
+  (width, height) = each((320, 480), (740, 360))
+  letter = each("N", "B")
+  tab.resize(width, height)
+  wait(1s)
+  tap_all(tab, ["Feed MOONBEAM", "Feed MOONBEAM", "Swallow {letter}"])
+  expect tab.count(css(".stone")) == 2 and asks_for_tap(tab)
+  tap_all(tab, ["Swallow {letter}"])
+  expect tab.texts(css(".stone"))[2] == "{letter} stone, 3 grinds left"
 }
 
 test "a move that a hint has lit needs two taps too" {

@@ -42,3 +42,12 @@ test "a graze that was saved by an earlier version resumes where it was left" {
   expect sitting.game.coughs == 1 and sitting.game.stomach.weight() == 17
   expect sitting.game.phase() == :coughing
 }
+
+// BANDAGE wears A away and leaves the dinosaur full. A fresh A would suit a leaf, but if it were on
+// offer then the cough that follows would be refused.
+test "a graze that was saved before stones could be had again resumes with all its moves" {
+  moves = "BARITONE R QUICKSAND -R T -S A SEASHELL TOADSTOOL BANDAGE -T S L LULLABY"
+  bookmark = Bookmark { outing: :graze(16083), moves: moves.words().map(move_for) }
+  sitting = Sitting.resume(bookmark)
+  expect sitting.moves == bookmark.moves and sitting.game.stomach.nourishment() == 70
+}
