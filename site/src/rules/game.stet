@@ -3,7 +3,7 @@ import json { Json }
 import ./coughs { Coughs, after_digesting }
 import ./grinding { Piece, only_stretch, yield_of }
 import ./offers { is_useful }
-import ./stomach { Churn, Stomach, Stone, swallowing_does_no_harm }
+import ./stomach { Churn, Stomach, Stone, swallowing_does_no_harm, wearing_makes_room }
 import ./words { Word }
 
 pub const most_leaves = 6
@@ -90,6 +90,15 @@ fn offers_for(leaves: [Word?], stomach: Stomach, room: Room) -> List<u8> {
 }
 
 fn offers_with(worn: u8?, usual: [u8], leaves: [Word?], stomach: Stomach) -> List<u8> {
+  proved require offers.is_ascending(usual)
+  claim if worn is none { result == usual }
+  claim every stone in result {
+    held = stomach.stone_letters()
+    usual.has(stone)
+      or stomach.waiting.any(piece => is_useful(stone, piece.letters, held))
+      or leaves.any(leaf => leaf is some(letters) and is_useful(stone, letters, held))
+  }
+
   uneaten = leaves.filter_map(leaf => leaf)
   offers.join(usual, worn, stomach.stone_letters(), waiting_words(stomach), uneaten)
 }
@@ -280,7 +289,7 @@ pub fn Game.play(edit self, move: Move) -> Churn? {
     @worn == (if @renews_stones { churn.first_worn() } else { none })
   }
 
-  claim if result is not none and move is not :feed(_) { @offers == @usual_offers }
+  claim if result is not none and move is :cough(_) { @offers == @usual_offers }
 
   if not @moves().has(move) { return none }
   digested_before = @stomach.digested.size
@@ -303,7 +312,12 @@ pub fn Game.play(edit self, move: Move) -> Churn? {
   }
 
   @worn = if @renews_stones { churn.first_worn() } else { none }
+  prove if @worn is not none { move is not :cough(_) and @stomach.stones.size < @room } by {
+    wearing_makes_room(churn, @stomach)
+  }
+
   @usual_offers = offers_for(@leaves, @stomach, @room)
+  prove if move is :cough(_) { not @usual_offers.is_empty() }
   @offers = offers_with(@worn, @usual_offers, @leaves, @stomach)
   @coughable = coughable_in(@leaves, @stomach, @offers, @coughs)
   churn
@@ -336,6 +350,13 @@ pub proof fn hungry_can_use_any(game: Game, stone: u8) {
   offers.backlog_never_grows(waiting, held + [stone])
 }
 
+// A worn letter only adds to a choice that was there anyway. So it never stands in the way of a
+// leaf or a cough, and never keeps a game from ending.
+pub proof fn worn_letter_blocks_nothing(game: Game) {
+  require every stone in game.offers { 'A' <= stone <= 'Z' }
+  claim game.offers.is_empty() == game.usual_offers.is_empty()
+}
+
 // A backlog never ends the game while there's room for a stone that would get a word out of it.
 pub proof fn backlog_gets_an_offer(game: Game, piece: Piece, stone: u8) {
   require game.stomach.stones.size < game.room, game.stomach.waiting.has(piece)
@@ -348,6 +369,8 @@ pub proof fn backlog_gets_an_offer(game: Game, piece: Piece, stone: u8) {
   only_stretch(piece.letters, held)
   prove is_useful(stone, piece.letters, held)
   prove game.stomach.waiting.map(other => other.letters).has(piece.letters)
+  prove not game.usual_offers.is_empty()
+  prove game.offers.has(game.usual_offers[0])
 }
 
 // If there's room for a useful stone that would leave the dinosaur able to eat, then one on offer

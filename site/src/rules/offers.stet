@@ -58,7 +58,7 @@ pub spec fn are_joined(
   }
 }
 
-spec fn is_ascending(stones: [u8]) -> Bool {
+pub spec fn is_ascending(stones: [u8]) -> Bool {
   every later in 0..stones.size {
     every earlier in 0..later { stones[earlier] < stones[later] }
   }
@@ -150,6 +150,7 @@ pub fn choose(held: [u8], waiting: [Word], uneaten: [Word]) -> List<u8> {
 pub fn join(usual: [u8], worn: u8?, held: [u8], waiting: [Word], uneaten: [Word]) -> List<u8> {
   proved require is_ascending(usual)
   claim are_joined(result, usual, worn, held, waiting, uneaten)
+  claim if worn is none { result == usual }
 
   stone = worn else return usual
   if usual.has(stone) or not is_usable(stone, held, waiting, uneaten) { return usual }

@@ -231,6 +231,12 @@ fn Stomach.churn(edit self, take stones: List<Stone>, mouthful: [u8]?) -> Churn 
   Churn { stones, pieces, parts }
 }
 
+// A stone that wears away leaves a place for another.
+pub proof fn wearing_makes_room(churn: Churn, after: Stomach) {
+  require is_worn_from(after.stones, churn.stones, churn.pieces), churn.first_worn() is not none
+  claim after.stones.size < churn.stones.size
+}
+
 // Sorting the parts into words and scraps loses none of their letters.
 proof fn sorting_keeps_letters(digested: [Piece], parts: [Piece], letter: u8) {
   claim copies_in(digested + parts.filter(part => is_digestible(part.letters)), letter)
