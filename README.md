@@ -76,7 +76,8 @@ These hold for every input, in calls that return. That no call panics is only te
 - **Words are digested, and the rest wait.** In each turn but a cough, every stone grinds every waiting piece. The results that are in the word list are digested, and all the others wait.
 - **A stone loses one dot in a turn when it crushes anything,** and none otherwise. It goes with its last dot. A new one has the game's full number, and there are never more stones than room for them.
 - **Every stone on offer usefully splits a word on the tree or a waiting piece,** by getting more nourishment out of it than the held stones do alone. The claims define that apart from the code that picks the offers. Taking one either nourishes at once, or leaves a leaf worth more and the dinosaur able to eat. It never adds to what's waiting, but it may make other leaves worth less.
-- **Stones are offered whenever there's room and one can be used.** That's any useful stone, except one that only suits a leaf and would leave the dinosaur full. There are three different ones, or all of them if there are fewer, and none that's left out would clear more waiting letters. So a backlog never ends the game while there's room for a stone that would free a word from it, or for a useful one that would let the dinosaur eat again.
+- **Stones are offered whenever there's room and one can be used.** That's any useful stone, except one that only suits a leaf and would leave the dinosaur full. The usual offers are three different ones, or all of them if there are fewer, and none that's left out would clear more waiting letters. So a backlog never ends the game while there's room for a stone that would free a word from it, or for a useful one that would let the dinosaur eat again.
+- **The rock holds the usual offers, and a worn stone's letter just when it can be used,** from A to Z and with no letter twice. That letter is the leftmost one that the last move wore away, so a cough adds none and none is kept for later. It never makes a choice where there would have been none. A game that starts without this rule has only the usual offers. That the graze has it and the meals don't is only tested.
 - **The moves are just those that the rules allow:** an offered stone, or if there's none, any leaf while fewer than 12 letters wait, and any held stone that some stone could replace while a cough is in hand. A refused move changes nothing. A game is over exactly when there's no move, and that happens with words left only if the dinosaur is full.
 - **A cough takes away just one stone, with the chosen letter, and always puts a useful stone on offer.** The other stones keep their order and their dots, and no leaf or piece is touched.
 - **Coughs in hand stay between 0 and 3.** A cough spends one. Any other move adds one for each word of five or more letters that it digests, up to three, and takes none. A game that starts without coughs never has any. Which games those are, and how many the others start with, is only tested.
@@ -95,12 +96,12 @@ A meal starts with one to three stones, and no more than it has room for. Saved 
 
 ## What's only tested
 
-- **The meals and the graze.** Each meal starts with built-in words and the stones in its row, and has no word or stone twice. A graze deals each of the 174 words once, and one recorded graze has to replay to the same score. In random games, no stone is ever held twice. The first twelve meals have as many endings as they had before coughs, with the same total score.
+- **The meals and the graze.** Each meal starts with built-in words and the stones in its row, and has no word or stone twice. A graze deals each of the 174 words once, and two grazes that were recorded by earlier versions have to replay to the same scores. Random grazes that take only the usual offers keep all their moves. In random games, no stone is ever held twice. The first twelve meals have as many endings as they had before coughs, with the same total score, and so have the last three since before a stone could be had again.
 - **Best scores and hints.** A plain search of every way to eat each meal finds exactly its best score. Following the hints earns three stars, and after random moves a hint undoes no more than it has to. None of the last three meals can be left clean without a cough, and none has more positions for a hint to search than Stone Soup.
 - Which stones are preferred among those that clear as many waiting letters, by a few examples.
 - **The page:** saving, two tabs, the menus, the keys, taps, and what the dinosaur says, including that it has forgotten moves. Page tests read back the figures and lists, and compare them with the rules' when a move is interrupted by undo, a hint, a reload or starting over.
-- **Small screens.** In thirteen windows from 320 pixels wide, with and without a touch screen, the result card is clear of the bars and the bubble, and has no text under 12 pixels. Nothing in a bar is cut off but the end of a meal's name. The bubble shows whole and is clear of the held stones, with the longest reports that random grazes gave. Text is measured by the height of its lines, and touch is only tried in Chromium's emulation.
-- **The picture,** by pixels of the leaves, stones and pieces, of the rings round stones that can go, of a coughed stone in flight, and of the figures over CAT and UP. Letters are read back only where they're C, D, I, O, T or U.
+- **Small screens.** In thirteen windows from 320 pixels wide, with and without a touch screen, the result card is clear of the bars and the bubble, and has no text under 12 pixels. Nothing in a bar is cut off but the end of a meal's name. The bubble shows whole and is clear of the held stones, with the longest reports that random grazes gave. Four stones and their labels show whole and apart, in two grazes with long labels, and the example in How to play is inside its panel. Text is measured by the height of its lines, and touch is only tried in Chromium's emulation.
+- **The picture,** by pixels of the leaves, stones and pieces, of the rock under four stones, of the rings round stones that can go, of a coughed stone in flight, and of the figures over CAT and UP. Letters are read back only where they're C, D, I, O, T or U.
 
 Nothing checks the dinosaur's poses or the scenery. No test compares the word list with a dictionary. Tests play the sounds, but don't listen to them.
 
