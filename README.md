@@ -68,27 +68,54 @@ The browser keeps your stars, your best graze and the game in progress. If two t
 
 ## What's proved
 
-These hold for every input, in calls that return. That no call panics is only tested. The claims are in site/src/rules, apart from those about forecasts, taps, drawing and sound.
+These rules hold for every input, within the limits that are listed after them. Their claims are in site/src/rules, apart from those under "The page".
 
-- **Grinding removes exactly the letters that match a stone, and keeps the others in order.** Each piece is a run of neighboring letters, and a word breaks nowhere else.
-- **The word that's fed is the word that's ground.** Its own leaf goes, the next bud takes that place, and the other leaves stay. A letter that matches no stone is never lost or doubled.
-- **Each piece is digested only once, and scores once.** No letter that was eaten is in two digested pieces, or is both digested and waiting. Nourishment is the sum of each digested piece's length times itself, and a move never takes one back.
-- **Words are digested, and the rest wait.** In each turn but a cough, every stone grinds every waiting piece. The results that are in the word list are digested, and all the others wait.
-- **A stone loses one dot in a turn when it crushes anything,** and none otherwise. It goes with its last dot. A new one has the game's full number, and there are never more stones than room for them.
-- **Every stone on offer usefully splits a word on the tree or a waiting piece,** by getting more nourishment out of it than the held stones do alone. The claims define that apart from the code that picks the offers. Taking one either nourishes at once, or leaves a leaf worth more and the dinosaur able to eat. It never adds to what's waiting, but it may make other leaves worth less.
-- **Stones are offered whenever there's room and one can be used.** That's any useful stone, except one that only suits a leaf and would leave the dinosaur full. The usual offers are three different ones, or all of them if there are fewer, and none that's left out would clear more waiting letters. So a backlog never ends the game while there's room for a stone that would free a word from it, or for a useful one that would let the dinosaur eat again.
-- **The rock holds the usual offers, and a worn stone's letter just when it can be used,** from A to Z and with no letter twice. That letter is the leftmost one that the last move wore away, so a cough adds none and none is kept for later. It never makes a choice where there would have been none. A game that starts without this rule has only the usual offers. That the graze has it and the meals don't is only tested.
-- **The moves are just those that the rules allow:** an offered stone, or if there's none, any leaf while fewer than 12 letters wait, and any held stone that some stone could replace while a cough is in hand. A refused move changes nothing. A game is over exactly when there's no move, and that happens with words left only if the dinosaur is full.
-- **A cough takes away just one stone, with the chosen letter, and always puts a useful stone on offer.** The other stones keep their order and their dots, and no leaf or piece is touched.
-- **Coughs in hand stay between 0 and 3.** A cough spends one. Any other move adds one for each word of five or more letters that it digests, up to three, and takes none. A game that starts without coughs never has any. Which games those are, and how many the others start with, is only tested.
-- **Undo gives back the game as it was before the last move,** and does nothing in a graze. Replaying a game's saved moves gives back that same game, and replaying any others stops at the first that isn't allowed. Writing those moves to the browser and reading them back is only tested.
-- **A finished meal earns its stars as described above,** measured against the best score in its row of meals.stet. That those scores are the best possible is only tested. Noting a result raises just that meal's stars or the best graze, and never lowers either. Looking a meal's stars up again is only tested.
-- **A forecast says "It would leave no scraps." only if nothing would be waiting,** and says it of every leaf for which that's so. Its other sentences, their counts of letters and coughs, and its reasons for refusing a cough are only tested.
-- **A tap counts as a second one only if that move's forecast is the one being given,** and the move is allowed. Any other tap gives the move's forecast, and adds to it only if the move is allowed. Telling a finger from a mouse, ignoring taps while the dinosaur chews, dropping the selection when the game changes, and putting the forecast in the bubble are only tested.
-- The functions that draw a leaf, a piece and a stone write the letters that they're given, and the figure over a digested word is what it scores. That they're given the right ones, and that those can be seen, is only tested.
-- The function that every note goes through starts no tone while the sound is off. This and the last rest on Stet's experimental model of a page.
+**Grinding and digesting**
 
-The proofs stop at the rules. None says that the page passes on the move that was clicked, or shows the game that it holds.
+- Grinding removes exactly the letters that match a stone, and keeps the others in order. A word breaks at those letters and nowhere else.
+- The word that's fed is the word that's ground, and none of its other letters is lost or doubled. The next word takes its place on the tree, and the other leaves stay.
+- Every move but a cough grinds all the waiting pieces with all the stones. Pieces that are in the word list are digested, and the rest wait.
+- Each piece is digested only once, and scores its length times itself. No move takes that back.
+- A stone loses one dot in a move when it crushes anything, and none otherwise. It goes with its last dot. A new stone starts with all its dots, and there are never more stones than room for them.
+
+**Offers**
+
+- Every stone on offer is useful: it gets more nourishment out of some leaf or waiting piece than the held stones do alone.
+- Taking one either nourishes at once, or makes a leaf worth more and leaves the dinosaur not full. It never adds to what's waiting, but it may make other leaves worth less.
+- Whenever there's room, three useful stones are offered, or all of them if there are fewer. None that's passed over would clear more waiting letters. The exception is a stone that only helps with a leaf, which isn't offered if the dinosaur would still be full.
+- So a game never ends while there's room for a stone that would free a waiting word, or for a useful one that would let a full dinosaur eat again.
+- In a graze, the leftmost stone that the last move wore away joins those offers, unless it's no longer useful or the dinosaur is full. It only adds to a choice that was there anyway, and isn't kept for a later one. A cough adds no such stone.
+- The offers run from A to Z, with no letter twice.
+
+**Moves and coughs**
+
+- While stones are on offer, the only move is to take one. Otherwise any leaf can be fed while fewer than 12 letters wait, and a held stone can be coughed up if a cough is in hand and some stone would then be offered. A refused move changes nothing.
+- A game is over exactly when there's no move. It ends with words left only if the dinosaur is full.
+- A cough takes away just the chosen stone, and always puts a useful stone on offer, which may have the same letter. The other stones, the leaves and the pieces stay as they were.
+- A cough spends one of those in hand, and nothing else does. Each digested word of five or more letters earns one, up to three in hand. A game that's played without coughs never gets any.
+
+**Undo, resuming and stars**
+
+- Undo gives back the game as it was before the last move, and does nothing in a graze.
+- Replaying a game's moves gives back that same game, in the same version of the page. Replaying stops at the first move that isn't allowed.
+- A finished meal earns one star for eating every leaf, two for also leaving nothing waiting, and three for also reaching the meal's goal, which is shown beside the nourishment.
+- Recording a result can raise that meal's stars or the best graze. It lowers no record, and changes no other.
+
+**The page**
+
+- A forecast says "It would leave no scraps." only if nothing would be waiting, and says it of every leaf that can be fed and would leave none.
+- A tap counts as the second of two only if its move is allowed, and the dinosaur is giving that move's forecast. Any other tap gives the forecast.
+- Drawing a leaf, a piece or a stone writes its letters, and the figure over a digested word is what it scores.
+- A note that's asked for while the sound is off isn't played. This rule and the one before rest on Stet's experimental model of a page.
+
+**Where the proofs stop.** These are only tested:
+
+- **That nothing crashes.** A proof says nothing of a call that panics or never ends.
+- **That the page uses the rules properly.** That includes passing on the move that was clicked, and showing the right game and forecast where they can be seen. It also includes telling a finger from a mouse, ignoring taps while the dinosaur chews, and dropping a selection when the game changes.
+- **Saving.** That covers recording each result, writing moves and records to the browser, reading them back and looking a meal's stars up, as well as resuming a game from an earlier version.
+- **How each game is set up:** its words, stones, dots and coughs, and that only the graze offers a worn stone again.
+- **That a meal's goal is the best score that leaves nothing waiting.** In four meals, an ending with scraps can score more.
+- **Hints, the labels on the rock, and all else that the dinosaur says.**
 
 ## What's checked as it runs
 
@@ -97,13 +124,13 @@ A meal starts with one to three stones, and no more than it has room for. Saved 
 ## What's only tested
 
 - **The meals and the graze.** Each meal starts with built-in words and the stones in its row, and has no word or stone twice. A graze deals each of the 174 words once, and two grazes that were recorded by earlier versions have to replay to the same scores. Random grazes that take only the usual offers keep all their moves. In random games, no stone is ever held twice. The first twelve meals have as many endings as they had before coughs, with the same total score, and so have the last three since before a stone could be had again.
-- **Best scores and hints.** A plain search of every way to eat each meal finds exactly its best score. Following the hints earns three stars, and after random moves a hint undoes no more than it has to. None of the last three meals can be left clean without a cough, and none has more positions for a hint to search than Stone Soup.
+- **Best scores and hints.** A plain search of every way to eat each meal finds that its goal is exactly the best score that leaves nothing waiting. Following the hints earns three stars, and after random moves a hint undoes no more than it has to. None of the last three meals can be left clean without a cough, and none has more positions for a hint to search than Stone Soup.
 - Which stones are preferred among those that clear as many waiting letters, by a few examples.
 - **The page:** saving, two tabs, the menus, the keys, taps, and what the dinosaur says, including that it has forgotten moves. Page tests read back the figures and lists, and compare them with the rules' when a move is interrupted by undo, a hint, a reload or starting over.
 - **Small screens.** In thirteen windows from 320 pixels wide, with and without a touch screen, the result card is clear of the bars and the bubble, and has no text under 12 pixels. Nothing in a bar is cut off but the end of a meal's name. The bubble shows whole and is clear of the held stones, with the longest reports that random grazes gave. Four stones and their labels show whole and apart, in two grazes with long labels, and the example in How to play is inside its panel. Text is measured by the height of its lines, and touch is only tried in Chromium's emulation.
 - **The picture,** by pixels of the leaves, stones and pieces, of the rock under four stones, of the rings round stones that can go, of a coughed stone in flight, and of the figures over CAT and UP. Letters are read back only where they're C, D, I, O, T or U.
 
-Nothing checks the dinosaur's poses or the scenery. No test compares the word list with a dictionary. Tests play the sounds, but don't listen to them.
+Nothing checks the dinosaur's poses or the scenery. No test compares the word list with a dictionary. Tests play the sounds, but don't listen to them, and nothing checks that every sound goes through the switch.
 
 ## The code
 
