@@ -9,10 +9,6 @@ It's written in Stet, whose pages are experimental. It has only been tried in Ch
     stet prove
     stet release        # writes the site to site/dist
 
-## An open question
-
-**Should a worn stone's letter be offered again even when it's of no use?** The ticket that added this made no exception. But SPEC.md says that every stone on offer can usefully split something, and a full dinosaur is never offered a stone that only suits a leaf and would leave it full. Those rules were kept, so the letter is left off the rock in just those two cases. With seed 33, WARDROBE wears B away, no leaf would gain from a B, and just A, D and E are offered. With seed 45, ALLIGATOR and BUTTERCUP leave the dinosaur full, so B isn't offered for SAILBOAT.
-
 ## Playing
 
 Click a leaf to feed the dinosaur its word, or point at it first to hear what would happen. When a stone wears away, choose its replacement from the rock. Where there are coughs, click a stone in the stomach to cough it up. With a finger, tap once to hear what would happen, and again to do it. From the keyboard, 1 to 6 feed the leaves, a stone's letter swallows it, 7 to 9 cough up the held stones from left to right, Ctrl+Z or ⌘Z undoes, and ? gives a hint.
@@ -32,13 +28,23 @@ The browser keeps your stars, your best graze and the game in progress. If two t
 - Up to three stones are usually offered, and those that clear the most waiting letters are preferred. A graze can add a fourth, as below. One has to be taken before the next leaf, even if each would spoil more than it frees. If no stone would be useful, the place stays empty until one would.
 - With 12 or more letters waiting the dinosaur won't eat. It's offered stones for what's waiting, and a stone for a leaf only if that would crush enough to let it eat again. If it holds all that it has room for, it's offered none unless it coughs one up. A game ends when there's no move left.
 - A forecast says "It would leave no scraps." only when nothing would be waiting. If only older scraps would be, it counts their letters, and says whether the dinosaur would be full.
+- A meal's goal is the best score that leaves nothing waiting, so an ending with scraps can pass it and still earn one star.
 - Records must outlast an update, but a game in progress needn't. It's saved as its moves, and resumes from before the first that the rules refuse. The dinosaur then says "I've forgotten my last few moves." in place of its report or greeting, until the game next changes. It adds "Let's go on from here." unless the game is over. Forecasts and hints still show.
+
+### What a stone would spoil
+
+**A stone's forecast warns of a drop exactly when some leaf would be worth less, and its figures are true.**
+
+- If a leaf on the tree would be worth less with an offered stone than with the held stones alone, the forecast says so, in meals and grazes: "QUICKSAND would drop from 34 to 9."
+- It names only the leaf that loses most, and on a tie the one with the lowest number key.
+- That replaces "The gray letters show where words would break." For a stone that frees words right now, it follows what's said of scraps. "Tap again to swallow." comes last.
 
 ### The same stone again
 
 **The usual offers are always on the rock, and no letter is there twice. Every stone on it can be used, including this one.**
 
 - When a stone wears away in a graze, a fresh one with its letter joins the usual offers, if it would usefully split a leaf and the dinosaur isn't full. The rock is in order from A to Z, and can hold four.
+- So a worn letter is offered again only when it can be used. With seed 33, WARDROBE wears B away, and no leaf would gain from a B. With seed 45, ALLIGATOR and BUTTERCUP leave the dinosaur full, so B isn't offered for SAILBOAT.
 - If several wear away in one move, this is for the leftmost only. If that one is of no use, no other takes its turn.
 - It's there for the choice that follows that move, and no later one. In every other way it's an offer like the rest.
 - A coughed stone hasn't worn away, and the fifteen meals have only the usual offers.
@@ -65,6 +71,12 @@ The browser keeps your stars, your best graze and the game in progress. If two t
 - A tap on the selected move makes it, and a tap on another selects that one instead. A move that isn't allowed only says why, however often it's tapped. A tap while the dinosaur chews selects nothing.
 - The selection is dropped by a tap on the bare scene, any move, undo, a hint, starting over, opening a dialog, a reload, or following another tab's graze.
 - A mouse, a pen and the keyboard move at once, even on a device with a touch screen. While one of them points at another move, that move's forecast shows, so a tap on the selected one only selects it again.
+
+## Limits
+
+- The labels on the rock are tiny on small phones. A first tap gives the same words in the bubble.
+- A window under 320 pixels high may cut off a speech.
+- A stone's key needs a Latin keyboard layout. Clicking, or Tab and Enter, works with any.
 
 ## What's proved
 
