@@ -106,6 +106,16 @@ test "pointing says that no scraps would be left only if none would go on waitin
     == "B would free A right now, for 1.|No new scraps, but 4 letters would still wait."
 }
 
+test "pointing at a stone says what it would spoil, and swallowing it does just that" {
+  tab = open_saved(Sitting(:graze(41)))
+  play(tab, "-P")
+  tab.hover("Swallow C")
+  expect speech_in(tab) == "C would free A from BOOKCASE.|QUICKSAND would drop from 34 to 9."
+  play(tab, "C")
+  tab.hover("Feed QUICKSAND")
+  expect text_of(tab, ".bubble strong") == "QUICKSAND would give me AND, for 9."
+}
+
 test "each offer is labeled with what it frees, and a leaf says why it has to wait" {
   tab = open_game()
   play(tab, "CATSUP PARSNIP")

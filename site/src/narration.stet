@@ -2,7 +2,7 @@
 import ./rules/game { Game, Move, Turn }
 import ./rules/grinding { Piece }
 import ./rules/hints { Hint }
-import ./rules/offers { extra_harvest, usefully_splits }
+import ./rules/offers { extra_harvest, usefully_splits, worst_drop }
 import ./rules/stomach { full_weight }
 import ./rules/words { Word, is_digestible, spell }
 
@@ -204,17 +204,26 @@ fn leftovers(turn: Turn) -> Text {
 }
 
 fn stone_forecast(turn: Turn, stone: u8) -> Speech {
-  words = digested_in(turn)
+  (words, warning) = (digested_in(turn), drop_warning(turn.before, stone))
   if not words.is_empty() {
     headline = "{Char(stone)} would free {spelled(words)} right now, for {gain_in(turn)}."
-    return Speech { headline, detail: leftovers(turn) }
+    scraps = leftovers(turn)
+    return Speech {
+      headline,
+      detail: if warning is some(drop) { "{scraps} {drop}" } else { scraps },
+    }
   }
 
   target = spell(best_use(turn.before, stone))
   Speech {
     headline: "{Char(stone)} would free {listed(words_freed(turn.before, stone))} from {target}.",
-    detail: "The gray letters show where words would break.",
+    detail: warning else "The gray letters show where words would break.",
   }
+}
+
+fn drop_warning(game: Game, stone: u8) -> Text? {
+  drop = try worst_drop(stone, game.stomach.stone_letters(), game.leaves.filter_map(leaf => leaf))
+  "{spell(drop.leaf)} would drop from {drop.from} to {drop.to}."
 }
 
 fn cough_forecast(turn: Turn, stone: u8) -> Speech {

@@ -1,6 +1,7 @@
 import random
 import ./rules/helpers { history_of, outing_after, played }
 import ./rules/meals { Meal, start_graze }
+import ./rules/stomach { Stomach }
 import ./rules/words { word }
 
 fn said(speech: Speech) -> Text { "{speech.headline} / {speech.detail}" }
@@ -70,10 +71,12 @@ test "a forecast that tells of scraps is true of the stomach after the move" (se
 
     // A stone that frees nothing yet is forecast by the word that it would help.
     if move is :swallow(_) and game.stomach.digested == before.digested { continue }
+    scraps = if move is :swallow(_) { "{detail.cut('.').0}." } else { detail }
     waiting = game.stomach.waiting
     letters = waiting.sum(piece => piece.letters.size)
-    expect (detail == "It would leave no scraps.") == (letters == 0)
-    expect detail.ends_with(", and I'd be full.") == (letters >= 12)
+    expect detail.contains("It would leave no scraps.") == (letters == 0)
+    expect (scraps == "It would leave no scraps.") == (letters == 0)
+    expect scraps.ends_with(", and I'd be full.") == (letters >= 12)
     expect detail.starts_with("No new scraps, but {letters} letter")
       == (letters > 0 and waiting.all(piece => before.waiting.has(piece)))
   }
@@ -84,6 +87,66 @@ test "a stone's forecast is about the backlog if it helps there, and otherwise a
     == "T would free PAN and HER right now, for 18."
   expect forecast(played(:snack, "CATSUP PARSNIP"), :swallow('T')).headline
     == "T would free PAN and HER from PANTHER."
+}
+
+test "a stone's forecast names the leaf that would lose most, and the first of them on a tie" {
+  // With I, RAINBOW would lose only 16 and PARSNIP 9.
+  graze = outing_after(:graze(41), "-P").game
+  expect said(forecast(graze, :swallow('I')))
+    == "I would free LOLL and POP from LOLLIPOP. / QUICKSAND would drop from 34 to 9."
+
+  // ROWBOAT would lose 9 too.
+  expect said(forecast(played(:castaway, "-D"), :swallow('T')))
+    == "T would free CAPS and AN from CAPSTAN. / SAILBOAT would drop from 25 to 16."
+  expect said(forecast(played(:snack, "CATSUP PARSNIP"), :swallow('P')))
+    == "P would free ANTHER from PANTHER. / The gray letters show where words would break."
+}
+
+test "a stone that frees words at once warns after the scraps, and before the second tap" {
+  expect said(tap_forecast(played(:town, "MUSTACHE"), :swallow('T')))
+    == "T would free US and A right now, for 5. / It would leave no scraps. DENTIST would drop from 16 to 9. Tap again to swallow."
+}
+
+// What a copy of this stomach gets out of a word that it's fed.
+fn worth_to(stomach: Stomach, letters: Word) -> Int {
+  var fed = copy stomach
+  _ = fed.eat(letters)
+  fed.nourishment() - stomach.nourishment()
+}
+
+// The warning that's due, found by feeding every leaf both before and after the move.
+fn warning_by_feeding(turn: Turn) -> Text? {
+  var warning: Text? = none, most_lost = 0
+  for leaf in turn.before.leaves.filter_map(leaf => leaf) {
+    (from, to) = (worth_to(turn.before.stomach, leaf), worth_to(turn.after.stomach, leaf))
+    if from - to > most_lost {
+      most_lost = from - to
+      warning = "{spell(leaf)} would drop from {from} to {to}."
+    }
+  }
+
+  warning
+}
+
+test "a stone's forecast warns of just the drop that feeding the leaves would show" (
+  seed: u16,
+  meal: Meal?,
+) {
+  var rng = random.new(seed), game = meal.map(chosen => chosen.start()) else start_graze(seed)
+  while rng.choice(game.moves()) is some(next) {
+    for move in game.moves() {
+      turn = game.try_move(move) else panic("a listed move was refused")
+      detail = forecast(game, move).detail
+      if move is :swallow(_) and warning_by_feeding(turn) is some(warning) {
+        is_for_later = digested_in(turn).is_empty()
+        expect detail == (if is_for_later { warning } else { "{leftovers(turn)} {warning}" })
+      } else {
+        expect not detail.contains("drop")
+      }
+    }
+
+    _ = game.play(next)
+  }
 }
 
 test "a stone's label leaves out the words that the held stones would free anyway" {
