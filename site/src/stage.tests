@@ -1,6 +1,6 @@
 // These read the canvas back, since the markup could be right while the picture is wrong.
 import test_tabs { BoundingBox, BrowserTab, css, wait }
-import ./helpers { open_game, open_phone, open_saved, play }
+import ./helpers { open_game, open_phone, open_saved, play, speech_in }
 import ./rules/helpers as games { grazed, outing_after, played_on, sitting_after }
 import ./rules/meals { Meal }
 import ./scene/geometry { Point, at }
@@ -401,6 +401,25 @@ test "every kind of result fits every shape of window" {
 const long_report = "PILGRIM PANTHER I LOLLIPOP BEEFSTEAK R DOCTOR ARTICHOKE"
 const long_ending = "TORNADO -S R GARLAND TEMPLATE STARLIT N MANDRAKE -P A ALLIGATOR WARDROBE"
 
+fn expect_bubble_fits(tab: BrowserTab, width: Int, height: Int) {
+  tab.resize(width, height)
+  wait(1s)
+  (canvas, bubble) = (tab.bounding_box(css("canvas")), tab.bounding_box(css(".bubble")))
+  expect is_inside(bubble, canvas)
+  for line in tab.bounding_boxes(css(".bubble *")) { expect is_inside(line, bubble) }
+
+  placing = fit_to(canvas.width, canvas.height)
+  for place in 0..3 {
+    stone = placing.stage.held_stone(place, 3)
+    expect not bubble.overlaps(BoundingBox {
+      x: canvas.x + placing.corner.x + stone.left() * placing.scale,
+      y: canvas.y + placing.corner.y + stone.top() * placing.scale,
+      width: stone.width * placing.scale,
+      height: stone.height * placing.scale,
+    })
+  }
+}
+
 test "the bubble shows whole and covers no place of a held stone, in any shape of window" {
   set_time_limit(5m)
   sitting = each(
@@ -412,25 +431,40 @@ test "the bubble shows whole and covers no place of a held stone, in any shape o
 
   tab = open_saved(sitting, records: `{"best_graze": 9000}`, has_touch: each(false, true))
   for (width, height) in windows {
-    tab.resize(width, height)
-    wait(1s)
-    (canvas, bubble) = (tab.bounding_box(css("canvas")), tab.bounding_box(css(".bubble")))
-    expect is_inside(bubble, canvas)
-    for line in tab.bounding_boxes(css(".bubble *")) { expect is_inside(line, bubble) }
+    expect_bubble_fits(tab, width, height)
     if sitting.game.phase() == :over {
-      expect not tab.bounding_box(css(".outcome")).overlaps(bubble)
+      expect not tab.bounding_box(css(".outcome")).overlaps(tab.bounding_box(css(".bubble")))
     }
+  }
+}
 
-    placing = fit_to(canvas.width, canvas.height)
-    for place in 0..3 {
-      stone = placing.stage.held_stone(place, 3)
-      expect not bubble.overlaps(BoundingBox {
-        x: canvas.x + placing.corner.x + stone.left() * placing.scale,
-        y: canvas.y + placing.corner.y + stone.top() * placing.scale,
-        width: stone.width * placing.scale,
-        height: stone.height * placing.scale,
-      })
-    }
+test "a tapped stone's warning shows whole and clear of the held stones, in any shape of window" {
+  set_time_limit(5m)
+
+  // The grazes have the longest warning that 12,000 random ones gave, and the longest headline.
+  (sitting, stone, speech) = each(
+    (
+      sitting_after(:town, "MUSTACHE"),
+      "T",
+      "T would free US and A right now, for 5.|It would leave no scraps. DENTIST would drop from 16 to 9.",
+    ),
+    (
+      outing_after(:graze(1197), "-B B POISON PARTRIDGE T PADLOCK SNOWFLAKE -S"),
+      "D",
+      "D would free PA and LOCK right now, for 20.|No new scraps, but 12 letters would still wait, and I'd be full. CORNBREAD would drop from 32 to 16.",
+    ),
+    (
+      outing_after(:graze(5096), "ALLIGATOR CHICKEN -P E MARIGOLD -B"),
+      "I",
+      "I would free ALL, GATOR, MAR and GOLD right now, for 59.|No new scraps, but 1 letter would still wait. ISLAND would drop from 17 to 16.",
+    ),
+  )
+
+  tab = open_saved(sitting, records: `{"best_graze": 9000}`, has_touch: true)
+  tab.tap("Swallow {stone}")
+  for (width, height) in windows {
+    expect_bubble_fits(tab, width, height)
+    expect speech_in(tab) == "{speech} Tap again to swallow."
   }
 }
 

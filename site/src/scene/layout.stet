@@ -152,7 +152,7 @@ pub fn Fit.card(self) -> Box {
 // it grows away from them.
 pub data BubblePlace { box: Box, is_below_stones: Bool = false }
 
-// About how many characters there are in the longest speech.
+// About how many characters there are in the longest speech that shows with the card.
 const longest_speech = 140
 
 // The bubble gives way to the card, when there is one. If it's narrow it spreads into the scenery,
