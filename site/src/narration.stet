@@ -2,7 +2,7 @@
 import ./rules/game { Game, Move, Turn }
 import ./rules/grinding { Piece }
 import ./rules/hints { Hint }
-import ./rules/offers { extra_harvest, usefully_splits, worst_drop }
+import ./rules/offers { extra_harvest, usefully_splits }
 import ./rules/stomach { full_weight }
 import ./rules/words { Word, is_digestible, spell }
 
@@ -125,8 +125,11 @@ fn prompt(game: Game) -> Text {
 }
 
 pub fn forecast(game: Game, move: Move) -> Speech {
-  // It never promises an empty stomach that the move wouldn't leave.
-  claim if result.detail == "It would leave no scraps." {
+  // It never promises an empty stomach that the move wouldn't leave, with a warning or without.
+  claim if result.detail == "It would leave no scraps."
+      or (move is :swallow(stone)
+        and drop_warning(game, stone) is some(warning)
+        and result.detail == "It would leave no scraps. {warning}") {
     game.try_move(move) is some(turn) and turn.after.stomach.waiting.is_empty()
   }
 
@@ -135,6 +138,16 @@ pub fn forecast(game: Game, move: Move) -> Speech {
       and game.try_move(move) is some(turn)
       and turn.after.stomach.waiting.is_empty() {
     result.detail == "It would leave no scraps."
+  }
+
+  // A stone's forecast ends with the worst drop if there is one, and otherwise tells of none.
+  claim if move is :swallow(stone) and game.try_move(move) is some(turn) {
+    if game.drop_from(stone) is some(drop) {
+      result.detail.ends_with("{spell(drop.leaf)} would drop from {drop.from} to {drop.to}.")
+    } else {
+      result.detail == "The gray letters show where words would break."
+        or result.detail == leftovers(turn)
+    }
   }
 
   turn = game.try_move(move) else return refusal(game, move)
@@ -192,6 +205,8 @@ fn word_forecast(turn: Turn, name: Str) -> Speech {
 }
 
 fn leftovers(turn: Turn) -> Text {
+  claim (result == "It would leave no scraps.") == turn.after.stomach.waiting.is_empty()
+
   stomach = turn.after.stomach
   if stomach.waiting.is_empty() { return "It would leave no scraps." }
   scraps = scraps_from(turn)
@@ -222,7 +237,7 @@ fn stone_forecast(turn: Turn, stone: u8) -> Speech {
 }
 
 fn drop_warning(game: Game, stone: u8) -> Text? {
-  drop = try worst_drop(stone, game.stomach.stone_letters(), game.leaves.filter_map(leaf => leaf))
+  drop = try game.drop_from(stone)
   "{spell(drop.leaf)} would drop from {drop.from} to {drop.to}."
 }
 

@@ -2,7 +2,7 @@
 import json { Json }
 import ./coughs { Coughs, after_digesting }
 import ./grinding { Piece, only_stretch, yield_of }
-import ./offers { is_useful }
+import ./offers { Drop, is_useful }
 import ./stomach { Churn, Stomach, Stone, swallowing_does_no_harm, wearing_makes_room }
 import ./words { Word }
 
@@ -164,6 +164,11 @@ pub spec fn Game.uneaten_copies_of(self, word: Word) -> Int {
 // The held stones that the player can point at, even if only to hear why they can't be coughed up.
 pub fn Game.pickable_stones(self) -> List<u8> {
   if @coughs is none { [] } else { @stomach.stone_letters() }
+}
+
+// The leaf on the tree that this stone would spoil most.
+pub fn Game.drop_from(self, stone: u8) -> Drop? {
+  offers.worst_drop(stone, @stomach.stone_letters(), @leaves.filter_map(leaf => leaf))
 }
 
 // The moves that the player may make.
@@ -421,4 +426,27 @@ pub proof fn offered_stone_pays(game: Game, stone: u8, churn: Churn, after: Game
     prove yield_of(piece.letters, held + [stone]) > 0
     prove after.stomach.nourishment() > game.stomach.nourishment()
   }
+}
+
+// Swallowing a stone spoils a leaf just when a drop was foreseen, and then by just those figures.
+pub proof fn drop_comes_true(game: Game, stone: u8, churn: Churn, after: Game) {
+  require game.leads_to(:swallow(stone), churn, after), game.drop_from(stone) returns _
+
+  spec (had, has) = (game.stomach.stone_letters(), after.stomach.stone_letters())
+  claim (game.drop_from(stone) is not none) == any leaf in after.leaves {
+    leaf is some(letters) and yield_of(letters, has) < yield_of(letters, had)
+  }
+
+  claim if game.drop_from(stone) is some(drop) {
+    after.leaves.has(some(drop.leaf))
+      and drop.from == yield_of(drop.leaf, had)
+      and drop.to == yield_of(drop.leaf, has)
+  }
+
+  swallowing_does_no_harm(
+    game.stomach,
+    Stone { letter: stone, grinds_left: game.hardness },
+    churn,
+    after.stomach,
+  )
 }

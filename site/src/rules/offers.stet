@@ -126,6 +126,7 @@ pub fn worst_drop(stone: u8, held: [u8], uneaten: [Word]) -> Drop? {
       and drop.to == yield_of(drop.leaf, held + [stone])
       and drop.to < drop.from
   }
+
   claim if result is some(drop) {
     (every leaf in uneaten { loss(stone, leaf, held) <= drop.from - drop.to })
       and uneaten.first_where(leaf => loss(stone, leaf, held) == drop.from - drop.to) == drop.leaf
