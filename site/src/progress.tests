@@ -100,3 +100,31 @@ test "a graze that had ended before there were coughs goes on, and another tab f
     expect ["B", "O", "S"].all(letter => shown.is_enabled("Swallow {letter}"))
   }
 }
+
+const fresh_graze = `{"outing":{"graze":9},"moves":[]}`
+const one_bad_figure = `{"stars":{"snack":4,"zoo":3},"best_graze":900}`
+
+// The menu's stars for First Bites and Zoo Lunch, its total and its best graze.
+fn records_in(tab: BrowserTab) -> Text {
+  tab.click(css("#meals"))
+  stars =
+    ["First Bites", "Zoo Lunch"].map(title => tab.count(css("[aria-label='{title}'] .earned")))
+
+  shown = "{stars[0]}|{stars[1]}|{text_of(tab, "#total-stars")}|{text_of(tab, "#best-graze")}"
+  tab.click("Close")
+  shown
+}
+
+test "a bad figure counts as 0, and the other records outlast it, a move and a reload" {
+  (saved, best_before, best_after) = each(
+    (one_bad_figure, "Your best: 900", "Your best: 900"),
+    (`{"stars":{"zoo":3},"best_graze":"lots"}`, "", "Your best: 18"),
+  )
+
+  tab = open_stored(fresh_graze, saved)
+  expect records_in(tab) == "0|3|3 of 45 stars|{best_before}"
+  play(tab, "ROWBOAT")
+  tab.reload()
+  expect records_in(tab) == "0|3|3 of 45 stars|{best_after}"
+  expect text_of(tab, ".bubble strong") == "ROW and OAT! That's 18 nourishment."
+}
