@@ -4,7 +4,7 @@ import ./play
 import ./rules/records { Records }
 import ./rules/sitting { Bookmark, Sitting }
 
-live saved_records = storage.slot("records", Records {})
+live saved_records = storage.slot("records", Records {}, from_text: Records.read)
 live bookmark = storage.slot("bookmark", Bookmark {}, on.outside_change: play.keep_up())
 
 pub live records = @saved_records.value

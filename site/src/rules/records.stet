@@ -6,6 +6,9 @@ import ./sitting { Sitting }
 pub data Records { stars: Map<Text, Stars> = Map(), best_graze: Int = 0 }
 Records is Json
 
+// Returns none if the text can't be read at all.
+pub fn Records.read(text: Str) -> Records? { json.try_decode<Records>(text) }
+
 pub fn Records.stars_for(self, meal: Meal) -> Stars { @stars.get(meal.name) else 0 }
 
 pub fn Records.total_stars(self) -> Int { Meal.all.sum(meal => @stars_for(meal)) }
