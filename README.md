@@ -29,6 +29,7 @@ The browser keeps your stars, your best graze and the game in progress. If two t
 - With 12 or more letters waiting the dinosaur won't eat. It's offered stones for what's waiting, and a stone for a leaf only if that would crush enough to let it eat again. If it holds all that it has room for, it's offered none unless it coughs one up. A game ends when there's no move left.
 - A forecast says "It would leave no scraps." only when nothing would be waiting. If only older scraps would be, it counts their letters, and says whether the dinosaur would be full.
 - A meal's goal is the best score that leaves nothing waiting, so an ending with scraps can pass it and still earn one star.
+- **A record that can be read is never lost because another can't.** Good figures are whole numbers from 0 up, and stars stop at 3. Only a bad figure is lost, and it counts as 0, as does one too large for 64 bits. If a record was saved twice, the better one counts. Records that can't be read at all start afresh.
 - Records must outlast an update, but a game in progress needn't. It's saved as its moves, and resumes from before the first that the rules refuse. The dinosaur then says "I've forgotten my last few moves." in place of its report or greeting, until the game next changes. It adds "Let's go on from here." unless the game is over. Forecasts and hints still show.
 
 ### What a stone would spoil
@@ -131,7 +132,7 @@ These rules hold for every input, within the limits that are listed after them. 
 
 ## What's checked as it runs
 
-A meal starts with one to three stones, and no more than it has room for. Saved stars that aren't from 0 to 3 are refused, and the records then start afresh.
+A meal starts with one to three stones, and no more than it has room for.
 
 ## What's only tested
 

@@ -6,8 +6,76 @@ import ./sitting { Sitting }
 pub data Records { stars: Map<Text, Stars> = Map(), best_graze: Int = 0 }
 Records is Json
 
+// One figure of the saved records.
+type Figure = stars(meal: Text, count: Stars) | best_graze(score: Int) | bad
+
 // Returns none if the text can't be read at all.
-pub fn Records.read(text: Str) -> Records? { json.try_decode<Records>(text) }
+pub fn Records.read(text: Str) -> Records? {
+  // What this page wrote is read by its type, so that Stet goes on checking changes to that.
+  if json.try_decode<Records>(text) is some(whole)
+      and whole.best_graze >= 0
+      and json.encode(whole) == text {
+    return whole
+  }
+
+  Records.of(try figures_in(text))
+}
+
+// Each figure is read by itself, so that a bad one costs no other.
+fn figures_in(text: Str) -> List<Figure>? {
+  options = json.Options { allow_duplicates: true, keep_deeper_raw: true }
+  saved = json.parse_with(text, options) catch _ { return none }
+  var figures = List<Figure>()
+  for member in try saved.root().as_object() {
+    match member.name {
+      "stars" => figures += member.value.as_object()?.map(stars_figure) else [:bad]
+      "best_graze" => figures.push(
+        if whole_number(member.value) is some(score) { :best_graze(score) } else { :bad }
+      )
+      else => {}
+    }
+  }
+
+  figures
+}
+
+fn stars_figure(member: json.Member) -> Figure {
+  number = whole_number(member.value) else return :bad
+  :stars(member.name, Stars.of(number) else return :bad)
+}
+
+// This takes 3.0 as well as 3, but nothing under 0.
+fn whole_number(value: json.Node) -> Int? {
+  if value.value() is not :number(_) { return none }
+  value.decimal(0, Int.max_value(), places: 0) catch _ { none }
+}
+
+// If a record was saved twice, the better one counts.
+fn Records.of(figures: [Figure]) -> Records {
+  // No good figure is lost, whatever else was saved.
+  claim every figure in figures {
+    match figure {
+      :stars(meal, count) => result.stars.get(meal) is some(kept) and kept >= count
+      :best_graze(score) => result.best_graze >= score
+      :bad => true
+    }
+  }
+
+  // None is made up, so a bad one counts as 0.
+  claim every meal, count in result.stars { figures.has(:stars(meal, count)) }
+  claim result.best_graze == 0 or figures.has(:best_graze(result.best_graze))
+
+  var records = Records {}
+  for figure in figures {
+    match figure {
+      :stars(meal, count) => records.stars[meal] = max(records.stars.get(meal) else 0, count)
+      :best_graze(score) => records.best_graze = max(records.best_graze, score)
+      :bad => {}
+    }
+  }
+
+  records
+}
 
 pub fn Records.stars_for(self, meal: Meal) -> Stars { @stars.get(meal.name) else 0 }
 
