@@ -128,3 +128,36 @@ test "a bad figure counts as 0, and the other records outlast it, a move and a r
   expect records_in(tab) == "0|3|3 of 45 stars|{best_after}"
   expect text_of(tab, ".bubble strong") == "ROW and OAT! That's 18 nourishment."
 }
+
+const records_notice = "I've forgotten some of your records."
+const both_notices = "I've forgotten my last few moves.|{records_notice} Let's go on from here."
+
+test "the dinosaur says that it has forgotten records, until a move has been saved" {
+  saved = each(one_bad_figure, `{"stars":{"zoo":3},"best_graze":"lots"}`, "nonsense")
+  tab = open_stored(fresh_graze, saved)
+  expect speech_in(tab) == records_notice
+  tab.hover("Feed ROWBOAT")
+  expect text_of(tab, ".bubble strong") == "ROWBOAT would give me ROW and OAT, for 18."
+  tab.hover(css("h1"))
+  tab.hide()
+  tab.show()
+  wait(500ms)
+  expect speech_in(tab) == records_notice
+  tab.reload()
+  expect speech_in(tab) == records_notice
+  play(tab, "ROWBOAT")
+  expect text_of(tab, ".bubble strong") == "ROW and OAT! That's 18 nourishment."
+  tab.reload()
+  expect text_of(tab, ".bubble strong") == "ROW and OAT! That's 18 nourishment."
+}
+
+test "a game that can't be read opens First Bites with an apology, and costs no record" {
+  (saved, speech, shown) = each(
+    (some_records, apology, "2|0|5 of 45 stars|Your best: 270"),
+    ("nonsense", both_notices, "0|0|0 of 45 stars|"),
+  )
+
+  tab = open_stored("nonsense", saved)
+  expect text_of(tab, "#meals") == "1. First Bites" and speech_in(tab) == speech
+  expect records_in(tab) == shown and tab.stored(:local, "records") == saved
+}
