@@ -161,3 +161,43 @@ test "a game that can't be read opens First Bites with an apology, and costs no 
   expect text_of(tab, "#meals") == "1. First Bites" and speech_in(tab) == speech
   expect records_in(tab) == shown and tab.stored(:local, "records") == saved
 }
+
+// What a browser might have under each key, and whether some of it can't be got back.
+table SavedGame | text: Str?                                | is_lost: Bool {
+  absent        | none                                      | false
+  whole         | `{"outing":{"meal":"snack"},"moves":[{"feed":"Q0FUU1VQ"}]}` | false
+  refused_move  | `{"outing":{"meal":"snack"},"moves":[{"swallow":84}]}` | true
+  unknown_meal  | `{"outing":{"meal":"brunch"},"moves":[]}` | true
+  cut_off       | `{"outing":{"meal":"sna`                  | true
+  empty         | ""                                        | true
+}
+
+table SavedRecords | text: Str?                                 | is_lost: Bool {
+  absent           | none                                       | false
+  whole            | `{"best_graze": 900, "stars": {"zoo": 3}}` | false
+  bad_stars        | `{"stars":{"snack":4,"zoo":3},"best_graze":900}` | true
+  bad_best         | `{"stars":{},"best_graze":-1}`             | true
+  cut_off          | `{"stars":{"zo`                            | true
+}
+
+// Whether the dinosaur speaks of forgotten moves, and of forgotten records.
+fn notices_in(tab: BrowserTab) -> (Bool, Bool) {
+  speech = speech_in(tab)
+  (speech.contains("I've forgotten my last few moves."), speech.contains(records_notice))
+}
+
+test "whatever was saved, the dinosaur tells of just what was lost, and not after a move" {
+  set_time_limit(2m)
+  (game, kept) = (each(SavedGame.all), each(SavedRecords.all))
+  tab = open_game()
+  tab.store(:local, "bookmark", game.text)
+  tab.store(:local, "records", kept.text)
+  tab.reload()
+  expect notices_in(tab) == (game.is_lost, kept.is_lost)
+
+  // This sets no record, so the records have to be saved even though none has risen.
+  play(tab, "PARSNIP")
+  expect notices_in(tab) == (false, false)
+  tab.reload()
+  expect notices_in(tab) == (false, false)
+}
