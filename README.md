@@ -29,8 +29,9 @@ The browser keeps your stars, your best graze and the game in progress. If two t
 - With 12 or more letters waiting the dinosaur won't eat. It's offered stones for what's waiting, and a stone for a leaf only if that would crush enough to let it eat again. If it holds all that it has room for, it's offered none unless it coughs one up. A game ends when there's no move left.
 - A forecast says "It would leave no scraps." only when nothing would be waiting. If only older scraps would be, it counts their letters, and says whether the dinosaur would be full.
 - A meal's goal is the best score that leaves nothing waiting, so an ending with scraps can pass it and still earn one star.
-- **A record that can be read is never lost because another can't.** Good figures are whole numbers from 0 up, and stars stop at 3. Only a bad figure is lost, and it counts as 0, as does one too large for 64 bits. If a record was saved twice, the better one counts. Records that can't be read at all start afresh.
-- Records must outlast an update, but a game in progress needn't. It's saved as its moves, and resumes from before the first that the rules refuse. The dinosaur then says "I've forgotten my last few moves." in place of its report or greeting, until the game next changes. It adds "Let's go on from here." unless the game is over. Forecasts and hints still show.
+- **A record that can be read is never lost because another can't.** Good figures are whole numbers from 0 up, and stars stop at 3. Only a bad figure is lost, and it counts as 0, as does one too large for 64 bits. If a record was saved twice, the better one counts. Records that can't be read at all start afresh. The next save keeps the old text in the browser, under "records.replaced".
+- Records must outlast an update, but a game in progress needn't. It's saved as its moves, and resumes from before the first that the rules refuse. The dinosaur then says "I've forgotten my last few moves." in place of its report or greeting, until the game next changes. It adds "Let's go on from here." unless the game is over. Forecasts and hints still show. A game that can't be read at all opens First Bites with that same notice.
+- When a figure or all of the records are lost, the dinosaur says "I've forgotten some of your records." in the same way, until a move, an undo or a new game is saved in any tab. If moves were lost too, it says that first. A first visit says neither.
 
 ### What a stone would spoil
 

@@ -42,11 +42,13 @@ pub fn greeting(game: Game) -> Speech {
   }
 }
 
-pub fn apology(game: Game) -> Speech {
-  Speech {
-    headline: "I've forgotten my last few moves.",
-    detail: if game.phase() == :over { "" } else { "Let's go on from here." },
-  }
+// Says what couldn't be got back from the last visit, or returns none if nothing was lost.
+pub fn apology(game: Game, has_lost_moves: Bool, has_lost_records: Bool) -> Speech? {
+  var sentences = List<Text>()
+  if has_lost_moves { sentences.push("I've forgotten my last few moves.") }
+  if has_lost_records { sentences.push("I've forgotten some of your records.") }
+  if has_lost_moves and game.phase() != :over { sentences.push("Let's go on from here.") }
+  Speech { headline: try sentences.first(), detail: sentences[1..].join(" ") }
 }
 
 pub fn chewing(move: Move) -> Speech {

@@ -46,14 +46,16 @@ pub live shown = if @is_chewing and @acting is some(acting) {
   @sitting.game
 }
 
+live apology = narration.apology(@sitting.game, @has_forgotten, progress.has_lost_records)
+
 pub live speech: Speech = if @is_chewing and @sitting.moves.last() is some(move) {
   narration.chewing(move)
 } else if @attention.forecast(@sitting.game) is some(forecast) {
   forecast
 } else if @hint is some(hint) {
   narration.advice(hint)
-} else if @has_forgotten {
-  narration.apology(@sitting.game)
+} else if @apology is some(apology) {
+  apology
 } else if @sitting.last_turn() is some(turn) {
   narration.report(turn)
 } else {

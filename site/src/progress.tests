@@ -126,6 +126,7 @@ test "a bad figure counts as 0, and the other records outlast it, a move and a r
   play(tab, "ROWBOAT")
   tab.reload()
   expect records_in(tab) == "0|3|3 of 45 stars|{best_after}"
+  expect tab.stored(:local, "records.replaced") == saved
   expect text_of(tab, ".bubble strong") == "ROW and OAT! That's 18 nourishment."
 }
 
@@ -200,4 +201,38 @@ test "whatever was saved, the dinosaur tells of just what was lost, and not afte
   expect notices_in(tab) == (false, false)
   tab.reload()
   expect notices_in(tab) == (false, false)
+}
+
+test "the notice of forgotten records goes with an undo or a new game, even one that can't be saved" {
+  set_time_limit(2m)
+  tab = open_stored(
+    json.encode(Bookmark { moves: [move_for("CATSUP")] }),
+    each(one_bad_figure, "nonsense"),
+  )
+  tab.set_storage_full(each(false, true))
+  expect speech_in(tab) == records_notice
+  tab.click(each("Undo", "Start over"))
+  expect text_of(tab, ".bubble strong") == "I'm hungry! Pick a leaf."
+  tab.hide()
+  tab.show()
+  wait(500ms)
+  expect text_of(tab, ".bubble strong") == "I'm hungry! Pick a leaf."
+}
+
+test "a tab that follows another's graze keeps the good records, and drops the notice too" {
+  (tab, other) = (open_stored(fresh_graze, one_bad_figure), open_game())
+  expect speech_in(other) == records_notice
+  play(tab, "ROWBOAT")
+  expect text_of(other, ".bubble strong") == "ROW and OAT! That's 18 nourishment."
+  expect records_in(other) == "0|3|3 of 45 stars|Your best: 900"
+}
+
+test "a frozen tab drops the notice once it's back, if another has saved a move meanwhile" {
+  tab = open_stored(fresh_graze, one_bad_figure)
+  tab.hide()
+  tab.store(:local, "bookmark", json.encode(grazed(2).bookmark()), is_heard: false)
+  tab.store(:local, "records", some_records, is_heard: false)
+  tab.show()
+  wait(500ms)
+  expect text_of(tab, ".bubble strong") == "LIME and TONE! That's 32 nourishment."
 }

@@ -3,14 +3,19 @@ import json { Json }
 import ./meals { Meal, Stars }
 import ./sitting { Sitting }
 
-pub data Records { stars: Map<Text, Stars> = Map(), best_graze: Int = 0 }
-Records is Json
+pub data Records {
+  stars: Map<Text, Stars> = Map(),
+  best_graze: Int = 0,
+  // Whether some of the saved text that these came from couldn't be read.
+  has_gaps: Bool = false,
+}
+Records is Json { skip has_gaps }
 
 // One figure of the saved records.
 type Figure = stars(meal: Text, count: Stars) | best_graze(score: Int) | bad
 
-// Returns none if the text can't be read at all.
-pub fn Records.read(text: Str) -> Records? {
+// Text that can't be read at all counts as one bad figure.
+pub fn Records.read(text: Str) -> Records {
   // What this page wrote is read by its type, so that Stet goes on checking changes to that.
   if json.try_decode<Records>(text) is some(whole)
       and whole.best_graze >= 0
@@ -18,7 +23,7 @@ pub fn Records.read(text: Str) -> Records? {
     return whole
   }
 
-  Records.of(try figures_in(text))
+  Records.of(figures_in(text) else [:bad])
 }
 
 // Each figure is read by itself, so that a bad one costs no other.
@@ -64,13 +69,14 @@ fn Records.of(figures: [Figure]) -> Records {
   // None is made up, so a bad one counts as 0.
   claim every meal, count in result.stars { figures.has(:stars(meal, count)) }
   claim result.best_graze == 0 or figures.has(:best_graze(result.best_graze))
+  claim result.has_gaps == figures.has(:bad)
 
   var records = Records {}
   for figure in figures {
     match figure {
       :stars(meal, count) => records.stars[meal] = max(records.stars.get(meal) else 0, count)
       :best_graze(score) => records.best_graze = max(records.best_graze, score)
-      :bad => {}
+      :bad => records.has_gaps = true
     }
   }
 
