@@ -74,6 +74,10 @@ The browser keeps your stars, your best graze and the game in progress. If two t
 - The selection is dropped by a tap on the bare scene, any move, undo, a hint, starting over, opening a dialog, a reload, or following another tab's graze.
 - A mouse, a pen and the keyboard move at once, even on a device with a touch screen. While one of them points at another move, that move's forecast shows, so a tap on the selected one only selects it again.
 
+### Larger text and contrast themes
+
+- With a default font of up to 24 pixels, in a window from 320 wide, both bars' buttons and figures show whole, and the page is no wider than the screen. The bars grow with the font only as far as there's room, which is 16 pixels for every 320 of the window's shorter side. The menu and How to play grow all the way. The bubble and the result card are sized by the scene.
+
 ## Limits
 
 - The labels on the rock are tiny on small phones. A first tap gives the same words in the bubble.

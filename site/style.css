@@ -10,9 +10,17 @@
 
 .game { display: grid; grid-template: auto minmax(0, 1fr) auto / minmax(0, 1fr); height: 100dvh; }
 
-.bar { display: flex; align-items: center; gap: 0.5rem 1rem; padding: 0.45rem 1rem; }
+/* The bars are measured in --unit, and not in rem. It follows a larger default font only as far as
+   the screen has room, which is 16 pixels for every 320. */
+.bar { --unit: min(1rem, max(16px, 5vmin)); --button: calc(2 * var(--unit)); font-size: calc(0.875 * var(--unit)); }
+@media (pointer: coarse) { .bar { --button: calc(2.75 * var(--unit)); font-size: var(--unit); } }
+
+.bar { display: flex; align-items: center; gap: calc(0.5 * var(--unit)) var(--unit); padding: calc(0.45 * var(--unit)) var(--unit); }
+.bar button { min-height: var(--button); font-size: inherit; }
+.bar button.icon { width: var(--button); }
+.bar svg { font-size: inherit; }
 .bar .ghost[aria-pressed]:not(:hover) { background: none; }
-.bar h1 { margin: 0; font-size: 1.25rem; white-space: nowrap; }
+.bar h1 { margin: 0; font-size: calc(1.25 * var(--unit)); white-space: nowrap; }
 #meals { flex: 0 1 auto; min-width: 0; }
 #meals .name { overflow: hidden; text-overflow: ellipsis; }
 
@@ -106,7 +114,7 @@
 .outcome p { margin: 0; }
 .outcome .stars { font-size: 2.2em; }
 .choices { display: flex; gap: 0.5em; margin-top: 0.3em; }
-.choices button { height: auto; min-height: max(2.3em, 2.4rem); padding: 0 0.9em; font-size: max(0.95em, 0.85rem, 12px); line-height: inherit; }
+.choices button { height: auto; min-height: max(2.3em, 38.4px); padding: 0 0.9em; font-size: max(0.95em, 13.6px); line-height: inherit; }
 
 /* Where the card's place is low, the stars go beside the heading. */
 .over:has(> .outcome) { container-type: size; }
@@ -139,7 +147,7 @@ dialog > header h2 { margin: 0 auto 0 0; }
 dialog.help { width: min(36rem, 100vw - 1.5rem); max-width: none; }
 .help ol { display: grid; gap: 0.5rem; padding-inline-start: 1.4rem; }
 .help li { margin: 0; }
-.example { display: flex; justify-content: center; align-items: center; gap: 0.385em; padding: 1rem 0; font-size: min(1.3rem, 5.3vw); color: #fcd9a0; background: #431f3d; border-radius: var(--radius); }
+.example { display: flex; justify-content: center; align-items: center; gap: 0.385em; padding: 1rem 0; font-size: min(1.3rem, 5.3vw, (100vw - 6rem) / 13); color: #fcd9a0; background: #431f3d; border-radius: var(--radius); }
 .example b { padding: 0.15rem 0.385em; color: #4a3200; background: #ffe873; border-radius: 8px; }
 .example .leaf { color: #17351f; background: #bfe676; }
 .example i { margin: 0 0.1rem; padding: 0 0.25rem; font-style: normal; color: #c3cde0; background: #4b5678; border-radius: 6px; }
@@ -147,10 +155,10 @@ dialog.help { width: min(36rem, 100vw - 1.5rem); max-width: none; }
 
 @keyframes appear { from { opacity: 0; } }
 
-.tally { display: flex; gap: 1.25rem; margin: 0; white-space: nowrap; }
-.tally dt { font-size: 0.72rem; color: var(--muted-foreground); }
-.tally dd { margin: 0; font-size: 1.35rem; font-weight: bold; line-height: 1.1; font-variant-numeric: tabular-nums; }
-.tally small { font-size: 0.8rem; font-weight: normal; }
+.tally { display: flex; gap: calc(1.25 * var(--unit)); margin: 0; white-space: nowrap; }
+.tally dt { font-size: calc(0.72 * var(--unit)); color: var(--muted-foreground); }
+.tally dd { margin: 0; font-size: calc(1.35 * var(--unit)); font-weight: bold; line-height: 1.1; font-variant-numeric: tabular-nums; }
+.tally small { font-size: calc(0.8 * var(--unit)); font-weight: normal; }
 
 .digested {
   display: flex;
@@ -163,17 +171,17 @@ dialog.help { width: min(36rem, 100vw - 1.5rem); max-width: none; }
   list-style: none;
   mask-image: linear-gradient(to left, transparent, #000 3rem);
 }
-.digested li { margin: 0; padding: 0.15rem 0.5rem; font-size: 0.85rem; font-weight: bold; color: #4a3200; background: #ffe873; border-radius: 8px; }
+.digested li { margin: 0; padding: calc(0.15 * var(--unit)) calc(0.5 * var(--unit)); font-size: calc(0.85 * var(--unit)); font-weight: bold; color: #4a3200; background: #ffe873; border-radius: 8px; }
 
 /* On a small screen the buttons keep their words only for a screen reader. */
 @media (max-width: 44rem) {
-  .bar { gap: 0.35rem; padding-inline: 0.6rem; }
-  .bar h1 { font-size: 0.8rem; line-height: 1.1; white-space: normal; width: min-content; min-width: 5.8rem; }
+  .bar { gap: calc(0.35 * var(--unit)); padding-inline: calc(0.6 * var(--unit)); }
+  .bar h1 { font-size: calc(0.8 * var(--unit)); line-height: 1.1; white-space: normal; width: min-content; min-width: calc(5.8 * var(--unit)); }
   .bar button span:not(.name) { position: absolute; width: 1px; height: 1px; overflow: hidden; clip-path: inset(50%); }
-  footer.bar button { min-width: 2.75rem; min-height: 2.75rem; }
-  header.bar .ghost { padding-inline: 0.5rem; }
-  #meals { padding-inline: 0.5rem; }
-  .tally { gap: 0.8rem; }
+  footer.bar button { min-width: calc(2.75 * var(--unit)); min-height: calc(2.75 * var(--unit)); }
+  header.bar .ghost { padding-inline: calc(0.5 * var(--unit)); }
+  #meals { padding-inline: calc(0.5 * var(--unit)); }
+  .tally { gap: calc(0.8 * var(--unit)); }
   .meal strong { font-size: 0.85rem; }
   .digested { mask-image: linear-gradient(to left, transparent, #000 1rem); }
 }
@@ -182,21 +190,28 @@ dialog.help { width: min(36rem, 100vw - 1.5rem); max-width: none; }
   .digested { opacity: 0; }
 
   /* A long score puts its goal on a second line, and doesn't push the buttons off the screen. */
-  .tally { gap: 0.6rem; }
-  .tally dd:has(#goal) { display: flex; flex-wrap: wrap; align-items: baseline; column-gap: 0.25rem; }
+  .tally { gap: calc(0.6 * var(--unit)); }
+  .tally dd:has(#goal) { display: flex; flex-wrap: wrap; align-items: baseline; column-gap: calc(0.25 * var(--unit)); }
 }
 
 /* There's no room for a third figure, so the coughs go on a line under what's waiting. */
 @media (max-width: 24rem) {
   .tally:has(.coughs) { display: grid; row-gap: 0; }
   .tally:has(.coughs) > :first-child { grid-row: 1 / 3; }
-  .tally .coughs { display: flex; grid-column: 2; align-items: baseline; gap: 0.25rem; }
+  .tally .coughs { display: flex; grid-column: 2; align-items: baseline; gap: calc(0.25 * var(--unit)); }
   .tally .coughs dt, .tally .coughs dd { line-height: 1; }
-  .tally .coughs dd { font-size: 0.9rem; }
+  .tally .coughs dd { font-size: calc(0.9 * var(--unit)); }
+}
+
+/* Only a larger default font makes a phone this narrow. The menu's stars go under its heading. */
+@media (max-width: 19rem) {
+  .menu > header { flex-wrap: wrap; }
+  .menu > header h2 { flex: 1; }
+  #total-stars { order: 1; width: 100%; }
 }
 
 @media (max-height: 30rem) {
-  .bar { padding-block: 0.15rem; }
+  .bar { padding-block: calc(0.15 * var(--unit)); }
   .bubble { padding-block: 0.4em; }
 }
 

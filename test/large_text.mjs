@@ -106,4 +106,25 @@ await check({
     }
     return faults;
   },
+
+  async "the menu and How to play fit a phone's width"(tab) {
+    const faults = [];
+    for (const button of ["#meals", ".bar .end"]) {
+      await tab.open({ records: { stars: { snack: 3, zoo: 3, sea: 3, sky: 3 } } });
+      await tab.click(button);
+      for (const font of [18, 20, 24]) {
+        await set_device(tab, font, true);
+        for (const width of [320, 360, 19 * font + 1]) {
+          await tab.resize(width, 640);
+          const spills = await tab.run(() =>
+            [...document.querySelectorAll("dialog, .example")]
+              .filter((part) => part.scrollWidth > part.clientWidth)
+              .map((part) => part.className),
+          );
+          faults.push(...spills.map((part) => `font ${font}, ${width} wide: ${part} spills over`));
+        }
+      }
+    }
+    return faults;
+  },
 });
