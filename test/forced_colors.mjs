@@ -6,7 +6,7 @@ import { bookmark, check } from "./support/chromium.mjs";
 function marks_in(selector) {
   const marks = [];
   for (const part of document.querySelectorAll(`:is(${selector}), :is(${selector}) *`)) {
-    if (part.closest(".sr-only, :disabled")) continue;
+    if (!part.checkVisibility() || part.closest(".sr-only, :disabled")) continue;
     if (part.matches("svg")) {
       const name = part.closest("button, [aria-label]").ariaLabel ?? part.parentElement.textContent;
       marks.push({ name: `the icon of ${name}`, box: part.getBoundingClientRect().toJSON() });
@@ -77,6 +77,16 @@ function in_both_themes(find_faults) {
 const sound = "[aria-label=Sound]";
 const records = { stars: { snack: 2, zoo: 1 }, best_graze: 90 };
 
+const grazing = bookmark({ graze: 9 }, "ROWBOAT");
+const screens = [
+  { game: grazing, within: ".game" },
+  { game: bookmark({ meal: "woods" }, "FOXGLOVE I BRACKEN"), within: ".outcome, footer" },
+  { game: bookmark({ meal: "snack" }), opener: "#meals", within: "dialog" },
+  { game: grazing, opener: "#meals", within: "dialog" },
+  { game: grazing, opener: ".bar .end", within: "dialog" },
+  { game: grazing, opener: "footer button:last-of-type", within: "dialog" },
+];
+
 await check({
   "the speaker shows, with the sound on and off": in_both_themes(async (tab) => {
     await tab.open();
@@ -104,4 +114,27 @@ await check({
     }
     return faults;
   }),
+
+  "every text and icon can be read on every screen, and in a button that's pointed at":
+    in_both_themes(async (tab) => {
+      const faults = [];
+
+      // All of How to play fits this without scrolling.
+      await tab.resize(1280, 1000);
+      for (const { game, opener, within } of screens) {
+        await tab.open({ bookmark: game, records });
+        if (opener) await tab.click(opener);
+        faults.push(...(await faint_in(tab, within)));
+
+        // A button that has a state is drawn apart from the rest.
+        const button = `:is(${within}) :is([aria-pressed], [aria-current=true], .primary)`;
+        if (!(await tab.run((target) => document.querySelector(target) !== null, button))) continue;
+        const { x, y } = await box_of(tab, button);
+        await tab.send("Input.dispatchMouseEvent", { type: "mouseMoved", x: x + 9, y: y + 9 });
+        await tab.settle();
+        faults.push(...(await faint_in(tab, button)).map((fault) => `pointed at, ${fault}`));
+        await tab.send("Input.dispatchMouseEvent", { type: "mouseMoved", x: 0, y: 0 });
+      }
+      return faults;
+    }),
 });
