@@ -77,6 +77,7 @@ The browser keeps your stars, your best graze and the game in progress. If two t
 ### Larger text and contrast themes
 
 - With a default font of up to 24 pixels, in a window from 320 wide, both bars' buttons and figures show whole, and the page is no wider than the screen. The bars grow with the font only as far as there's room, which is 16 pixels for every 320 of the window's shorter side. The menu and How to play grow all the way. The bubble and the result card are sized by the scene.
+- In a high-contrast theme, light or dark, the Sound button looks like How to play whether it's on or off. The menu's current choice has the same colors as the others, and a thick border.
 
 ## Limits
 

@@ -218,3 +218,10 @@ dialog.help { width: min(36rem, 100vw - 1.5rem); max-width: none; }
 @media (prefers-reduced-motion: reduce) {
   .frees, .outcome { animation: none; }
 }
+
+/* The look takes a pressed or current button out of a contrast theme, to color it for a background
+   that the rules above replace. These go back in, and a thick border marks the current meal. */
+@media (forced-colors: active) {
+  .bar .ghost[aria-pressed], .meal[aria-current="true"] { forced-color-adjust: auto; color: ButtonText; background: ButtonFace; }
+  .meal[aria-current="true"] { border: 4px solid Highlight; padding: calc(0.6rem - 3px) calc(0.75rem - 3px); }
+}
