@@ -5,7 +5,7 @@ A word puzzle on a canvas. A dinosaur grinds its dinner with the lettered stones
 It's written in Stet, whose pages are experimental. It has only been tried in Chromium.
 
     stet run --watch    # serves it at http://127.0.0.1:8080, and needs Node 22.15 or later
-    stet test           # the page's tests need Chromium
+    stet test --scripts # the page's tests and the scripts in test/ need Chromium
     stet prove
     stet release        # writes the site to site/dist
 
@@ -105,6 +105,7 @@ These rules hold for every input, within the limits that are listed after them. 
 - So a game never ends while there's room for a stone that would free a waiting word, or for a useful one that would let a full dinosaur eat again.
 - In a graze, the leftmost stone that the last move wore away joins those offers, unless it's no longer useful or the dinosaur is full. It only adds to a choice that was there anyway, and isn't kept for a later one. A cough adds no such stone.
 - The offers run from A to Z, with no letter twice.
+- A drop is found for a stone exactly when swallowing it would make some leaf worth less. It's for the leaf that loses most, or the first of those, and its figures are what that leaf is worth before and after.
 
 **Moves and coughs**
 
@@ -119,10 +120,12 @@ These rules hold for every input, within the limits that are listed after them. 
 - Replaying a game's moves gives back that same game, in the same version of the page. Replaying stops at the first move that isn't allowed.
 - A finished meal earns one star for eating every leaf, two for also leaving nothing waiting, and three for also reaching the meal's goal, which is shown beside the nourishment.
 - Recording a result can raise that meal's stars or the best graze. It lowers no record, and changes no other.
+- When damaged records are put back together, every good figure that was found in them is kept, unless the same record has a better one. None is made up, and the loss is noted just if one was bad. Finding the figures in the saved text, and telling good from bad, is only tested.
 
 **The page**
 
-- A forecast says "It would leave no scraps." only if nothing would be waiting, and says it of every leaf that can be fed and would leave none.
+- A forecast's second line is "It would leave no scraps.", alone or followed by a stone's warning, only if nothing would be waiting. That's said of every leaf that can be fed and would leave none.
+- An offered stone's forecast ends with the drop that was found for it. If none was, its second line only tells of the gray letters or the scraps.
 - A tap counts as the second of two only if its move is allowed, and the dinosaur is giving that move's forecast. Any other tap gives the forecast.
 - Drawing a leaf, a piece or a stone writes its letters, and the figure over a digested word is what it scores.
 - A note that's asked for while the sound is off isn't played. This rule and the one before rest on Stet's experimental model of a page.
@@ -145,8 +148,11 @@ A meal starts with one to three stones, and no more than it has room for.
 - **The meals and the graze.** Each meal starts with built-in words and the stones in its row, and has no word or stone twice. A graze deals each of the 174 words once, and two grazes that were recorded by earlier versions have to replay to the same scores. Random grazes that take only the usual offers keep all their moves. In random games, no stone is ever held twice. The first twelve meals have as many endings as they had before coughs, with the same total score, and so have the last three since before a stone could be had again.
 - **Best scores and hints.** A plain search of every way to eat each meal finds that its goal is exactly the best score that leaves nothing waiting. Following the hints earns three stars, and after random moves a hint undoes no more than it has to. None of the last three meals can be left clean without a cough, and none has more positions for a hint to search than Stone Soup.
 - Which stones are preferred among those that clear as many waiting letters, by a few examples.
-- **The page:** saving, two tabs, the menus, the keys, taps, and what the dinosaur says, including that it has forgotten moves. Page tests read back the figures and lists, and compare them with the rules' when a move is interrupted by undo, a hint, a reload or starting over.
-- **Small screens.** In thirteen windows from 320 pixels wide, with and without a touch screen, the result card is clear of the bars and the bubble, and has no text under 12 pixels. Nothing in a bar is cut off but the end of a meal's name. The bubble shows whole and is clear of the held stones, with the longest reports that random grazes gave. Four stones and their labels show whole and apart, in two grazes with long labels, and the example in How to play is inside its panel. Text is measured by the height of its lines, and touch is only tried in Chromium's emulation.
+- **The page:** saving, two tabs, the menus, the keys, taps, and what the dinosaur says, including that it has forgotten moves or records. Page tests read back the figures and lists, and compare them with the rules' when a move is interrupted by undo, a hint, a reload or starting over.
+- **Warnings and damaged records.** In random meals and grazes, each stone's warning is compared with feeding every leaf before and after it. Records with good and bad figures mixed at random are read back figure by figure. Six kinds of saved game are opened with five kinds of records, to see that the dinosaur tells of just what was lost.
+- **Small screens.** In thirteen windows from 320 pixels wide, with and without a touch screen, the result card is clear of the bars and the bubble, and has no text under 12 pixels. Nothing in a bar is cut off but the end of a meal's name. The bubble shows whole and is clear of the held stones, with the longest reports and warnings that random grazes gave. Four stones and their labels show whole and apart, in two grazes with long labels, and the example in How to play is inside its panel. Text is measured by the height of its lines, and touch is only tried in Chromium's emulation.
+- **Larger text,** by test/large_text.mjs. With default fonts of 18, 20 and 24 pixels, three games in eleven windows keep the bars' buttons and figures whole and apart, and the bubble and the result whole. The menu and How to play fit a phone's width.
+- **Contrast themes,** by test/forced_colors.mjs, in Chromium's light and dark ones. Each text and icon outside the canvas has a contrast of 4.5 to 1 in the pixels that are drawn, apart from those of disabled buttons, and the menu's current choice looks different.
 - **The picture,** by pixels of the leaves, stones and pieces, of the rock under four stones, of the rings round stones that can go, of a coughed stone in flight, and of the figures over CAT and UP. Letters are read back only where they're C, D, I, O, T or U.
 
 Nothing checks the dinosaur's poses or the scenery. No test compares the word list with a dictionary. Tests play the sounds, but don't listen to them, and nothing checks that every sound goes through the switch.
@@ -163,5 +169,7 @@ Nothing checks the dinosaur's poses or the scenery. No test compares the word li
 | narration.stet, sound.stet | Speech and sound. |
 | keys.stet, pointer.stet | The keyboard, the mouse and fingers. |
 | attention.stet | Which move is pointed at or selected, and when a tap makes it. |
+
+The scripts in test/ drive Chromium from Node, since Stet's page tests can't choose a default font or force colors.
 
 The page uses Stet's look, icons, dialogs and shortcuts. It leaves out tooltips and toasts, since the speech bubble does their job in one fixed place. It leaves out extra/undo, since there's no redo and the list of moves is needed anyway, for saving and hints.
