@@ -9,6 +9,7 @@ pub data Records {
   // Whether some of the saved text that these came from couldn't be read.
   has_gaps: Bool = false,
 }
+
 Records is Json { skip has_gaps }
 
 // One figure of the saved records.

@@ -44,7 +44,8 @@ test "each saved figure is read as itself if it's good and as 0 if not, whatever
 
   expect records.best_graze == (best?.number else 0)
   expect records.has_gaps
-    == (stars.any((_, written) => written.stars() is none) or best is some(score) and score.number is none)
+    == (stars.any((_, written) => written.stars() is none)
+      or best is some(score) and score.number is none)
 }
 
 test "whatever stands in place of the stars, or beside them, the best graze is kept" {
@@ -66,5 +67,6 @@ test "what's saved reads back the same, even stars for a meal that this version 
 }
 
 test "records that can't be read at all start afresh" {
-  expect Records.read(each("", "nonsense", "null", "7", "[]", `{"stars":{"zoo":3}`)) == Records { has_gaps: true }
+  expect Records.read(each("", "nonsense", "null", "7", "[]", `{"stars":{"zoo":3}`))
+    == Records { has_gaps: true }
 }
