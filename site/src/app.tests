@@ -100,7 +100,7 @@ test "pointing says that no scraps would be left only if none would go on waitin
   tab.hover("Feed CATSUP")
   expect text_of(tab, ".bubble span") == "It would leave no scraps."
 
-  town = open_saved(sitting_after(:town, "LOLLIPOP DENTIST T TAXICAB MUSTACHE"))
+  town = open_saved(sitting_after(:meal(:town), "LOLLIPOP DENTIST T TAXICAB MUSTACHE"))
   town.hover("Swallow B")
   expect speech_in(town)
     == "B would free A right now, for 1.|No new scraps, but 4 letters would still wait."

@@ -2,7 +2,7 @@ import json
 import test_tabs { BrowserTab, css, wait }
 import ./helpers { open_game, open_saved, play, text_of }
 import ./rules/helpers as games { grazed, sitting_after }
-import ./rules/sitting { Bookmark }
+import ./rules/sitting { Bookmark, Sitting }
 
 with test_tabs
 
@@ -134,7 +134,7 @@ test "a graze has no undo, asks before it's abandoned, and ends with its score k
 }
 
 test "choosing a meal that's finished starts it again" {
-  tab = open_saved(sitting_after(:snack, "CATSUP PARSNIP T PANTHER"))
+  tab = open_saved(sitting_after(:meal(:snack), "CATSUP PARSNIP T PANTHER"))
   expect text_of(tab, "#nourishment") == "49"
   tab.click(css("#meals"))
   tab.click("First Bites")
@@ -145,7 +145,7 @@ test "Midnight Feast leads on to Tea Time, and the last meal to the graze" {
   (meal, label, next) =
     each((Meal.feast, "Next meal", "13. Tea Time"), (Meal.castaway, "Go grazing", "The Long Graze"))
 
-  var sitting = sitting_after(meal, "")
+  var sitting = Sitting(:meal(meal))
   while sitting.hint() is some(:play(move)) { _ = sitting.play(move) }
   tab = open_saved(sitting)
   tab.click(label)
@@ -223,7 +223,9 @@ fn carry_out(tab: BrowserTab, deed: Deed) {
 
 test "whatever is done in a tab that's behind, a graze keeps its moves unless the player ends it" {
   set_time_limit(5m)
-  tab = open_saved(if each(true, false) { grazed(1) } else { sitting_after(:snack, "CATSUP") })
+  tab = open_saved(
+    if each(true, false) { grazed(1) } else { sitting_after(:meal(:snack), "CATSUP") }
+  )
 
   // Another tab grazes on. A tab that the browser has frozen isn't told.
   graze = grazed(3).bookmark()

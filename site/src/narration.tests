@@ -1,13 +1,15 @@
 import random
-import ./rules/helpers { history_of, outing_after, played }
+import ./rules/helpers { game_after, sitting_after }
 import ./rules/meals { Meal, start_graze }
+import ./rules/sitting { Outing }
 import ./rules/stomach { Stomach }
 import ./rules/words { word }
 
 fn said(speech: Speech) -> Text { "{speech.headline} / {speech.detail}" }
 
-fn report_of(meal: Meal, moves: Str, move: Move) -> Text {
-  said(report(played(meal, moves).try_move(move) else panic("the move was refused")))
+// The report of the last of these moves.
+fn report_of(outing: Outing, moves: Str) -> Text {
+  said(report(sitting_after(outing, moves).last_turn() else panic("no move was made")))
 }
 
 test "the greeting names the stones" {
@@ -16,28 +18,24 @@ test "the greeting names the stones" {
 }
 
 test "a report gives the words, the scraps, the wear and what to do next" {
-  expect report_of(:snack, "", :feed(word("CATSUP")))
+  expect report_of(:meal(:snack), "CATSUP")
     == "CAT and UP! That's 13 nourishment. / Pick another leaf."
-  expect report_of(:garden, "", :feed(word("PARSNIP")))
+  expect report_of(:meal(:garden), "PARSNIP")
     == "PARS! That's 16 nourishment. / IP sits heavily. My N stone wore away. Pick a new stone from the rock."
-  expect report_of(:snack, "CATSUP PARSNIP", :swallow('T'))
+  expect report_of(:meal(:snack), "CATSUP PARSNIP T")
     == "My new T stone is ready. / Pick another leaf."
-  expect report_of(:garden, "CHICKPEA", :feed(word("PUMPKIN")))
+  expect report_of(:meal(:garden), "CHICKPEA PUMPKIN")
     == "Oof. I can't digest any of that. / PUMPKI sits heavily. My N stone wore away. Pick a new stone from the rock."
 }
 
-fn graze_report(seed: Int, moves: Str) -> Text {
-  said(report(outing_after(:graze(seed), moves).last_turn() else panic("no move was made")))
-}
-
 test "a report counts the coughs before its last sentence, but only when they've risen" {
-  expect graze_report(1, "CARBON F PUMPKIN JELLYFISH")
+  expect report_of(:graze(1), "CARBON F PUMPKIN JELLYFISH")
     == "JELLY and I! That's 26 nourishment. / H sits heavily. I have 2 coughs now. Pick another leaf."
-  expect graze_report(1, "CARBON F PUMPKIN JELLYFISH SPARROW")
+  expect report_of(:graze(1), "CARBON F PUMPKIN JELLYFISH SPARROW")
     .ends_with(" I have 3 coughs now. Pick a new stone from the rock.")
-  at_three = graze_report(1, "CARBON F PUMPKIN JELLYFISH SPARROW R AIRPLANE")
+  at_three = report_of(:graze(1), "CARBON F PUMPKIN JELLYFISH SPARROW R AIRPLANE")
   expect at_three.contains("PLANE") and not at_three.contains("cough")
-  expect not report_of(:sky, "", :feed(word("SNOWFLAKE"))).contains("cough")
+  expect not report_of(:meal(:sky), "SNOWFLAKE").contains("cough")
 }
 
 test "a word's forecast says what would be digested, and what would wait" {
@@ -45,16 +43,17 @@ test "a word's forecast says what would be digested, and what would wait" {
     == "PARSNIP would give me PAR and NIP, for 18. / It would leave no scraps."
   expect said(forecast(Meal.snack.start(), :feed(word("PANTHER"))))
     == "None of my stones would crack PANTHER. / PANTHER would sit heavily."
-  expect said(forecast(played(:garden, "CHICKPEA"), :feed(word("PUMPKIN"))))
+  expect said(forecast(game_after(:meal(:garden), "CHICKPEA"), :feed(word("PUMPKIN"))))
     == "PUMPKIN would give me no words. / PUMPKI would sit heavily, and I'd be full."
 }
 
 test "a forecast with no new scraps counts the letters that would still wait" {
-  expect said(forecast(played(:town, "LOLLIPOP DENTIST T TAXICAB MUSTACHE"), :swallow('B')))
-    == "B would free A right now, for 1. / No new scraps, but 4 letters would still wait."
-  expect forecast(played(:castle, "MERMAID"), :feed(word("DUNGEON"))).detail
+  expect said(
+    forecast(game_after(:meal(:town), "LOLLIPOP DENTIST T TAXICAB MUSTACHE"), :swallow('B'))
+  ) == "B would free A right now, for 1. / No new scraps, but 4 letters would still wait."
+  expect forecast(game_after(:meal(:castle), "MERMAID"), :feed(word("DUNGEON"))).detail
     == "No new scraps, but 1 letter would still wait."
-  expect forecast(played(:rocks, "LIMESTONE ASPHALT M WISHBONE"), :swallow('L')).detail
+  expect forecast(game_after(:meal(:rocks), "LIMESTONE ASPHALT M WISHBONE"), :swallow('L')).detail
     == "No new scraps, but 12 letters would still wait, and I'd be full."
 }
 
@@ -83,27 +82,27 @@ test "a forecast that tells of scraps is true of the stomach after the move" (se
 }
 
 test "a stone's forecast is about the backlog if it helps there, and otherwise about the tree" {
-  expect forecast(played(:snack, "PANTHER CATSUP PARSNIP"), :swallow('T')).headline
+  expect forecast(game_after(:meal(:snack), "PANTHER CATSUP PARSNIP"), :swallow('T')).headline
     == "T would free PAN and HER right now, for 18."
-  expect forecast(played(:snack, "CATSUP PARSNIP"), :swallow('T')).headline
+  expect forecast(game_after(:meal(:snack), "CATSUP PARSNIP"), :swallow('T')).headline
     == "T would free PAN and HER from PANTHER."
 }
 
 test "a stone's forecast names the leaf that would lose most, and the first of them on a tie" {
   // With I, RAINBOW would lose only 16 and PARSNIP 9.
-  graze = outing_after(:graze(41), "-P").game
+  graze = game_after(:graze(41), "-P")
   expect said(forecast(graze, :swallow('I')))
     == "I would free LOLL and POP from LOLLIPOP. / QUICKSAND would drop from 34 to 9."
 
   // ROWBOAT would lose 9 too.
-  expect said(forecast(played(:castaway, "-D"), :swallow('T')))
+  expect said(forecast(game_after(:meal(:castaway), "-D"), :swallow('T')))
     == "T would free CAPS and AN from CAPSTAN. / SAILBOAT would drop from 25 to 16."
-  expect said(forecast(played(:snack, "CATSUP PARSNIP"), :swallow('P')))
+  expect said(forecast(game_after(:meal(:snack), "CATSUP PARSNIP"), :swallow('P')))
     == "P would free ANTHER from PANTHER. / The gray letters show where words would break."
 }
 
 test "a stone that frees words at once warns after the scraps, and before the second tap" {
-  expect said(tap_forecast(played(:town, "MUSTACHE"), :swallow('T')))
+  expect said(tap_forecast(game_after(:meal(:town), "MUSTACHE"), :swallow('T')))
     == "T would free US and A right now, for 5. / It would leave no scraps. DENTIST would drop from 16 to 9. Tap again to swallow."
 }
 
@@ -151,24 +150,26 @@ test "a stone's forecast warns of just the drop that feeding the leaves would sh
 
 test "a stone's label leaves out the words that the held stones would free anyway" {
   // The W stone already frees FLAKE from SNOWFLAKE.
-  expect words_freed(played(:sky, "MOONBEAM HAILSTONE P TORNADO"), 'S') == ["NO"]
+  expect words_freed(game_after(:meal(:sky), "MOONBEAM HAILSTONE P TORNADO"), 'S') == ["NO"]
 }
 
 test "a stone's label is about the backlog, even if it would do more for a leaf" {
   // IP is waiting, and P would get more than its I out of PUMPKIN or CHICKPEA.
-  expect words_freed(played(:garden, "PARSNIP"), 'P') == ["I"]
+  expect words_freed(game_after(:meal(:garden), "PARSNIP"), 'P') == ["I"]
 }
 
 test "the dinosaur says why there's no stone to pick, or no move left" {
-  expect prompt(played(:town, "MUSTACHE T MASCOT M TAXICAB"))
+  expect prompt(game_after(:meal(:town), "MUSTACHE T MASCOT M TAXICAB"))
     == "No new stone would help yet, so pick a leaf."
-  expect prompt(played(:woods, "FOXGLOVE I BRACKEN")) == "I'm too full to eat any more."
-  expect prompt(played(:snack, "CATSUP PARSNIP H PANTHER")) == "That's all that I can digest."
-  expect prompt(played(:snack, "CATSUP PARSNIP T PANTHER")) == "Delicious, and not a scrap left!"
+  expect prompt(game_after(:meal(:woods), "FOXGLOVE I BRACKEN")) == "I'm too full to eat any more."
+  expect prompt(game_after(:meal(:snack), "CATSUP PARSNIP H PANTHER"))
+    == "That's all that I can digest."
+  expect prompt(game_after(:meal(:snack), "CATSUP PARSNIP T PANTHER"))
+    == "Delicious, and not a scrap left!"
 }
 
 test "a leaf that a full dinosaur refuses says so" {
-  expect said(forecast(played(:woods, "FOXGLOVE I BRACKEN"), :feed(word("COWSLIP"))))
+  expect said(forecast(game_after(:meal(:woods), "FOXGLOVE I BRACKEN"), :feed(word("COWSLIP"))))
     == "I'm too full. / I can't eat with 12 or more letters waiting."
 }
 
@@ -181,7 +182,7 @@ test "a cough that's refused gives the first reason that applies" {
     ("BUTTERCUP ORCHARD E SCARECROW -I D", 'E', "I have no coughs left."),
   )
 
-  expect forecast(played(:farm, moves), :cough(u8(stone))).headline == reason
+  expect forecast(game_after(:meal(:farm), moves), :cough(u8(stone))).headline == reason
 }
 
 test "advice names its word, its stone or how far to undo" {

@@ -1,14 +1,19 @@
 // Games with coughs or with a stone that's had again, played through the page.
 import test_tabs { BrowserTab, css, wait }
 import ./helpers { open_game, open_saved, play, speech_in, text_of }
-import ./rules/helpers as games { outing_after, sitting_after }
+import ./rules/helpers as games { sitting_after }
+import ./rules/sitting { Sitting }
 import ./scene/layout { fit_to }
 
 with test_tabs
 
+// The stones on offer, from left to right.
 fn offers_in(tab: BrowserTab) -> Text {
-  letters = "ABCDEFGHIJKLMNOPQRSTUVWXYZ".chars.map(letter => "{letter}")
-  letters.filter(letter => tab.is_visible("Swallow {letter}")).join("")
+  "ABCDEFGHIJKLMNOPQRSTUVWXYZ".chars
+    .map(letter => "{letter}")
+    .filter(letter => tab.is_visible("Swallow {letter}"))
+    .sorted_by(letter => tab.bounding_box("Swallow {letter}").x)
+    .join("")
 }
 
 // The nourishment, the coughs in hand, and the stars if the meal is over.
@@ -27,7 +32,7 @@ fn click_anyway(tab: BrowserTab, target: Str, x: F64 = 50.0, y: F64 = 50.0) {
 
 test "a full dinosaur coughs up its stone, and the meal goes on" {
   set_time_limit(2m)
-  tab = open_saved(sitting_after(:tea, ""))
+  tab = open_saved(Sitting(:meal(:tea)))
   play(tab, "TEACUP KITCHEN")
   expect text_of(tab, "#weight") == "13 / 12" and standing(tab) == ("0", "1", none)
   expect speech_in(tab).ends_with(" Pick a stone for me to cough up.")
@@ -46,7 +51,7 @@ test "a full dinosaur coughs up its stone, and the meal goes on" {
 
 test "with a bare tree a hint asks for a cough, 7 makes it, and undo takes it back" {
   set_time_limit(2m)
-  tab = open_saved(sitting_after(:tea, "TEACUP CORNBREAD KITCHEN"))
+  tab = open_saved(sitting_after(:meal(:tea), "TEACUP CORNBREAD KITCHEN"))
   expect tab.count(css(".outcome")) == 0
   tab.click("Hint")
   expect text_of(tab, ".bubble strong") == "Try coughing up my B stone."
@@ -63,7 +68,7 @@ test "with a bare tree a hint asks for a cough, 7 makes it, and undo takes it ba
 
 test "a click on a stone that can't go says why, and spends nothing" {
   set_time_limit(2m)
-  tab = open_saved(sitting_after(:farm, ""))
+  tab = open_saved(Sitting(:meal(:farm)))
   click_anyway(tab, "Cough up C")
   expect speech_in(tab) == "I have no coughs left."
   play(tab, "BUTTERCUP")
@@ -81,7 +86,7 @@ test "a click on a stone that can't go says why, and spends nothing" {
 
 test "a cough outlasts a reload, and a word that a new stone frees earns another" {
   set_time_limit(2m)
-  tab = open_saved(sitting_after(:castaway, "PIRATE SAILBOAT ROWBOAT"))
+  tab = open_saved(sitting_after(:meal(:castaway), "PIRATE SAILBOAT ROWBOAT"))
   play(tab, "-D")
   for _ in 0..2 {
     expect offers_in(tab) == "IPR" and text_of(tab, ".stone") == "B stone, 1 grind left"
@@ -97,15 +102,15 @@ test "a cough outlasts a reload, and a word that a new stone frees earns another
 }
 
 test "a graze shows its coughs, and its forecast counts those that would be left" {
-  tab = open_saved(outing_after(:graze(1), "CARBON F PUMPKIN JELLYFISH SPARROW R AIRPLANE"))
+  tab = open_saved(sitting_after(:graze(1), "CARBON F PUMPKIN JELLYFISH SPARROW R AIRPLANE"))
   expect standing(tab) == ("102", "3", none)
-  two = open_saved(outing_after(:graze(1), "CARBON F PUMPKIN JELLYFISH"))
+  two = open_saved(sitting_after(:graze(1), "CARBON F PUMPKIN JELLYFISH"))
   two.hover("Cough up F")
   expect text_of(two, ".bubble span") == "I'd have 1 cough left."
 }
 
 test "a held stone's button works without a pointer, as a screen reader needs" {
-  tab = open_saved(sitting_after(:castaway, ""))
+  tab = open_saved(Sitting(:meal(:castaway)))
   tab.focus("Cough up D")
   expect speech_in(tab).starts_with("Coughing up D would offer me ")
   tab.press("enter")
@@ -114,7 +119,7 @@ test "a held stone's button works without a pointer, as a screen reader needs" {
 }
 
 test "one of the first twelve meals shows no coughs, and its stones can't be picked" {
-  tab = open_saved(sitting_after(:sky, "SNOWFLAKE"))
+  tab = open_saved(sitting_after(:meal(:sky), "SNOWFLAKE"))
   (screen, canvas) = (tab.screen(), tab.bounding_box(css("canvas")))
   expect text_of(tab, "#nourishment") == "25" and not screen.lower_ascii().contains("cough")
   fit = fit_to(canvas.width, canvas.height)
@@ -126,7 +131,7 @@ test "one of the first twelve meals shows no coughs, and its stones can't be pic
 }
 
 test "How to play explains coughs" {
-  tab = open_saved(sitting_after(:tea, ""))
+  tab = open_saved(Sitting(:meal(:tea)))
   tab.click("How to play")
   for words in [
     "click a stone in the stomach",
@@ -138,19 +143,13 @@ test "How to play explains coughs" {
   }
 }
 
-// The stones on offer, from left to right.
-fn rock_in(tab: BrowserTab) -> Text {
-  letters = offers_in(tab).chars.map(letter => "{letter}")
-  letters.sorted_by(letter => tab.bounding_box("Swallow {letter}").x).join("")
-}
-
 test "a grazer takes a fresh B by its key or a click, and carries on" {
   set_time_limit(2m)
-  tab = open_saved(outing_after(:graze(9), ""))
+  tab = open_saved(Sitting(:graze(9)))
   play(tab, "ROWBOAT")
   expect speech_in(tab)
     == "ROW and OAT! That's 18 nourishment.|My B stone wore away. Pick a new stone from the rock."
-  expect rock_in(tab) == "BCER" and tab.texts(css(".frees"))[0] == "AND + OX"
+  expect offers_in(tab) == "BCER" and tab.texts(css(".frees"))[0] == "AND + OX"
   tab.hover("Swallow B")
   expect text_of(tab, ".bubble strong") == "B would free AND and OX from SANDBOX."
   if each(true, false) { tab.press("b") } else { tab.click("Swallow B") }
@@ -164,27 +163,27 @@ test "a grazer takes a fresh B by its key or a click, and carries on" {
 test "the rock shows a worn letter once, and only for the choice that follows it in a graze" {
   set_time_limit(2m)
   (start, moves, rock) = each(
-    (outing_after(:graze(9), ""), "SANDBOX", "BCR"),
-    (outing_after(:graze(9), ""), "AIRPLANE BUTTERCUP", "BCTU"),
-    (outing_after(:graze(9), ""), "AIRPLANE BUTTERCUP U", "IRT"),
-    (outing_after(:graze(3), ""), "-B", "ATY"),
-    (outing_after(:graze(3), ""), "LULLABY", "ABLY"),
-    (sitting_after(:garden, ""), "PUMPKIN", "KPR"),
+    (Sitting(:graze(9)), "SANDBOX", "BCR"),
+    (Sitting(:graze(9)), "AIRPLANE BUTTERCUP", "BCTU"),
+    (Sitting(:graze(9)), "AIRPLANE BUTTERCUP U", "IRT"),
+    (Sitting(:graze(3)), "-B", "ATY"),
+    (Sitting(:graze(3)), "LULLABY", "ABLY"),
+    (Sitting(:meal(:garden)), "PUMPKIN", "KPR"),
   )
 
   tab = open_saved(start)
   play(tab, moves)
-  expect rock_in(tab) == rock and tab.count(css(".frees")) == rock.size
+  expect offers_in(tab) == rock and tab.count(css(".frees")) == rock.size
 }
 
 test "a reload and another tab show the same four stones, and keep the one that's had again" {
   set_time_limit(2m)
-  (tab, other) = (open_saved(outing_after(:graze(18), "")), open_game())
+  (tab, other) = (open_saved(Sitting(:graze(18))), open_game())
   play(tab, "MOONBEAM")
-  expect rock_in(tab) == "BEGN" and rock_in(other) == "BEGN"
+  expect offers_in(tab) == "BEGN" and offers_in(other) == "BEGN"
   tab.reload()
   wait(500ms)
-  expect rock_in(tab) == "BEGN"
+  expect offers_in(tab) == "BEGN"
   play(tab, "B ICEBERG")
   expect text_of(tab, "#nourishment") == "34"
   tab.reload()
@@ -193,7 +192,7 @@ test "a reload and another tab show the same four stones, and keep the one that'
 }
 
 test "How to play says that a graze offers a worn stone again" {
-  tab = open_saved(sitting_after(:snack, ""))
+  tab = open_saved(Sitting(:meal(:snack)))
   tab.click("How to play")
   expect tab.has_text(css("dialog"), "a fresh stone with the same letter joins them")
 }

@@ -2,8 +2,8 @@ import json
 import random
 import test_tabs { BrowserTab, css, wait }
 import ./helpers { open_phone, open_saved, play, speech_in, text_of }
-import ./rules/helpers as games { grazed, move_for, outing_after, sitting_after }
-import ./rules/sitting { Bookmark }
+import ./rules/helpers as games { grazed, move_for }
+import ./rules/sitting { Bookmark, Sitting }
 
 with test_tabs
 
@@ -55,7 +55,7 @@ test "a leaf that has to wait only says why, and a hint drops a selected stone" 
 
 test "a held stone takes two taps in a row, on a small phone that's held either way" {
   set_time_limit(2m)
-  tab = open_saved(sitting_after(:tea, ""), has_touch: true)
+  tab = open_saved(Sitting(:meal(:tea)), has_touch: true)
   (width, height) = each((320, 480), (740, 360))
   tab.resize(width, height)
   wait(1s)
@@ -78,7 +78,7 @@ test "a held stone takes two taps in a row, on a small phone that's held either 
 
 test "a stone at either end of four takes two taps, on a small phone that's held either way" {
   set_time_limit(2m)
-  tab = open_saved(outing_after(:graze(18), ""), has_touch: true)
+  tab = open_saved(Sitting(:graze(18)), has_touch: true)
   (width, height) = each((320, 480), (740, 360))
   letter = each("N", "B")
   tab.resize(width, height)

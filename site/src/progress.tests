@@ -1,7 +1,7 @@
 import json
 import test_tabs { BrowserTab, css, wait }
 import ./helpers { open_game, open_stored, play, speech_in, text_of }
-import ./rules/helpers as games { grazed, move_for, old_graze }
+import ./rules/helpers as games { grazed, move_for, moves_for, old_graze }
 
 with test_tabs
 
@@ -9,7 +9,7 @@ const apology = "I've forgotten my last few moves.|Let's go on from here."
 const some_records = `{"stars":{"snack":2,"town":3},"best_graze":270}`
 
 fn open_first_bites(moves: Str) -> BrowserTab {
-  open_stored(json.encode(Bookmark { moves: moves.words().map(move_for) }), some_records)
+  open_stored(json.encode(Bookmark { moves: moves_for(moves) }), some_records)
 }
 
 test "when a saved move is refused, the dinosaur says so and the records are kept" {
@@ -87,7 +87,7 @@ test "a game and records that an earlier version saved still open" {
 }
 
 test "a graze that had ended before there were coughs goes on, and another tab follows its cough" {
-  saved = Bookmark { outing: :graze(7), moves: old_graze.words().map(move_for) }
+  saved = Bookmark { outing: :graze(7), moves: moves_for(old_graze) }
   (tab, other) = (open_stored(json.encode(saved), some_records), open_game())
   expect text_of(tab, "#nourishment") == "270" and text_of(tab, "#weight") == "17 / 12"
   expect tab.count(css(".outcome")) == 0

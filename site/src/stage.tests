@@ -1,8 +1,9 @@
 // These read the canvas back, since the markup could be right while the picture is wrong.
 import test_tabs { BoundingBox, BrowserTab, css, wait }
 import ./helpers { open_game, open_phone, open_saved, play, speech_in }
-import ./rules/helpers as games { grazed, outing_after, played_on, sitting_after }
+import ./rules/helpers as games { grazed, played_on, sitting_after }
 import ./rules/meals { Meal }
+import ./rules/sitting { Sitting }
 import ./scene/geometry { Point, at }
 import ./scene/layout { pitch }
 
@@ -20,15 +21,8 @@ const wear_red = "b3402e"
 const rock_grays: List<Text> = ["aaa3a0", "77717a"]
 
 // With less motion nothing sways or bobs, so each thing is on the same pixels every time.
-fn open_still_game() -> BrowserTab {
-  tab = open_game()
-  tab.set_reduced_motion(true)
-  wait(1s)
-  tab
-}
-
-fn open_still_meal(meal: Meal, moves: Str) -> BrowserTab {
-  tab = open_saved(sitting_after(meal, moves))
+fn open_still(sitting: Sitting) -> BrowserTab {
+  tab = open_saved(sitting)
   tab.set_reduced_motion(true)
   wait(1s)
   tab
@@ -49,7 +43,7 @@ fn catsup_colors(tab: BrowserTab) -> List<Text> {
 }
 
 test "a leaf marks just the letters that a stone would crush, and goes when it's eaten" {
-  tab = open_still_game()
+  tab = open_still(Sitting(:meal(:snack)))
   expect catsup_colors(tab).map(found => found == marked_gray)
     == [false, false, false, true, false, false]
   expect color(tab, at(191.0, 194.0)) == leaf_green
@@ -58,7 +52,7 @@ test "a leaf marks just the letters that a stone would crush, and goes when it's
 }
 
 test "pointing at an offered stone marks its letter on the tree" {
-  tab = open_still_game()
+  tab = open_still(Sitting(:meal(:snack)))
   play(tab, "CATSUP PARSNIP")
   above_the_t = at(191.0, 324.0)
   expect color(tab, above_the_t) != marked_gray
@@ -73,7 +67,7 @@ fn dots(tab: BrowserTab) -> List<Bool> {
 }
 
 test "a stone has a dot for each grind that it has left" {
-  tab = open_still_game()
+  tab = open_still(Sitting(:meal(:snack)))
   expect dots(tab) == [true, false, true]
   play(tab, "CATSUP")
   expect dots(tab) == [false, true, false]
@@ -82,13 +76,13 @@ test "a stone has a dot for each grind that it has left" {
 }
 
 test "a stone on offer has the dots of a new one" {
-  tab = open_still_game()
+  tab = open_still(Sitting(:meal(:snack)))
   play(tab, "CATSUP PARSNIP")
   expect [153.5, 160.0, 166.5].map(x => color(tab, at(x, 602.0)) == wear_red) == [true, false, true]
 }
 
 test "in a meal of harder stones, one on offer has three dots" {
-  tab = open_still_meal(:town, "MUSTACHE")
+  tab = open_still(sitting_after(:meal(:town), "MUSTACHE"))
   expect [147.0, 160.0, 173.0].all(x => color(tab, at(x, 602.0)) == wear_red)
 }
 
@@ -115,33 +109,33 @@ fn middle_of(tab: BrowserTab, label: Str) -> Point {
 }
 
 test "the leaf under each button spells the word that it feeds" {
-  tab = open_still_meal(:zoo, "")
+  tab = open_still(Sitting(:meal(:zoo)))
   for text in ["PIGLET", "PANTHER", "MUSKRAT", "BOBCAT"] {
     expect_letters(tab, text, middle_of(tab, "Feed {text}"))
   }
 }
 
 test "a letter that's marked for crushing can still be read" {
-  tab = open_still_meal(:town, "")
+  tab = open_still(Sitting(:meal(:town)))
   expect_letters(tab, "...IC..", middle_of(tab, "Feed TAXICAB"), is_marked: true)
 }
 
 test "the stone under each button bears the letter that it swallows" {
-  tab = open_still_meal(:town, "MASCOT B TAXICAB A LOLLIPOP")
+  tab = open_still(sitting_after(:meal(:town), "MASCOT B TAXICAB A LOLLIPOP"))
   for letter in ["C", "I", "T"] {
     expect_letters(tab, letter, middle_of(tab, "Swallow {letter}").plus(at(0.0, -23.0)))
   }
 }
 
 test "the stones and pieces in the belly show their letters" {
-  tab = open_still_meal(:town, "")
+  tab = open_still(Sitting(:meal(:town)))
   expect_letters(tab, "C", at(703.0, 331.0))
   expect_letters(tab, "I", at(815.0, 331.0))
-  expect_letters(open_still_meal(:zoo, "BOBCAT"), "BOBCAT", at(815.0, 507.0))
+  expect_letters(open_still(sitting_after(:meal(:zoo), "BOBCAT")), "BOBCAT", at(815.0, 507.0))
 }
 
 test "pointing at an offered stone marks its letter in what's waiting" {
-  tab = open_still_meal(:snack, "PANTHER CATSUP PARSNIP")
+  tab = open_still(sitting_after(:meal(:snack), "PANTHER CATSUP PARSNIP"))
   above_the_t = at(815.0, 494.0)
   expect color(tab, above_the_t) == scrap_brown
   tab.hover("Swallow T")
@@ -150,14 +144,14 @@ test "pointing at an offered stone marks its letter in what's waiting" {
 }
 
 test "a hint lights up its leaf" {
-  tab = open_still_game()
+  tab = open_still(Sitting(:meal(:snack)))
   tab.click("Hint")
   wait(1s)
   expect color(tab, at(191.0, 194.0)) == lit_green and color(tab, at(219.0, 276.0)) == leaf_green
 }
 
 test "a first tap lights up its leaf or its stone, but not a leaf that has to wait" {
-  tab = open_still_game()
+  tab = open_still(Sitting(:meal(:snack)))
   tab.tap("Feed CATSUP")
   wait(1s)
   expect color(tab, at(191.0, 194.0)) == lit_green and color(tab, at(219.0, 276.0)) == leaf_green
@@ -179,7 +173,7 @@ fn pile_extent(tab: BrowserTab) -> List<Bool> {
 }
 
 test "the belly shows what's waiting, at its length" {
-  tab = open_still_game()
+  tab = open_still(Sitting(:meal(:snack)))
   expect pile_extent(tab) == [false, false]
   play(tab, "PANTHER")
   expect pile_extent(tab) == [true, true]
@@ -240,35 +234,33 @@ fn rings(tab: BrowserTab) -> List<Text> {
 
 test "the stones that can go stand out when coughing is the only move left, and not before" {
   (sitting, is_ringed) = each(
-    (sitting_after(:castaway, "PIRATE ISLAND"), [false, false].list()),
-    (sitting_after(:castaway, "PIRATE CAPSTAN"), [true, true].list()),
+    (sitting_after(:meal(:castaway), "PIRATE ISLAND"), [false, false].list()),
+    (sitting_after(:meal(:castaway), "PIRATE CAPSTAN"), [true, true].list()),
     // B, R and A are held, and only R could be replaced.
     (
-      outing_after(:graze(16851), "SOURDOUGH NAPKIN POLECAT R -S A DOORMAT"),
+      sitting_after(:graze(16851), "SOURDOUGH NAPKIN POLECAT R -S A DOORMAT"),
       [false, true, false].list(),
     ),
   )
 
-  tab = open_saved(sitting)
-  tab.set_reduced_motion(true)
-  wait(1s)
+  tab = open_still(sitting)
   expect rings(tab).map(found => found == word_gold) == is_ringed
 }
 
 test "a held stone lights up for a pointer or a first tap, but not if it can't go" {
-  tab = open_still_meal(:castaway, "")
+  tab = open_still(Sitting(:meal(:castaway)))
   if each(true, false) { tab.hover("Cough up D") } else { tab.tap("Cough up D") }
   wait(1s)
   expect rings(tab) == ["", lit_halo]
 
-  farm = open_still_meal(:farm, "")
+  farm = open_still(Sitting(:meal(:farm)))
   farm.hover("Cough up C")
   wait(1s)
   expect rings(farm) == ["", ""]
 }
 
 test "the stone under each button bears the letter that it coughs up" {
-  tab = open_still_meal(:farm, "")
+  tab = open_still(Sitting(:meal(:farm)))
   for letter in ["C", "I"] {
     expect_letters(tab, letter, middle_of(tab, "Cough up {letter}").plus(at(0.0, -6.0)))
   }
@@ -283,7 +275,7 @@ fn has_stone(tab: BrowserTab, center: Point) -> Bool {
 test "a stone that's coughed up leaves the belly and flies from the mouth, unless motion is reduced" {
   set_time_limit(2m)
   is_still = each(false, true)
-  tab = open_saved(sitting_after(:tea, ""))
+  tab = open_saved(Sitting(:meal(:tea)))
   tab.set_reduced_motion(is_still)
   tab.set_frame_rate(10)
   (belly, air) = (at(815.0, 337.0), at(330.0, 150.0))
@@ -296,7 +288,7 @@ test "a stone that's coughed up leaves the belly and flies from the mouth, unles
 }
 
 test "when a stone wears away, the next is under its button as soon as it can be picked" {
-  tab = open_saved(sitting_after(:farm, "BUTTERCUP"))
+  tab = open_saved(sitting_after(:meal(:farm), "BUTTERCUP"))
   tab.set_frame_rate(10)
   tab.click("Feed ORCHARD")
   wait(1.7s)
@@ -381,10 +373,10 @@ test "every kind of result fits every shape of window" {
   set_time_limit(5m)
   tab = open_saved(
     each(
-      sitting_after(:woods, "FOXGLOVE I BRACKEN"),
-      sitting_after(:snack, "CATSUP PARSNIP H PANTHER"),
-      sitting_after(:snack, "CATSUP PARSNIP T PANTHER"),
-      sitting_after(:snack, "CATSUP PARSNIP P PANTHER"),
+      sitting_after(:meal(:woods), "FOXGLOVE I BRACKEN"),
+      sitting_after(:meal(:snack), "CATSUP PARSNIP H PANTHER"),
+      sitting_after(:meal(:snack), "CATSUP PARSNIP T PANTHER"),
+      sitting_after(:meal(:snack), "CATSUP PARSNIP P PANTHER"),
       played_on(:meal(:feast), 1000),
       played_on(:meal(:castaway), 1000),
       grazed(1000),
@@ -423,10 +415,10 @@ fn expect_bubble_fits(tab: BrowserTab, width: Int, height: Int) {
 test "the bubble shows whole and covers no place of a held stone, in any shape of window" {
   set_time_limit(5m)
   sitting = each(
-    sitting_after(:sky, ""),
-    sitting_after(:woods, "FOXGLOVE I BRACKEN"),
-    outing_after(:graze(21302), long_report),
-    outing_after(:graze(16693), long_ending),
+    Sitting(:meal(:sky)),
+    sitting_after(:meal(:woods), "FOXGLOVE I BRACKEN"),
+    sitting_after(:graze(21302), long_report),
+    sitting_after(:graze(16693), long_ending),
   )
 
   tab = open_saved(sitting, records: `{"best_graze": 9000}`, has_touch: each(false, true))
@@ -444,17 +436,17 @@ test "a tapped stone's warning shows whole and clear of the held stones, in any 
   // The grazes have the longest warning that 12,000 random ones gave, and the longest headline.
   (sitting, stone, speech) = each(
     (
-      sitting_after(:town, "MUSTACHE"),
+      sitting_after(:meal(:town), "MUSTACHE"),
       "T",
       "T would free US and A right now, for 5.|It would leave no scraps. DENTIST would drop from 16 to 9.",
     ),
     (
-      outing_after(:graze(1197), "-B B POISON PARTRIDGE T PADLOCK SNOWFLAKE -S"),
+      sitting_after(:graze(1197), "-B B POISON PARTRIDGE T PADLOCK SNOWFLAKE -S"),
       "D",
       "D would free PA and LOCK right now, for 20.|No new scraps, but 12 letters would still wait, and I'd be full. CORNBREAD would drop from 32 to 16.",
     ),
     (
-      outing_after(:graze(5096), "ALLIGATOR CHICKEN -P E MARIGOLD -B"),
+      sitting_after(:graze(5096), "ALLIGATOR CHICKEN -P E MARIGOLD -B"),
       "I",
       "I would free ALL, GATOR, MAR and GOLD right now, for 59.|No new scraps, but 1 letter would still wait. ISLAND would drop from 17 to 16.",
     ),
@@ -471,9 +463,9 @@ test "a tapped stone's warning shows whole and clear of the held stones, in any 
 test "four stones and their labels show whole and apart, in any shape of window" {
   set_time_limit(5m)
   (sitting, labels) = each(
-    (outing_after(:graze(18), "MOONBEAM"), "ICE + ERG|AM|MAN + ROVE|MA + GROVE"),
+    (sitting_after(:graze(18), "MOONBEAM"), "ICE + ERG|AM|MAN + ROVE|MA + GROVE"),
     (
-      outing_after(:graze(5646), "-S S ISLAND ROWBOAT"),
+      sitting_after(:graze(5646), "-S S ISLAND ROWBOAT"),
       "AIL + OAT|WIN + MILL|WHIR + WIND|WIND + ILL",
     ),
   )
@@ -504,8 +496,7 @@ test "four stones and their labels show whole and apart, in any shape of window"
 }
 
 test "the rock lies under four stones and the longest labels, and each stone has three dots" {
-  tab = open_saved(outing_after(:graze(18), "MOONBEAM"))
-  tab.set_reduced_motion(true)
+  tab = open_still(sitting_after(:graze(18), "MOONBEAM"))
   (width, height) = each((1280, 800), (768, 1024))
   tab.resize(width, height)
   wait(1s)
@@ -537,7 +528,7 @@ test "the example in How to play is inside its panel, in any shape of window" {
 }
 
 test "on a small phone, a meal with a long name keeps its number and its arrow" {
-  tab = open_saved(sitting_after(:town, ""), has_touch: each(false, true))
+  tab = open_saved(Sitting(:meal(:town)), has_touch: each(false, true))
   tab.resize(320, 480)
   button = css("#meals")
   expect tab.texts(button) == ["9. Out on the Town"] and not tab.overflows_horizontally(button)

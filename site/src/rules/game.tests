@@ -1,42 +1,45 @@
 import random
-import ./helpers { move_for, outing_after, played }
+import ./helpers { game_after, move_for, sitting_after }
 import ./meals { start_graze }
 import ./words { is_digestible, long_words, spell, word }
 
-fn game_of(words: Str, stone: u8, grinds_left: Int) -> Game {
-  stones: List<Stone> = [Stone { letter: stone, grinds_left }]
-  Game(Setup { words: words.words().map(word), stones, room: 1, hardness: 2 })
+// A game that no meal gives. Its stones are written as a meal's are, and fill the stomach.
+fn game_of(words: Str, stones: Str, coughs: Coughs? = none) -> Game {
+  held = stones.words().map(text => Stone { letter: text[0], grinds_left: text[1] - '0' })
+  room = Room.of(held.size) else panic("a test has too many stones")
+  Game(Setup { words: words.words().map(word), stones: held, room, hardness: 2, coughs })
 }
 
-fn feed(edit game: Game, text: Str) -> Bool { game.play(:feed(word(text))) is not none }
+// Tries one move, and returns whether it was made.
+fn plays(edit game: Game, move: Str) -> Bool { game.play(move_for(move)) is not none }
 
 test "a word can be eaten only once, and only from the tree" {
-  var game = game_of("CATSUP PARSNIP", 'S', 3)
-  expect feed(edit game, "CATSUP")
-  expect not feed(edit game, "CATSUP") and not feed(edit game, "POTATO")
+  var game = game_of("CATSUP PARSNIP", "S3")
+  expect plays(edit game, "CATSUP")
+  expect not plays(edit game, "CATSUP") and not plays(edit game, "POTATO")
   expect game.leaves == [none, some(word("PARSNIP"))] and game.stomach.nourishment() == 13
 }
 
 test "a worn stone has to be replaced, by one that's on offer, before the next word" {
-  var game = game_of("CATSUP PANTHER", 'S', 1)
-  expect game.play(:swallow('T')) is none
-  expect feed(edit game, "CATSUP") and game.phase() == :choosing
-  expect not feed(edit game, "PANTHER") and game.play(:swallow('Z')) is none
-  expect game.play(:swallow('T')) is not none and game.phase() == :feeding
-  expect feed(edit game, "PANTHER") and game.phase() == :over and game.is_clean()
+  var game = game_of("CATSUP PANTHER", "S1")
+  expect not plays(edit game, "T")
+  expect plays(edit game, "CATSUP") and game.phase() == :choosing
+  expect not plays(edit game, "PANTHER") and not plays(edit game, "Z")
+  expect plays(edit game, "T") and game.phase() == :feeding
+  expect plays(edit game, "PANTHER") and game.phase() == :over and game.is_clean()
 }
 
 test "after the last word, there's still a stone on offer for what waits" {
-  var game = game_of("MUSHROOM", 'S', 1)
-  expect feed(edit game, "MUSHROOM") and spell(game.offers) == "H"
-  expect game.play(:swallow('H')) is not none
+  var game = game_of("MUSHROOM", "S1")
+  expect plays(edit game, "MUSHROOM") and spell(game.offers) == "H"
+  expect plays(edit game, "H")
   expect game.phase() == :over and not game.is_clean()
 }
 
 test "a full dinosaur stops eating, and isn't offered stones for the tree that would leave it full" {
-  var game = game_of("POTATO TOMATO CATSUP", 'Z', 1)
-  expect feed(edit game, "POTATO") and feed(edit game, "TOMATO")
-  expect game.phase() == :over and not feed(edit game, "CATSUP")
+  var game = game_of("POTATO TOMATO CATSUP", "Z1")
+  expect plays(edit game, "POTATO") and plays(edit game, "TOMATO")
+  expect game.phase() == :over and not plays(edit game, "CATSUP")
 
   var full = Stomach([])
   _ = full.eat("QQQQQQQQQQQQ")
@@ -44,83 +47,70 @@ test "a full dinosaur stops eating, and isn't offered stones for the tree that w
 }
 
 test "a full dinosaur is offered a stone for the tree if that would let it eat again" {
-  var game = start_graze(1029)
-  for text in "BUNGALOW A FANFARE MUSKRAT".words() { expect game.play(move_for(text)) is not none }
+  var game = game_after(:graze(1029), "BUNGALOW A FANFARE MUSKRAT")
 
   // UNG, F, NF, RE, MU, KR and T are waiting, and no stone can get a word out of those.
   expect game.stomach.weight() == 13 and spell(game.offers) == "FNR"
-  expect game.play(:swallow('R')) is not none and game.stomach.weight() == 11
-  expect feed(edit game, "DOORMAT")
+  expect plays(edit game, "R") and game.stomach.weight() == 11
+  expect plays(edit game, "DOORMAT")
 }
 
 test "a bud takes the place of an eaten leaf" {
-  var game = game_of("POTATO CATSUP TOMATO PIGLET PIGEON BOBCAT PARSNIP", 'S', 3)
-  expect feed(edit game, "CATSUP")
+  var game = game_of("POTATO CATSUP TOMATO PIGLET PIGEON BOBCAT PARSNIP", "S3")
+  expect plays(edit game, "CATSUP")
   expect game.leaves[1] == word("PARSNIP") and game.words_left() == 6
 }
 
 test "a graze starts with one cough, and long words earn more, up to three" {
-  sitting = outing_after(:graze(1), "CARBON F PUMPKIN JELLYFISH SPARROW R AIRPLANE")
+  sitting = sitting_after(:graze(1), "CARBON F PUMPKIN JELLYFISH SPARROW R AIRPLANE")
   expect (sitting.earlier + [sitting.game]).filter_map(game => game.coughs)
     == [1, 1, 1, 1, 2, 3, 3, 3]
   expect sitting.game.stomach.nourishment() == 102
 }
 
-fn coughing_game(words: Str, stones: Str, coughs: Coughs) -> Game {
-  held = stones.words().map(text => Stone { letter: text[0], grinds_left: text[1] - '0' })
-  room = Room.of(held.size) else panic("a test has too many stones")
-  Game(Setup { words: words.words().map(word), stones: held, room, hardness: 2, coughs })
-}
-
-fn play_all(edit game: Game, moves: Str) {
-  for text in moves.words() { expect game.play(move_for(text)) is not none }
-}
-
 test "each long word that a new stone frees earns a cough, and a word of four letters doesn't" {
-  var game = coughing_game("PIRATE SPARROW", "S1", 0)
-  play_all(edit game, "PIRATE SPARROW")
+  var game = game_of("PIRATE SPARROW", "S1", coughs: 0)
+  expect plays(edit game, "PIRATE") and plays(edit game, "SPARROW")
   expect game.coughs == 0
-  play_all(edit game, "P")
+  expect plays(edit game, "P")
   expect game.coughs == 2
 
-  var short = coughing_game("LIMESTONE", "S2", 0)
-  play_all(edit short, "LIMESTONE")
+  var short = game_of("LIMESTONE", "S2", coughs: 0)
+  expect plays(edit short, "LIMESTONE")
   expect short.stomach.nourishment() == 32 and short.coughs == 0
 }
 
 test "a long word earns no cough in a meal that has none" {
-  game = played(:sky, "SNOWFLAKE")
+  game = game_after(:meal(:sky), "SNOWFLAKE")
   expect game.stomach.nourishment() == 25 and game.coughs is none
 }
 
 test "a cough takes just its own stone, and grinds and wears nothing" {
-  var game = coughing_game("PIRATE SAILBOAT ROWBOAT ISLAND", "B3 D2 W3", 2)
-  play_all(edit game, "PIRATE")
+  var game = game_of("PIRATE SAILBOAT ROWBOAT ISLAND", "B3 D2 W3", coughs: 2)
+  expect plays(edit game, "PIRATE")
   before = copy game
-  play_all(edit game, "-D")
+  expect plays(edit game, "-D")
   expect game.stomach.stones == [before.stomach.stones[0], before.stomach.stones[2]]
   expect game.stomach.waiting == before.stomach.waiting and game.leaves == before.leaves
   expect game.coughs == 1 and game.phase() == :choosing
 
   // The offer can't be refused, by eating or by coughing again.
-  expect not feed(edit game, "ISLAND") and game.play(:cough('B')) is none and game.coughs == 1
+  expect not plays(edit game, "ISLAND") and not plays(edit game, "-B") and game.coughs == 1
 }
 
 test "a stone can't be coughed up if it isn't held, or with no cough in hand" {
-  expect coughing_game("CATSUP", "S2", 1).try_move(:cough('S')) is not none
-  expect coughing_game("CATSUP", "S2", 1).try_move(:cough('T')) is none
-  expect coughing_game("CATSUP", "S2", 0).try_move(:cough('S')) is none
-  expect game_of("CATSUP", 'S', 2).try_move(:cough('S')) is none
+  expect game_of("CATSUP", "S2", coughs: 1).try_move(:cough('S')) is not none
+  expect game_of("CATSUP", "S2", coughs: 1).try_move(:cough('T')) is none
+  expect game_of("CATSUP", "S2", coughs: 0).try_move(:cough('S')) is none
+  expect game_of("CATSUP", "S2").try_move(:cough('S')) is none
 }
 
 test "a graze is over with a cough in hand, if no stone could take the place of a held one" {
-  game = outing_after(:graze(7), "POTATO SUNBURN A GARLAND TEMPLATE").game
+  game = game_after(:graze(7), "POTATO SUNBURN A GARLAND TEMPLATE")
   expect game.coughs == 1 and spell(game.stomach.stone_letters()) == "S" and game.phase() == :over
 }
 
-fn rock_after(seed: Int, moves: Str) -> Text {
-  spell(outing_after(:graze(seed), moves).game.offers)
-}
+fn rock_after(seed: Int, moves: Str) -> Text { spell(game_after(:graze(seed), moves).offers) }
 
 test "in a graze, a worn stone's letter joins the usual offers, in order and just once" {
   expect rock_after(9, "ROWBOAT") == "BCER" and rock_after(9, "SANDBOX") == "BCR"
@@ -134,7 +124,7 @@ test "of two stones that wear away, only the leftmost can be had again, and only
 
 test "a coughed stone, or one that wears away in a meal, adds nothing to the usual offers" {
   expect rock_after(3, "-B") == "ATY"
-  expect spell(played(:garden, "PUMPKIN").offers) == "KPR"
+  expect spell(game_after(:meal(:garden), "PUMPKIN").offers) == "KPR"
 }
 
 test "a worn stone isn't offered again if it's of no use, or if the dinosaur is too full for it" {

@@ -1,5 +1,4 @@
 import ./game { Game, Move }
-import ./meals { Meal }
 import ./sitting { Outing, Sitting }
 import ./words { word }
 
@@ -9,28 +8,16 @@ pub fn move_for(text: Str) -> Move {
   if text.size == 1 { :swallow(text[0]) } else { :feed(word(text)) }
 }
 
-// The game after each of these moves.
-pub fn history_of(meal: Meal, moves: Str) -> List<Game> {
-  var game = meal.start(), history: List<Game> = [meal.start()]
-  for text in moves.words() {
-    expect game.play(move_for(text)) is not none
-    history.push(game)
-  }
+pub fn moves_for(text: Str) -> List<Move> { text.words().map(move_for) }
 
-  history
-}
-
-pub fn played(meal: Meal, moves: Str) -> Game {
-  history_of(meal, moves).last() else panic("a history begins with the start")
-}
-
-pub fn sitting_after(meal: Meal, moves: Str) -> Sitting { outing_after(:meal(meal), moves) }
-
-pub fn outing_after(outing: Outing, moves: Str) -> Sitting {
+// Makes these moves, which all have to be allowed.
+pub fn sitting_after(outing: Outing, moves: Str) -> Sitting {
   var sitting = Sitting(outing)
-  for text in moves.words() { expect sitting.play(move_for(text)) is not none }
+  for move in moves_for(moves) { expect sitting.play(move) is not none }
   sitting
 }
+
+pub fn game_after(outing: Outing, moves: Str) -> Game { sitting_after(outing, moves).game }
 
 // A game in which the first move on the list has been taken each time, up to a limit.
 pub fn played_on(outing: Outing, most_moves: Int) -> Sitting {

@@ -1,5 +1,5 @@
 import random
-import ./helpers { history_of }
+import ./helpers { sitting_after }
 import ./meals { Meal }
 
 test "following the hints earns three stars" {
@@ -65,10 +65,10 @@ test "games that the search takes for the same position can be finished equally 
 }
 
 test "after a mistake, the hint is to undo just as far as the mistake" {
-  expect hint(history_of(:snack, "CATSUP PARSNIP"), 67) == :play(:swallow('P'))
-  expect hint(history_of(:snack, "CATSUP PARSNIP T"), 67) == :undo(1)
-  expect hint(history_of(:snack, "CATSUP PARSNIP T PANTHER"), 67) == :undo(2)
-  expect hint(history_of(:snack, "CATSUP PARSNIP P PANTHER"), 67) is none
+  expect sitting_after(:meal(:snack), "CATSUP PARSNIP").hint() == :play(:swallow('P'))
+  expect sitting_after(:meal(:snack), "CATSUP PARSNIP T").hint() == :undo(1)
+  expect sitting_after(:meal(:snack), "CATSUP PARSNIP T PANTHER").hint() == :undo(2)
+  expect sitting_after(:meal(:snack), "CATSUP PARSNIP P PANTHER").hint() is none
 }
 
 test "wherever a player strays, the hint is the shortest way back to three stars" (

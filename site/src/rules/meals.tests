@@ -1,4 +1,4 @@
-import ./helpers { played }
+import ./helpers { game_after }
 
 test "a meal's words are built-in ones, and all fit on the tree" {
   for meal in Meal.all {
@@ -13,7 +13,7 @@ test "stars are for eating everything, then for leaving nothing, then for the be
     "CATSUP PARSNIP H PANTHER",
     "CATSUP PARSNIP T PANTHER",
     "CATSUP PARSNIP P PANTHER",
-  ].map(moves => Meal.snack.stars(played(:snack, moves)))
+  ].map(moves => Meal.snack.stars(game_after(:meal(:snack), moves)))
   expect stars == [0, 1, 2, 3]
 }
 
@@ -54,8 +54,8 @@ test "only the last three meals have coughs" {
 }
 
 test "a bare tree earns no star while a cough is allowed" {
-  expect Meal.tea.stars(played(:tea, "TEACUP CORNBREAD KITCHEN")) == 0
-  expect Meal.tea.stars(played(:tea, "TEACUP CORNBREAD KITCHEN -B C")) == 3
+  expect Meal.tea.stars(game_after(:meal(:tea), "TEACUP CORNBREAD KITCHEN")) == 0
+  expect Meal.tea.stars(game_after(:meal(:tea), "TEACUP CORNBREAD KITCHEN -B C")) == 3
 }
 
 // How many ways there are to play on from here, and the nourishment at the end of each, added up.

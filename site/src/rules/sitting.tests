@@ -1,4 +1,4 @@
-import ./helpers { move_for, old_graze }
+import ./helpers { moves_for, old_graze }
 import ./words { word }
 
 test "undoing takes back one move at a time, and stops at the start" {
@@ -34,7 +34,7 @@ test "a bookmark that repeats a word resumes from before the repeat" {
 // Only a graze's seed and moves are saved. If this fails, then a change to the word lists, the deal
 // or the offers would cut short the grazes that players have under way.
 test "a graze that was saved by an earlier version resumes where it was left" {
-  bookmark = Bookmark { outing: :graze(7), moves: old_graze.words().map(move_for) }
+  bookmark = Bookmark { outing: :graze(7), moves: moves_for(old_graze) }
   sitting = Sitting.resume(bookmark)
   expect sitting.moves == bookmark.moves and sitting.game.stomach.nourishment() == 270
 
@@ -47,7 +47,7 @@ test "a graze that was saved by an earlier version resumes where it was left" {
 // offer then the cough that follows would be refused.
 test "a graze that was saved before stones could be had again resumes with all its moves" {
   moves = "BARITONE R QUICKSAND -R T -S A SEASHELL TOADSTOOL BANDAGE -T S L LULLABY"
-  bookmark = Bookmark { outing: :graze(16083), moves: moves.words().map(move_for) }
+  bookmark = Bookmark { outing: :graze(16083), moves: moves_for(moves) }
   sitting = Sitting.resume(bookmark)
   expect sitting.moves == bookmark.moves and sitting.game.stomach.nourishment() == 70
 }
