@@ -1,4 +1,4 @@
-import random
+import ./rules/helpers { random_turns }
 import ./rules/meals { start_graze }
 
 fn action_for(game: Game, key: KeyEvent) -> Action? {
@@ -11,8 +11,9 @@ test "every leaf and stone answers to its key, with or without Shift or Caps Loc
   shift: Bool,
   is_capital: Bool,
 ) {
-  var rng = random.new(seed), game = start_graze(seed)
-  while rng.choice(game.moves()) is some(move) {
+  for turn in random_turns(start_graze(seed), seed) {
+    (game, move) = (turn.before, turn.move)
+
     // Some keyboards need Shift for a digit.
     key = match move {
       :feed(letters) => "{(game.leaves.find(letters) else panic("a word has no leaf")) + 1}"
@@ -22,6 +23,5 @@ test "every leaf and stone answers to its key, with or without Shift or Caps Loc
     }
 
     expect action_for(game, KeyEvent { key, shift }) == :make(move)
-    _ = game.play(move)
   }
 }

@@ -1,5 +1,4 @@
-import random
-import ./rules/helpers { game_after, sitting_after }
+import ./rules/helpers { game_after, random_turns, sitting_after }
 import ./rules/meals { Meal, start_graze }
 import ./rules/sitting { Outing }
 import ./rules/stomach { Stomach }
@@ -58,20 +57,20 @@ test "a forecast with no new scraps counts the letters that would still wait" {
 }
 
 test "a forecast that tells of scraps is true of the stomach after the move" (seed: u16) {
-  var rng = random.new(seed), game = start_graze(seed)
-  while rng.choice(game.moves()) is some(move) {
-    (detail, before) = (forecast(game, move).detail, copy game.stomach)
-    _ = game.play(move)
-
+  for turn in random_turns(start_graze(seed), seed) {
+    (move, before, after) = (turn.move, turn.before.stomach, turn.after.stomach)
+    detail = forecast(turn.before, move).detail
     if move is :cough(_) {
-      expect detail.starts_with("I'd have {game.coughs else panic("a graze has no coughs")} cough")
+      expect detail.starts_with(
+        "I'd have {turn.after.coughs else panic("a graze has no coughs")} cough"
+      )
       continue
     }
 
     // A stone that frees nothing yet is forecast by the word that it would help.
-    if move is :swallow(_) and game.stomach.digested == before.digested { continue }
+    if move is :swallow(_) and after.digested == before.digested { continue }
     scraps = if move is :swallow(_) { "{detail.cut('.').0}." } else { detail }
-    waiting = game.stomach.waiting
+    waiting = after.waiting
     letters = waiting.sum(piece => piece.letters.size)
     expect detail.contains("It would leave no scraps.") == (letters == 0)
     expect (scraps == "It would leave no scraps.") == (letters == 0)
@@ -131,8 +130,9 @@ test "a stone's forecast warns of just the drop that feeding the leaves would sh
   seed: u16,
   meal: Meal?,
 ) {
-  var rng = random.new(seed), game = meal.map(chosen => chosen.start()) else start_graze(seed)
-  while rng.choice(game.moves()) is some(next) {
+  start = meal.map(chosen => chosen.start()) else start_graze(seed)
+  for made in random_turns(start, seed) {
+    game = made.before
     for move in game.moves() {
       turn = game.try_move(move) else panic("a listed move was refused")
       detail = forecast(game, move).detail
@@ -143,8 +143,6 @@ test "a stone's forecast warns of just the drop that feeding the leaves would sh
         expect not detail.contains("drop")
       }
     }
-
-    _ = game.play(next)
   }
 }
 
@@ -192,9 +190,7 @@ test "advice names its word, its stone or how far to undo" {
 }
 
 test "every stone on offer has words to show for itself" (seed: u16) {
-  var rng = random.new(seed), game = start_graze(seed)
-  while rng.choice(game.moves()) is some(move) {
-    for stone in game.offers { expect not words_freed(game, stone).is_empty() }
-    _ = game.play(move)
+  for turn in random_turns(start_graze(seed), seed) {
+    for stone in turn.before.offers { expect not words_freed(turn.before, stone).is_empty() }
   }
 }

@@ -1,5 +1,5 @@
 import random
-import ./helpers { game_after, move_for, sitting_after }
+import ./helpers { game_after, move_for, random_turns, sitting_after }
 import ./meals { start_graze }
 import ./words { is_digestible, long_words, spell, word }
 
@@ -163,13 +163,11 @@ fn plain_can_use(game: Game, held: [u8], stone: u8) -> Bool {
 test "in any graze, the rock has the usual offers, and the leftmost worn stone if it's of use" (
   seed: u16,
 ) {
-  var rng = random.new(seed), game = start_graze(seed)
-  while rng.choice(game.moves()) is some(move) {
-    had = game.stomach.stone_letters()
-    _ = game.play(move)
-    held = game.stomach.stone_letters()
+  for turn in random_turns(start_graze(seed), seed) {
+    game = turn.after
+    (had, held) = (turn.before.stomach.stone_letters(), game.stomach.stone_letters())
     var rock = Set.of(offers_for(game.leaves, game.stomach, 3))
-    if move is not :cough(_)
+    if turn.move is not :cough(_)
         and had.first_where(letter => not held.has(letter)) is some(worn)
         and plain_can_use(game, held, worn) {
       _ = rock.add(worn)
@@ -179,38 +177,40 @@ test "in any graze, the rock has the usual offers, and the leftmost worn stone i
   }
 }
 
-test "any graze from before stones could be had again still plays, move for move" (seed: u16) {
-  var rng = random.new(seed), game = start_graze(seed)
-  var earlier = Game { ..game, renews_stones: false }
-  while rng.choice(earlier.moves()) is some(move) {
-    expect game.play(move) == earlier.play(move) and game.phase() == earlier.phase()
+test "a stone that's had again takes no move away from a graze, and changes none" (seed: u16) {
+  var game = start_graze(seed)
+  for turn in random_turns(Game { ..game, renews_stones: false }, seed) {
+    expect game.play(turn.move) == turn.churn and game.phase() == turn.after.phase()
+  }
+}
+
+fn expect_coughs_allowed(game: Game, coughs: Int) {
+  held = game.stomach.stone_letters()
+  for letter in held {
+    expect game.moves().has(:cough(letter))
+      == (game.offers.is_empty()
+        and coughs > 0
+        and plain_would_offer(game, held.filter(other => other != letter)))
   }
 }
 
 test "in any graze, coughs are earned, allowed and spent as a plain count says" (seed: u16) {
-  var rng = random.new(seed), game = start_graze(seed), coughs = 1
-  loop {
-    held = game.stomach.stone_letters()
-    for letter in held {
-      expect game.moves().has(:cough(letter))
-        == (game.offers.is_empty()
-          and coughs > 0
-          and plain_would_offer(game, held.filter(other => other != letter)))
-    }
-
-    move = rng.choice(game.moves()) else break
-    churn = game.play(move) else panic("a listed move was refused")
-    if move is :cough(letter) {
+  var coughs = 1
+  expect_coughs_allowed(start_graze(seed), coughs)
+  for turn in random_turns(start_graze(seed), seed) {
+    (held, game) = (turn.before.stomach.stone_letters(), turn.after)
+    if turn.move is :cough(letter) {
       coughs -= 1
       expect game.stomach.stone_letters() == held.filter(other => other != letter)
       expect not game.offers.is_empty() and game.offers.all(stone => pays_off(game, stone))
     }
 
-    for part in churn.parts {
+    for part in turn.churn.parts {
       if is_digestible(part.letters) and part.letters.size > 4 and coughs < 3 { coughs += 1 }
     }
 
     expect game.coughs == coughs
+    expect_coughs_allowed(game, coughs)
   }
 }
 
@@ -223,16 +223,15 @@ test "in any game, letters are all accounted for and each offer really pays" (
 ) {
   var rng = random.new(seed)
   words = rng.sample(long_words, 9)
-  var game = Game(Setup { words, stones: [], room, hardness, coughs, renews_stones })
+  start = Game(Setup { words, stones: [], room, hardness, coughs, renews_stones })
   var crushed = 0
-  while rng.choice(game.moves()) is some(move) {
-    for stone in game.offers { expect pays_off(game, stone) }
-    churn = game.play(move) else panic("a listed move was refused")
+  for turn in random_turns(start, seed) {
+    for stone in turn.before.offers { expect pays_off(turn.before, stone) }
+    (churn, stomach) = (turn.churn, turn.after.stomach)
     for piece in churn.pieces {
       crushed += piece.letters.count(letter => churn.stones.any(stone => stone.letter == letter))
     }
 
-    stomach = game.stomach
     digested = stomach.digested.sum(piece => piece.letters.size)
     expect crushed + digested + stomach.weight() == stomach.letters_eaten
     expect stomach.stones.size <= room

@@ -1,4 +1,5 @@
-import ./game { Game, Move }
+import random
+import ./game { Game, Move, Turn }
 import ./sitting { Outing, Sitting }
 import ./words { word }
 
@@ -27,6 +28,18 @@ pub fn played_on(outing: Outing, most_moves: Int) -> Sitting {
 }
 
 pub fn grazed(most_moves: Int) -> Sitting { played_on(:graze(7), most_moves) }
+
+// Plays a game to its end, choosing each move at random.
+pub fn random_turns(start: Game, seed: Int) -> List<Turn> {
+  var rng = random.new(seed), game = copy start, turns = List<Turn>()
+  while rng.choice(game.moves()) is some(move) {
+    turn = game.try_move(move) else panic("a listed move was refused")
+    game = turn.after
+    turns.push(turn)
+  }
+
+  turns
+}
 
 // A whole graze with seed 7, from before there were coughs.
 pub const old_graze = """

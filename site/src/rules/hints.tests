@@ -1,5 +1,5 @@
 import random
-import ./helpers { sitting_after }
+import ./helpers { random_turns, sitting_after }
 import ./meals { Meal }
 
 test "following the hints earns three stars" {
@@ -76,12 +76,10 @@ test "wherever a player strays, the hint is the shortest way back to three stars
   meal: Meal,
 ) {
   set_time_limit(2m)
-  var rng = random.new(seed), game = meal.start(), history: List<Game> = [meal.start()]
-  for _ in 0..rng.below(12) {
-    _ = game.play(rng.choice(game.moves()) else break)
-    history.push(game)
-  }
-
+  var turns = random_turns(meal.start(), seed), rng = random.new(seed)
+  turns.truncate(rng.below(12))
+  history = [meal.start()] + turns.map(turn => turn.after)
+  var game = copy history[turns.size]
   last_hope = history.find_last_where(earlier => best_finish(earlier) == meal.best)
   match hint(history, meal.best) {
     some(:undo(count)) => expect count > 0 and last_hope == history.size - 1 - count

@@ -1,4 +1,4 @@
-import random
+import ../rules/helpers { random_turns }
 import ../rules/meals { start_graze }
 
 test "a laptop gets the wide stage and a phone the tall one, each centered" {
@@ -52,10 +52,8 @@ test "on any canvas, the bubble's place is within the edges and clear of the hel
 }
 
 test "whatever waits fits in the belly, with no piece on another" (seed: u16) {
-  var rng = random.new(seed), game = start_graze(seed)
-  while rng.choice(game.moves()) is some(move) {
-    _ = game.play(move)
-    pieces = game.stomach.waiting
+  for turn in random_turns(start_graze(seed), seed) {
+    pieces = turn.after.stomach.waiting
     centers = pile(pieces)
     boxes = List.filled_by(pieces.size, place => {
       Box { center: centers[place], width: F64(pieces[place].letters.size) * pitch, height: 36.0 }
