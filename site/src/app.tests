@@ -1,7 +1,7 @@
 import test_tabs { BrowserTab, css, wait }
-import ./helpers { label_of, open_game, open_saved, play, speech_in, text_of }
+import ./helpers { is_inside, label_of, open_game, open_saved, play, speech_in, text_of, windows }
 import ./rules/game { Game }
-import ./rules/helpers as games { move_for, sitting_after }
+import ./rules/helpers as games { grazed, move_for, played_on, sitting_after }
 import ./rules/meals { Meal }
 import ./rules/sitting { Sitting }
 
@@ -239,4 +239,41 @@ test "whatever interrupts a move, the page ends up showing the game that the rul
     expect game.play(move_for(text)) is not none
     expect_showing(tab, game)
   }
+}
+
+test "on a small phone, a meal with a long name keeps its number and its arrow" {
+  tab = open_saved(Sitting(:meal(:town)), has_touch: each(false, true))
+  tab.resize(320, 480)
+  button = css("#meals")
+  expect tab.texts(button) == ["9. Out on the Town"] and not tab.overflows_horizontally(button)
+  expect is_inside(tab.bounding_box(css("#meals svg")), tab.bounding_box(button))
+
+  // Only the end of the name is cut, and this is room for "9." and an ellipsis in any typeface.
+  name = tab.bounding_box(css("#meals .name"))
+  expect is_inside(name, tab.bounding_box(button)) and name.width >= 40.0
+}
+
+test "nothing in either bar is cut off, for any meal or a long graze, in any shape of window" {
+  set_time_limit(5m)
+  tab = open_saved(
+    each(Meal.all.map(meal => played_on(:meal(meal), 1000)) + [grazed(1000)]),
+    records: `{"best_graze": 9000}`,
+    has_touch: each(false, true),
+  )
+
+  for (width, height) in windows {
+    tab.resize(width, height)
+    expect not tab.overflows_horizontally(css(".bar, .bar button, .tally"))
+    for icon in tab.bounding_boxes(css(".bar svg")) { expect icon.width >= 12.0 }
+    (footer, buttons) = (tab.bounding_box(css("footer")), tab.bounding_boxes(css("footer button")))
+    for part in tab.bounding_boxes(css(".tally dt, .tally dd")) {
+      expect is_inside(part, footer) and part.height >= 11.0
+      expect not buttons.any(button => button.overlaps(part))
+    }
+  }
+}
+
+test "clicking about at random breaks nothing" {
+  set_time_limit(2m)
+  open_game().run_random_steps(60)
 }

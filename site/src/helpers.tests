@@ -1,5 +1,5 @@
 import json
-import test_tabs { BrowserTab, css, open_blank_tab, open_tab, wait }
+import test_tabs { BoundingBox, BrowserTab, css, open_blank_tab, open_tab, wait }
 import ./rules/game { Move }
 import ./rules/helpers as games { move_for }
 import ./rules/sitting { Sitting }
@@ -56,3 +56,17 @@ pub fn label_of(move: Move) -> Text {
 pub fn text_of(tab: BrowserTab, selector: Str) -> Text { tab.texts(css(selector)).join("|") }
 
 pub fn speech_in(tab: BrowserTab) -> Text { text_of(tab, ".bubble > *") }
+
+// Phones that are held either way, windows near the shape at which the stage changes, and larger
+// ones.
+pub const windows: List<(Int, Int)> = [
+  (320, 480), (320, 568), (360, 640), (390, 844), (480, 320), (568, 320), (740, 360), (844, 390),
+  (320, 353), (400, 400), (400, 440), (768, 1024), (1280, 800),
+]
+
+pub fn is_inside(inner: BoundingBox, outer: BoundingBox) -> Bool {
+  outer.x <= inner.x
+    and outer.y <= inner.y
+    and inner.x + inner.width <= outer.x + outer.width
+    and inner.y + inner.height <= outer.y + outer.height
+}

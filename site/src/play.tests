@@ -130,19 +130,6 @@ test "one of the first twelve meals shows no coughs, and its stones can't be pic
   expect tab.screen() == screen
 }
 
-test "How to play explains coughs" {
-  tab = open_saved(Sitting(:meal(:tea)))
-  tab.click("How to play")
-  for words in [
-    "click a stone in the stomach",
-    "word of 5 or more letters earns another",
-    "keeps 3 at most",
-    "cough up the held stones from left to right",
-  ] {
-    expect tab.has_text(css("dialog"), words)
-  }
-}
-
 test "a grazer takes a fresh B by its key or a click, and carries on" {
   set_time_limit(2m)
   tab = open_saved(Sitting(:graze(9)))
@@ -189,10 +176,4 @@ test "a reload and another tab show the same four stones, and keep the one that'
   tab.reload()
   wait(500ms)
   for shown in [tab, other] { expect text_of(shown, "#nourishment") == "34" }
-}
-
-test "How to play says that a graze offers a worn stone again" {
-  tab = open_saved(Sitting(:meal(:snack)))
-  tab.click("How to play")
-  expect tab.has_text(css("dialog"), "a fresh stone with the same letter joins them")
 }

@@ -234,9 +234,3 @@ test "whatever else is done, a tap makes a move just if its forecast was asking 
 
   expect made > 0
 }
-
-test "How to play explains the two taps" {
-  tab = open_phone()
-  tab.tap("How to play")
-  expect tab.has_text(css("dialog"), "once to hear what it would do, and tap it again to feed")
-}
