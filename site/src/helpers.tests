@@ -70,3 +70,18 @@ pub fn is_inside(inner: BoundingBox, outer: BoundingBox) -> Bool {
     and inner.x + inner.width <= outer.x + outer.width
     and inner.y + inner.height <= outer.y + outer.height
 }
+
+// Returns whether the move was to feed a word.
+pub fn take_first_move(tab: BrowserTab) -> Bool {
+  label = tab.name_of(css(".over:nth-child(1 of :has(.target[aria-disabled=false])) .target"))
+  tab.click(label)
+  wait(1.5s)
+  label.starts_with("Feed")
+}
+
+pub fn leaves_of(tab: BrowserTab) -> List<Text> {
+  List.filled_by(
+    6,
+    place => tab.name_of(css(".over:nth-child({place + 1} of :has(.target)) .target")),
+  )
+}

@@ -1,8 +1,7 @@
-import json
-import test_tabs { BrowserTab, css, wait }
-import ./helpers { open_game, open_saved, play, text_of }
+import test_tabs { BrowserTab, css }
+import ./helpers { leaves_of, open_game, open_saved, play, take_first_move, text_of }
 import ./rules/helpers as games { grazed, sitting_after }
-import ./rules/sitting { Bookmark, Sitting }
+import ./rules/sitting { Sitting }
 
 with test_tabs
 
@@ -52,54 +51,12 @@ test "the next meal starts afresh, and the best stars outlast a worse try and a 
   expect text_of(tab, "#total-stars") == "2 of 45 stars"
 }
 
-test "a reload in the middle of a bite keeps that move, once, and it can still be undone" {
-  tab = open_game()
-  play(tab, "CATSUP")
-  tab.click("Feed PARSNIP")
-  tab.reload()
-  expect text_of(tab, "#nourishment") == "31" and tab.is_visible("Swallow T")
-  tab.click("Undo")
-  tab.reload()
-  expect text_of(tab, "#nourishment") == "13"
-}
-
 test "choosing the meal that's under way carries on with it" {
   tab = open_game()
   play(tab, "CATSUP")
   tab.click(css("#meals"))
   tab.click("First Bites")
   expect text_of(tab, "#nourishment") == "13" and tab.count(css("dialog")) == 0
-}
-
-test "saved text that makes no sense gives the first meal" {
-  tab = open_game()
-  tab.store(:local, "bookmark", "nonsense")
-  tab.store(:local, "records", `{"stars": {"snack": 9}}`)
-  tab.reload()
-  expect text_of(tab, "#meals") == "1. First Bites" and tab.is_visible("Feed CATSUP")
-  tab.click(css("#meals"))
-  expect text_of(tab, "#total-stars") == "0 of 45 stars"
-}
-
-test "two tabs that play at once both keep their stars" {
-  set_time_limit(2m)
-  (first, second) = (open_game(), open_game())
-  second.click(css("#meals"))
-  second.click("The Garden")
-  play(first, "CATSUP PARSNIP T")
-  play(second, "CHICKPEA PARSNIP K PUMPKIN")
-  first.click("Feed PANTHER")
-  play(second, "P")
-  first.click(css("#meals"))
-  expect text_of(first, "#total-stars") == "5 of 45 stars"
-}
-
-// Returns whether the move was to feed a word.
-fn take_first_move(tab: BrowserTab) -> Bool {
-  label = tab.name_of(css(".over:nth-child(1 of :has(.target[aria-disabled=false])) .target"))
-  tab.click(label)
-  wait(1.5s)
-  label.starts_with("Feed")
 }
 
 test "a graze has no undo, asks before it's abandoned, and ends with its score kept" {
@@ -152,13 +109,6 @@ test "Midnight Feast leads on to Tea Time, and the last meal to the graze" {
   expect text_of(tab, "#meals") == next
 }
 
-fn leaves_of(tab: BrowserTab) -> List<Text> {
-  List.filled_by(
-    6,
-    place => tab.name_of(css(".over:nth-child({place + 1} of :has(.target)) .target")),
-  )
-}
-
 test "a graze outlasts a reload and being chosen again, but starting over deals a new one" {
   tab = open_saved(grazed(0))
   dealt = leaves_of(tab)
@@ -182,91 +132,4 @@ test "a graze that falls short of the best says so, and leaves the best standing
   tab.click("Graze again")
   tab.click(css("#meals"))
   expect text_of(tab, "#best-graze") == "Your best: 9000"
-}
-
-test "of two tabs that play meals, the one that moved last is resumed" {
-  (first, second) = (open_game(), open_game())
-  play(first, "CATSUP")
-  play(second, "PARSNIP")
-  expect text_of(first, "#nourishment") == "13"
-  first.reload()
-  expect text_of(first, ".digested li") == "NIP|PAR"
-}
-
-test "a move in a tab that was left open doesn't wipe out a graze" {
-  set_time_limit(2m)
-  (forgotten, grazing) = (open_game(), open_game())
-  grazing.click(css("#meals"))
-  grazing.click("The Long Graze")
-  expect take_first_move(grazing)
-  grazing.close()
-  _ = take_first_move(forgotten)
-  expect text_of(open_game(), "#meals") == "The Long Graze"
-}
-
-type Deed = move | undo | start_over | choose_meal | choose_graze
-
-// If the page asks whether to end the graze, this says no.
-fn carry_out(tab: BrowserTab, deed: Deed) {
-  match deed {
-    :move => _ = take_first_move(tab)
-    :undo => tab.press("ctrl+z")
-    :start_over => tab.click("Start over")
-    :choose_meal | :choose_graze => {
-      tab.click(css("#meals"))
-      tab.click(if deed == :choose_meal { "Seafood" } else { "The Long Graze" })
-    }
-  }
-
-  if tab.count(css("dialog")) > 0 { tab.click("Keep grazing") }
-}
-
-test "whatever is done in a tab that's behind, a graze keeps its moves unless the player ends it" {
-  set_time_limit(5m)
-  tab = open_saved(
-    if each(true, false) { grazed(1) } else { sitting_after(:meal(:snack), "CATSUP") }
-  )
-
-  // Another tab grazes on. A tab that the browser has frozen isn't told.
-  graze = grazed(3).bookmark()
-  tab.hide()
-  tab.store(:local, "bookmark", json.encode(graze), is_heard: each(true, false))
-  tab.show()
-  wait(500ms)
-
-  carry_out(tab, each(Deed.all))
-  saved = json.decode<Bookmark>(tab.stored(:local, "bookmark") else panic("nothing is saved"))
-  expect saved.outing == graze.outing and saved.moves.starts_with(graze.moves)
-}
-
-test "two tabs take turns at one graze, and ending it in one doesn't take it from the other" {
-  set_time_limit(2m)
-  (first, second) = (open_saved(grazed(0)), open_game())
-  for tab in [first, second, first] { _ = take_first_move(tab) }
-  expect text_of(second, "#nourishment") == "{grazed(3).game.stomach.nourishment()}"
-  expect leaves_of(second) == leaves_of(first)
-
-  second.click(css("#meals"))
-  second.click("Seafood")
-  second.click("End it")
-  wait(500ms)
-  expect text_of(second, "#meals") == "5. Seafood" and text_of(first, "#meals") == "The Long Graze"
-}
-
-test "a graze that couldn't be saved isn't rewound when its tab comes back into view" {
-  tab = open_saved(grazed(1))
-  tab.set_storage_full(true)
-  _ = take_first_move(tab)
-  tab.hide()
-  tab.show()
-  wait(500ms)
-  expect text_of(tab, "#nourishment") == "{grazed(2).game.stomach.nourishment()}"
-  expect grazed(2).game.stomach.nourishment() > grazed(1).game.stomach.nourishment()
-}
-
-test "a browser with no room to save in can still be played" {
-  tab = open_game()
-  tab.set_storage_full(true)
-  play(tab, "CATSUP PARSNIP")
-  expect text_of(tab, "#nourishment") == "31" and tab.is_enabled("Swallow T")
 }

@@ -1,12 +1,75 @@
+// What is saved, how it opens again, and what the dinosaur says when some of it is lost.
 import json
 import test_tabs { BrowserTab, css, wait }
-import ./helpers { open_game, open_stored, play, speech_in, text_of }
+import ./helpers { open_game, open_saved, open_stored, play, speech_in, take_first_move, text_of }
 import ./rules/helpers as games { grazed, move_for, moves_for, old_graze }
 
 with test_tabs
 
-const apology = "I've forgotten my last few moves.|Let's go on from here."
 const some_records = `{"stars":{"snack":2,"town":3},"best_graze":270}`
+const one_bad_figure = `{"stars":{"snack":4,"zoo":3},"best_graze":900}`
+const fresh_graze = `{"outing":{"graze":9},"moves":[]}`
+
+const apology = "I've forgotten my last few moves.|Let's go on from here."
+const records_notice = "I've forgotten some of your records."
+const both_notices = "I've forgotten my last few moves.|{records_notice} Let's go on from here."
+
+test "a reload in the middle of a bite keeps that move, once, and it can still be undone" {
+  tab = open_game()
+  play(tab, "CATSUP")
+  tab.click("Feed PARSNIP")
+  tab.reload()
+  expect text_of(tab, "#nourishment") == "31" and tab.is_visible("Swallow T")
+  tab.click("Undo")
+  tab.reload()
+  expect text_of(tab, "#nourishment") == "13"
+}
+
+test "a graze that couldn't be saved isn't rewound when its tab comes back into view" {
+  tab = open_saved(grazed(1))
+  tab.set_storage_full(true)
+  _ = take_first_move(tab)
+  tab.hide()
+  tab.show()
+  wait(500ms)
+  expect text_of(tab, "#nourishment") == "{grazed(2).game.stomach.nourishment()}"
+  expect grazed(2).game.stomach.nourishment() > grazed(1).game.stomach.nourishment()
+}
+
+test "a browser with no room to save in can still be played" {
+  tab = open_game()
+  tab.set_storage_full(true)
+  play(tab, "CATSUP PARSNIP")
+  expect text_of(tab, "#nourishment") == "31" and tab.is_enabled("Swallow T")
+}
+
+// The text is written out, as a player's browser has it.
+test "a game and records that an earlier version saved still open" {
+  tab = open_stored(
+    `{"outing":{"meal":"snack"},"moves":[{"feed":"Q0FUU1VQ"},{"feed":"UEFSU05JUA=="},{"swallow":84}]}`,
+    some_records,
+  )
+
+  expect text_of(tab, "#nourishment") == "31" and text_of(tab, ".stone") == "T stone, 2 grinds left"
+  tab.click(css("#meals"))
+  expect text_of(tab, "#total-stars") == "5 of 45 stars"
+  expect text_of(tab, "#best-graze") == "Your best: 270"
+}
+
+test "a graze that an earlier version saved as over goes on, and another tab follows its cough" {
+  saved = Bookmark { outing: :graze(7), moves: moves_for(old_graze) }
+  (tab, other) = (open_stored(json.encode(saved), some_records), open_game())
+  expect text_of(tab, "#nourishment") == "270" and text_of(tab, "#weight") == "17 / 12"
+  expect tab.count(css(".outcome")) == 0
+  expect speech_in(tab).ends_with(" Pick a stone for me to cough up.")
+  tab.hover("Cough up G")
+  expect speech_in(tab) == "Coughing up G would offer me B, O and S.|I'd have 0 coughs left."
+  play(tab, "-G")
+  for shown in [tab, other] {
+    expect speech_in(shown) == "Out comes my G stone!|Pick a new stone from the rock."
+    expect ["B", "O", "S"].all(letter => shown.is_enabled("Swallow {letter}"))
+  }
+}
 
 fn open_first_bites(moves: Str) -> BrowserTab {
   open_stored(json.encode(Bookmark { moves: moves_for(moves) }), some_records)
@@ -73,37 +136,6 @@ test "a tab that follows a graze apologizes only while that graze is cut short" 
   expect text_of(tab, ".bubble strong") == "LIME and TONE! That's 32 nourishment."
 }
 
-// The text is written out, as a player's browser has it.
-test "a game and records that an earlier version saved still open" {
-  tab = open_stored(
-    `{"outing":{"meal":"snack"},"moves":[{"feed":"Q0FUU1VQ"},{"feed":"UEFSU05JUA=="},{"swallow":84}]}`,
-    some_records,
-  )
-
-  expect text_of(tab, "#nourishment") == "31" and text_of(tab, ".stone") == "T stone, 2 grinds left"
-  tab.click(css("#meals"))
-  expect text_of(tab, "#total-stars") == "5 of 45 stars"
-  expect text_of(tab, "#best-graze") == "Your best: 270"
-}
-
-test "a graze that had ended before there were coughs goes on, and another tab follows its cough" {
-  saved = Bookmark { outing: :graze(7), moves: moves_for(old_graze) }
-  (tab, other) = (open_stored(json.encode(saved), some_records), open_game())
-  expect text_of(tab, "#nourishment") == "270" and text_of(tab, "#weight") == "17 / 12"
-  expect tab.count(css(".outcome")) == 0
-  expect speech_in(tab).ends_with(" Pick a stone for me to cough up.")
-  tab.hover("Cough up G")
-  expect speech_in(tab) == "Coughing up G would offer me B, O and S.|I'd have 0 coughs left."
-  play(tab, "-G")
-  for shown in [tab, other] {
-    expect speech_in(shown) == "Out comes my G stone!|Pick a new stone from the rock."
-    expect ["B", "O", "S"].all(letter => shown.is_enabled("Swallow {letter}"))
-  }
-}
-
-const fresh_graze = `{"outing":{"graze":9},"moves":[]}`
-const one_bad_figure = `{"stars":{"snack":4,"zoo":3},"best_graze":900}`
-
 // The menu's stars for First Bites and Zoo Lunch, its total and its best graze.
 fn records_in(tab: BrowserTab) -> Text {
   tab.click(css("#meals"))
@@ -130,9 +162,6 @@ test "a bad figure counts as 0, and the other records outlast it, a move and a r
   expect text_of(tab, ".bubble strong") == "ROW and OAT! That's 18 nourishment."
 }
 
-const records_notice = "I've forgotten some of your records."
-const both_notices = "I've forgotten my last few moves.|{records_notice} Let's go on from here."
-
 test "the dinosaur says that it has forgotten records, until a move has been saved" {
   saved = each(one_bad_figure, `{"stars":{"zoo":3},"best_graze":"lots"}`, "nonsense")
   tab = open_stored(fresh_graze, saved)
@@ -156,10 +185,12 @@ test "a game that can't be read opens First Bites with an apology, and costs no 
   (saved, speech, shown) = each(
     (some_records, apology, "2|0|5 of 45 stars|Your best: 270"),
     ("nonsense", both_notices, "0|0|0 of 45 stars|"),
+    (`{"stars": {"snack": 9}}`, both_notices, "0|0|0 of 45 stars|"),
   )
 
   tab = open_stored("nonsense", saved)
-  expect text_of(tab, "#meals") == "1. First Bites" and speech_in(tab) == speech
+  expect text_of(tab, "#meals") == "1. First Bites" and tab.is_visible("Feed CATSUP")
+  expect speech_in(tab) == speech
   expect records_in(tab) == shown and tab.stored(:local, "records") == saved
 }
 
