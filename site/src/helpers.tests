@@ -85,3 +85,12 @@ pub fn leaves_of(tab: BrowserTab) -> List<Text> {
     place => tab.name_of(css(".over:nth-child({place + 1} of :has(.target)) .target")),
   )
 }
+
+// The stones on offer, from left to right.
+pub fn offers_in(tab: BrowserTab) -> Text {
+  "ABCDEFGHIJKLMNOPQRSTUVWXYZ".chars
+    .map(letter => "{letter}")
+    .filter(letter => tab.is_visible("Swallow {letter}"))
+    .sorted_by(letter => tab.bounding_box("Swallow {letter}").x)
+    .join("")
+}

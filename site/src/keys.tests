@@ -1,4 +1,6 @@
-import ./rules/helpers { random_turns }
+import test_tabs { css, wait }
+import ./helpers { open_game, play, text_of }
+import ./rules/helpers as games { random_turns }
 import ./rules/meals { start_graze }
 
 fn action_for(game: Game, key: KeyEvent) -> Action? {
@@ -24,4 +26,44 @@ test "every leaf and stone answers to its key, with or without Shift or Caps Loc
 
     expect action_for(game, KeyEvent { key, shift }) == :make(move)
   }
+}
+
+test "a whole meal can be played from the keyboard" with test_tabs {
+  tab = open_game()
+  for key in ["2", "ctrl+z", "1", "1", "z", "t", "1"] {
+    tab.press(key)
+    wait(1.5s)
+  }
+
+  expect text_of(tab, ".digested li") == "HER|PAN|NIP|PAR|UP|CAT"
+  tab.press("enter")
+  expect text_of(tab, "#meals") == "2. The Garden"
+}
+
+test "a stone's letter swallows it when it's typed as the capital that the stone shows"
+    with test_tabs {
+  tab = open_game()
+  play(tab, "CATSUP PARSNIP")
+  tab.press("shift+t")
+  wait(1.5s)
+  expect text_of(tab, ".stone") == "T stone, 2 grinds left"
+}
+
+test "holding a key down feeds only one leaf" with test_tabs {
+  tab = open_game()
+  tab.key_down("1")
+  wait(1.5s)
+  tab.key_repeat("1")
+  wait(1.5s)
+  tab.key_up("1")
+  expect text_of(tab, ".digested li") == "UP|CAT"
+}
+
+test "keys make no moves while the help is open" with test_tabs {
+  tab = open_game()
+  tab.click("How to play")
+  tab.press("1")
+  tab.press("escape")
+  wait(1.5s)
+  expect tab.count(css("dialog")) == 0 and tab.is_visible("Feed CATSUP")
 }

@@ -1,5 +1,6 @@
+// The choice of meals, and the card that sums up a game.
 import test_tabs { BrowserTab, css }
-import ./helpers { leaves_of, open_game, open_saved, play, take_first_move, text_of }
+import ./helpers { open_game, open_saved, play, text_of }
 import ./rules/helpers as games { grazed, sitting_after }
 import ./rules/sitting { Sitting }
 
@@ -59,37 +60,6 @@ test "choosing the meal that's under way carries on with it" {
   expect text_of(tab, "#nourishment") == "13" and tab.count(css("dialog")) == 0
 }
 
-test "a graze has no undo, asks before it's abandoned, and ends with its score kept" {
-  set_time_limit(2m)
-  tab = open_game()
-  tab.click(css("#meals"))
-  tab.click("The Long Graze")
-  expect take_first_move(tab)
-  expect tab.count(css(".target[aria-label^=Feed]")) == 6 and tab.is_disabled("Undo")
-  before = tab.screen()
-  tab.click("Start over")
-  tab.click("Keep grazing")
-  expect tab.screen() == before
-
-  var eaten = 1
-  while tab.count(css(".outcome")) == 0 {
-    if take_first_move(tab) { eaten += 1 }
-  }
-
-  score = text_of(tab, "#nourishment")
-  expect score == "{tab.texts(css(".digested li")).sum(word => word.size * word.size)}"
-  expect text_of(tab, ".outcome p")
-    == "You got {score} nourishment from {eaten} words. That's your best yet."
-  tab.click("Graze again")
-  expect text_of(tab, "#nourishment") == "0" and text_of(tab, "#goal") == "best {score}"
-
-  expect take_first_move(tab)
-  tab.click(css("#meals"))
-  tab.click("Seafood")
-  tab.click("End it")
-  expect text_of(tab, "#meals") == "5. Seafood"
-}
-
 test "choosing a meal that's finished starts it again" {
   tab = open_saved(sitting_after(:meal(:snack), "CATSUP PARSNIP T PANTHER"))
   expect text_of(tab, "#nourishment") == "49"
@@ -107,21 +77,6 @@ test "Midnight Feast leads on to Tea Time, and the last meal to the graze" {
   tab = open_saved(sitting)
   tab.click(label)
   expect text_of(tab, "#meals") == next
-}
-
-test "a graze outlasts a reload and being chosen again, but starting over deals a new one" {
-  tab = open_saved(grazed(0))
-  dealt = leaves_of(tab)
-  expect take_first_move(tab)
-  (leaves, screen) = (leaves_of(tab), text_of(tab, "footer"))
-  tab.reload()
-  tab.click(css("#meals"))
-  tab.click("The Long Graze")
-  expect tab.count(css("dialog")) == 0
-  expect leaves_of(tab) == leaves and text_of(tab, "footer") == screen
-  tab.click("Start over")
-  tab.click("End it")
-  expect text_of(tab, "#nourishment") == "0" and leaves_of(tab) != dealt
 }
 
 test "a graze that falls short of the best says so, and leaves the best standing" {

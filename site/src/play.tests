@@ -1,179 +1,173 @@
-// Games with coughs or with a stone that's had again, played through the page.
+// Making a move, and what can follow or interrupt it: undo, a hint and starting over.
 import test_tabs { BrowserTab, css, wait }
-import ./helpers { open_game, open_saved, play, speech_in, text_of }
-import ./rules/helpers as games { sitting_after }
-import ./rules/sitting { Sitting }
-import ./scene/layout { fit_to }
+import ./helpers { label_of, leaves_of, open_game, open_saved, play, take_first_move, text_of }
+import ./rules/game { Game }
+import ./rules/helpers as games { grazed, move_for }
+import ./rules/words { spell }
 
 with test_tabs
 
-// The stones on offer, from left to right.
-fn offers_in(tab: BrowserTab) -> Text {
-  "ABCDEFGHIJKLMNOPQRSTUVWXYZ".chars
-    .map(letter => "{letter}")
-    .filter(letter => tab.is_visible("Swallow {letter}"))
-    .sorted_by(letter => tab.bounding_box("Swallow {letter}").x)
-    .join("")
+test "the score waits for the stones to strike, and other clicks wait with it" {
+  tab = open_game()
+  tab.double_click("Feed CATSUP")
+  wait(500ms)
+  tab.click("Feed PARSNIP")
+  expect text_of(tab, "#nourishment") == "0"
+  wait(5s)
+  expect text_of(tab, "#nourishment") == "13" and tab.is_visible("Feed PARSNIP")
 }
 
-// The nourishment, the coughs in hand, and the stars if the meal is over.
-fn standing(tab: BrowserTab) -> (Text, Text, Int?) {
-  stars = if tab.count(css(".outcome")) == 0 { none } else { some(tab.count(css(".earned"))) }
-  (text_of(tab, "#nourishment"), text_of(tab, "#coughs"), stars)
-}
-
-// A click with the mouse, even on a button that's marked as disabled.
-fn click_anyway(tab: BrowserTab, target: Str, x: F64 = 50.0, y: F64 = 50.0) {
-  tab.point_at(target, x, y)
-  tab.pointer_down()
-  tab.pointer_up()
-  wait(1.5s)
-}
-
-test "a full dinosaur coughs up its stone, and the meal goes on" {
-  set_time_limit(2m)
-  tab = open_saved(Sitting(:meal(:tea)))
-  play(tab, "TEACUP KITCHEN")
-  expect text_of(tab, "#weight") == "13 / 12" and standing(tab) == ("0", "1", none)
-  expect speech_in(tab).ends_with(" Pick a stone for me to cough up.")
-  tab.hover("Cough up B")
-  expect speech_in(tab) == "Coughing up B would offer me A, C and E.|I'd have 0 coughs left."
-  play(tab, "-B")
-  expect text_of(tab, ".stone") == "" and text_of(tab, "#weight") == "13 / 12"
-  expect offers_in(tab) == "ACE"
-  play(tab, "C")
-  expect standing(tab) == ("31", "0", none)
-  tab.hover("Cough up C")
-  expect speech_in(tab) == "I have no coughs left."
-  play(tab, "CORNBREAD N")
-  expect speech_in(tab).starts_with("OR and BREAD!") and standing(tab) == ("60", "1", 2)
-}
-
-test "with a bare tree a hint asks for a cough, 7 makes it, and undo takes it back" {
-  set_time_limit(2m)
-  tab = open_saved(sitting_after(:meal(:tea), "TEACUP CORNBREAD KITCHEN"))
-  expect tab.count(css(".outcome")) == 0
-  tab.click("Hint")
-  expect text_of(tab, ".bubble strong") == "Try coughing up my B stone."
-  tab.press("7")
-  wait(1.5s)
-  expect offers_in(tab) == "AC" and text_of(tab, "#coughs") == "0"
-  tab.click("Undo")
-  expect text_of(tab, ".stone") == "B stone, 1 grind left" and text_of(tab, "#coughs") == "1"
-  play(tab, "-B C")
-  expect standing(tab) == ("63", "0", 3)
-  tab.click("Next meal")
-  expect text_of(tab, "#meals") == "14. Down on the Farm"
-}
-
-test "a click on a stone that can't go says why, and spends nothing" {
-  set_time_limit(2m)
-  tab = open_saved(Sitting(:meal(:farm)))
-  click_anyway(tab, "Cough up C")
-  expect speech_in(tab) == "I have no coughs left."
-  play(tab, "BUTTERCUP")
-  expect standing(tab) == ("40", "1", none) and speech_in(tab).contains("I have 1 cough now. ")
-  play(tab, "ORCHARD")
-  click_anyway(tab, "Cough up I")
-  expect text_of(tab, ".bubble strong") == "I need a new stone first."
-  play(tab, "E SCARECROW")
-  before = standing(tab)
-  click_anyway(tab, "Cough up E")
-  expect speech_in(tab) == "No stone could take its place." and standing(tab) == before
-  play(tab, "-I D WINDMILL")
-  expect standing(tab).0 == "117" and standing(tab).2 == 3
-}
-
-test "a cough outlasts a reload, and a word that a new stone frees earns another" {
-  set_time_limit(2m)
-  tab = open_saved(sitting_after(:meal(:castaway), "PIRATE SAILBOAT ROWBOAT"))
-  play(tab, "-D")
-  for _ in 0..2 {
-    expect offers_in(tab) == "IPR" and text_of(tab, ".stone") == "B stone, 1 grind left"
-    expect text_of(tab, "#coughs") == "0"
-    tab.reload()
-    wait(500ms)
-  }
-
-  play(tab, "P")
-  expect speech_in(tab).starts_with("IRATE!") and text_of(tab, "#coughs") == "1"
-  play(tab, "ISLAND -P S CAPSTAN")
-  expect standing(tab).0 == "103" and standing(tab).2 == 3 and tab.is_visible("Go grazing")
-}
-
-test "a graze shows its coughs, and its forecast counts those that would be left" {
-  tab = open_saved(sitting_after(:graze(1), "CARBON F PUMPKIN JELLYFISH SPARROW R AIRPLANE"))
-  expect standing(tab) == ("102", "3", none)
-  two = open_saved(sitting_after(:graze(1), "CARBON F PUMPKIN JELLYFISH"))
-  two.hover("Cough up F")
-  expect text_of(two, ".bubble span") == "I'd have 1 cough left."
-}
-
-test "a held stone's button works without a pointer, as a screen reader needs" {
-  tab = open_saved(Sitting(:meal(:castaway)))
-  tab.focus("Cough up D")
-  expect speech_in(tab).starts_with("Coughing up D would offer me ")
-  tab.press("enter")
-  wait(1.5s)
-  expect text_of(tab, ".stone") == "B stone, 3 grinds left"
-}
-
-test "one of the first twelve meals shows no coughs, and its stones can't be picked" {
-  tab = open_saved(sitting_after(:meal(:sky), "SNOWFLAKE"))
-  (screen, canvas) = (tab.screen(), tab.bounding_box(css("canvas")))
-  expect text_of(tab, "#nourishment") == "25" and not screen.lower_ascii().contains("cough")
-  fit = fit_to(canvas.width, canvas.height)
-  stone = fit.corner.plus(fit.stage.held_stone(0, 3).center.times(fit.scale))
-  click_anyway(tab, css("canvas"), x: stone.x, y: stone.y)
-  tab.press("7")
-  wait(1.5s)
-  expect tab.screen() == screen
-}
-
-test "a grazer takes a fresh B by its key or a click, and carries on" {
-  set_time_limit(2m)
-  tab = open_saved(Sitting(:graze(9)))
-  play(tab, "ROWBOAT")
-  expect speech_in(tab)
-    == "ROW and OAT! That's 18 nourishment.|My B stone wore away. Pick a new stone from the rock."
-  expect offers_in(tab) == "BCER" and tab.texts(css(".frees"))[0] == "AND + OX"
-  tab.hover("Swallow B")
-  expect text_of(tab, ".bubble strong") == "B would free AND and OX from SANDBOX."
-  if each(true, false) { tab.press("b") } else { tab.click("Swallow B") }
-  wait(1.5s)
-  expect text_of(tab, ".stone")
-    == "P stone, 2 grinds left|S stone, 3 grinds left|B stone, 3 grinds left"
-  play(tab, "SANDBOX")
+test "the next word can be fed while the last one is still floating away" {
+  tab = open_game()
+  tab.click("Feed CATSUP")
+  wait(1.3s)
+  tab.click("Feed PARSNIP")
+  wait(1s)
+  expect text_of(tab, "#nourishment") == "13"
+  wait(300ms)
   expect text_of(tab, "#nourishment") == "31"
 }
 
-test "the rock shows a worn letter once, and only for the choice that follows it in a graze" {
-  set_time_limit(2m)
-  (start, moves, rock) = each(
-    (Sitting(:graze(9)), "SANDBOX", "BCR"),
-    (Sitting(:graze(9)), "AIRPLANE BUTTERCUP", "BCTU"),
-    (Sitting(:graze(9)), "AIRPLANE BUTTERCUP U", "IRT"),
-    (Sitting(:graze(3)), "-B", "ATY"),
-    (Sitting(:graze(3)), "LULLABY", "ABLY"),
-    (Sitting(:meal(:garden)), "PUMPKIN", "KPR"),
-  )
-
-  tab = open_saved(start)
-  play(tab, moves)
-  expect offers_in(tab) == rock and tab.count(css(".frees")) == rock.size
+test "someone who prefers less motion sees the result at once" {
+  tab = open_game()
+  tab.set_reduced_motion(true)
+  tab.click("Feed CATSUP")
+  expect text_of(tab, "#nourishment") == "13"
 }
 
-test "a reload and another tab show the same four stones, and keep the one that's had again" {
+test "undoing a word and feeding it again doesn't nourish twice" {
+  tab = open_game()
+  expect tab.is_disabled("Undo") and tab.is_disabled("Start over")
+  play(tab, "CATSUP PARSNIP")
+  tab.click("Undo")
+  expect text_of(tab, "#nourishment") == "13" and not tab.is_visible("Swallow T")
+  play(tab, "PARSNIP")
+  expect text_of(tab, "#nourishment") == "31"
+  tab.click("Start over")
+  expect text_of(tab, "#nourishment") == "0" and tab.is_visible("Feed CATSUP")
+}
+
+test "undoing or starting over in the middle of a bite leaves nothing of it" {
+  tab = open_game()
+  tab.click("Feed CATSUP")
+  wait(500ms)
+  tab.click(each("Undo", "Start over"))
+  play(tab, "PARSNIP")
+  expect text_of(tab, ".digested li") == "NIP|PAR" and tab.is_visible("Feed CATSUP")
+}
+
+test "a hint names the next move, or says how far to undo" {
+  tab = open_game()
+  play(tab, "CATSUP PARSNIP T PANTHER")
+  tab.click("Hint")
+  expect text_of(tab, ".bubble strong") == "Try undoing 2 moves."
+  tab.click("Undo")
+  expect text_of(tab, ".bubble strong") == "My new T stone is ready."
+  tab.click("Undo")
+  tab.press("?")
+  expect text_of(tab, ".bubble strong") == "Try the P stone."
+  play(tab, "P PANTHER")
+  expect tab.is_visible("A perfect meal!") and tab.is_disabled("Hint")
+}
+
+test "a hint is gone once a move has been made" {
+  tab = open_game()
+  tab.click("Hint")
+  expect text_of(tab, ".bubble strong") == "Try feeding me CATSUP."
+  play(tab, "CATSUP")
+  expect text_of(tab, ".bubble strong") == "CAT and UP! That's 13 nourishment."
+}
+
+test "a graze has no undo, asks before it's abandoned, and ends with its score kept" {
   set_time_limit(2m)
-  (tab, other) = (open_saved(Sitting(:graze(18))), open_game())
-  play(tab, "MOONBEAM")
-  expect offers_in(tab) == "BEGN" and offers_in(other) == "BEGN"
+  tab = open_game()
+  tab.click(css("#meals"))
+  tab.click("The Long Graze")
+  expect take_first_move(tab)
+  expect tab.count(css(".target[aria-label^=Feed]")) == 6 and tab.is_disabled("Undo")
+  before = tab.screen()
+  tab.click("Start over")
+  tab.click("Keep grazing")
+  expect tab.screen() == before
+
+  var eaten = 1
+  while tab.count(css(".outcome")) == 0 {
+    if take_first_move(tab) { eaten += 1 }
+  }
+
+  score = text_of(tab, "#nourishment")
+  expect score == "{tab.texts(css(".digested li")).sum(word => word.size * word.size)}"
+  expect text_of(tab, ".outcome p")
+    == "You got {score} nourishment from {eaten} words. That's your best yet."
+  tab.click("Graze again")
+  expect text_of(tab, "#nourishment") == "0" and text_of(tab, "#goal") == "best {score}"
+
+  expect take_first_move(tab)
+  tab.click(css("#meals"))
+  tab.click("Seafood")
+  tab.click("End it")
+  expect text_of(tab, "#meals") == "5. Seafood"
+}
+
+test "a graze outlasts a reload and being chosen again, but starting over deals a new one" {
+  tab = open_saved(grazed(0))
+  dealt = leaves_of(tab)
+  expect take_first_move(tab)
+  (leaves, screen) = (leaves_of(tab), text_of(tab, "footer"))
   tab.reload()
-  wait(500ms)
-  expect offers_in(tab) == "BEGN"
-  play(tab, "B ICEBERG")
-  expect text_of(tab, "#nourishment") == "34"
-  tab.reload()
-  wait(500ms)
-  for shown in [tab, other] { expect text_of(shown, "#nourishment") == "34" }
+  tab.click(css("#meals"))
+  tab.click("The Long Graze")
+  expect tab.count(css("dialog")) == 0
+  expect leaves_of(tab) == leaves and text_of(tab, "footer") == screen
+  tab.click("Start over")
+  tab.click("End it")
+  expect text_of(tab, "#nourishment") == "0" and leaves_of(tab) != dealt
+}
+
+fn expect_showing(tab: BrowserTab, game: Game) {
+  stomach = game.stomach
+  expect tab.texts(css(".digested li")).reversed()
+    == stomach.digested.map(piece => spell(piece.letters))
+  expect tab.texts(css(".waiting")) == stomach.waiting.map(piece => spell(piece.letters))
+  expect tab.texts(css(".stone")).map(text => (text[0], Int(text[9] - '0')))
+    == stomach.stones.map(stone => (stone.letter, stone.grinds_left))
+  expect text_of(tab, "#nourishment") == "{stomach.nourishment()}"
+  expect text_of(tab, "#weight") == "{stomach.weight()} / 12"
+  expect text_of(tab, "#coughs") == (if game.coughs is some(coughs) { "{coughs}" } else { "" })
+  expect tab.count(css(".target[aria-disabled=false]")) == game.moves().size
+  expect game.moves().all(move => tab.is_enabled(label_of(move)))
+  expect tab.count(css(".outcome")) == (if game.moves().is_empty() { 1 } else { 0 })
+}
+
+type Interruption = undo | reload | hint | start_over
+
+test "whatever interrupts a move, the page ends up showing the game that the rules give" {
+  set_time_limit(2m)
+  interruption = each(Interruption.all)
+  (meal, moves) = each((Meal.town, "MUSTACHE T MASCOT M TAXICAB"), (Meal.tea, "-B C CORNBREAD"))
+  tab = open_saved(Sitting(:meal(meal)))
+  var game = meal.start(), made = ""
+  for text in moves.words() {
+    tab.click(label_of(move_for(text)))
+    wait(500ms)
+    match interruption {
+      :undo => {
+        tab.click("Undo")
+        expect_showing(tab, game)
+        play(tab, text)
+      }
+      :reload => tab.reload()
+      :hint => tab.click("Hint")
+      :start_over => {
+        tab.click("Start over")
+        expect_showing(tab, meal.start())
+        play(tab, made + text)
+      }
+    }
+
+    wait(1.5s)
+    made += "{text} "
+    expect game.play(move_for(text)) is not none
+    expect_showing(tab, game)
+  }
 }

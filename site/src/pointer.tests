@@ -1,14 +1,46 @@
 import json
 import random
 import test_tabs { BrowserTab, css, wait }
-import ./helpers { open_phone, open_saved, play, speech_in, text_of }
-import ./rules/helpers as games { grazed, move_for }
+import ./helpers { open_game, open_phone, open_saved, play, speech_in, text_of }
+import ./rules/helpers as games { grazed, move_for, sitting_after }
 import ./rules/sitting { Bookmark, Sitting }
 
 with test_tabs
 
 const catsup_selected =
   "CATSUP would give me CAT and UP, for 13.|It would leave no scraps. Tap again to feed."
+
+test "pointing at a leaf forecasts it, and feeding it gives just that" {
+  tab = open_game()
+  expect text_of(tab, ".bubble strong") == "I'm hungry! Pick a leaf."
+  tab.hover("Feed PARSNIP")
+  expect text_of(tab, ".bubble strong") == "PARSNIP would give me PAR and NIP, for 18."
+  tab.hover(css("h1"))
+  expect text_of(tab, ".bubble strong") == "I'm hungry! Pick a leaf."
+  play(tab, "PARSNIP")
+  expect text_of(tab, ".bubble strong") == "PAR and NIP! That's 18 nourishment."
+}
+
+test "pointing says that no scraps would be left only if none would go on waiting" {
+  tab = open_game()
+  tab.hover("Feed CATSUP")
+  expect text_of(tab, ".bubble span") == "It would leave no scraps."
+
+  town = open_saved(sitting_after(:meal(:town), "LOLLIPOP DENTIST T TAXICAB MUSTACHE"))
+  town.hover("Swallow B")
+  expect speech_in(town)
+    == "B would free A right now, for 1.|No new scraps, but 4 letters would still wait."
+}
+
+test "pointing at a stone says what it would spoil, and swallowing it does just that" {
+  tab = open_saved(Sitting(:graze(41)))
+  play(tab, "-P")
+  tab.hover("Swallow C")
+  expect speech_in(tab) == "C would free A from BOOKCASE.|QUICKSAND would drop from 34 to 9."
+  play(tab, "C")
+  tab.hover("Feed QUICKSAND")
+  expect text_of(tab, ".bubble strong") == "QUICKSAND would give me AND, for 9."
+}
 
 // Taps each of these in turn, and lets any move play out.
 fn tap_all(tab: BrowserTab, labels: [Str]) {

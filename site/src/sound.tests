@@ -1,0 +1,12 @@
+import test_tabs
+import ./helpers { open_game }
+
+with test_tabs
+
+test "the sound can be turned off, and stays off" {
+  tab = open_game()
+  expect tab.attribute("Sound", "aria-pressed") == "true"
+  tab.click("Sound")
+  tab.reload()
+  expect tab.attribute("Sound", "aria-pressed") == "false"
+}
