@@ -1,7 +1,8 @@
 import test_tabs { css, wait }
-import ./helpers { open_game, play, text_of }
+import ./helpers { offers_in, open_game, open_saved, play, speech_in, text_of }
 import ./rules/helpers as games { random_turns }
 import ./rules/meals { start_graze }
+import ./rules/sitting { Sitting }
 
 fn action_for(game: Game, key: KeyEvent) -> Action? {
   chord = shortcuts.keys_of(key)
@@ -47,6 +48,23 @@ test "a stone's letter swallows it when it's typed as the capital that the stone
   tab.press("shift+t")
   wait(1.5s)
   expect text_of(tab, ".stone") == "T stone, 2 grinds left"
+}
+
+test "with two stones, 9 does nothing, 8 coughs one up, and then 1 has to wait" with test_tabs {
+  tab = open_saved(Sitting(:meal(:castaway)))
+  screen = tab.screen()
+  tab.press("9")
+  wait(1.5s)
+  expect tab.screen() == screen
+  tab.press("8")
+  wait(1.5s)
+  expect text_of(tab, ".stone") == "B stone, 3 grinds left" and text_of(tab, "#coughs") == "0"
+  expect offers_in(tab) == "PST"
+  saved = tab.stored(:local, "bookmark")
+  tab.press("1")
+  wait(1.5s)
+  expect speech_in(tab) == "I need a new stone first.|Pick one from the rock."
+  expect tab.is_visible("Feed CAPSTAN") and tab.stored(:local, "bookmark") == saved
 }
 
 test "holding a key down feeds only one leaf" with test_tabs {

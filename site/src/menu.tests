@@ -12,17 +12,18 @@ fn stars_at(tab: BrowserTab, selector: Str) -> Text? {
 
 test "the result gives the stars that were earned, and says what's missing" {
   set_time_limit(2m)
-  (stone, stars, advice) = each(
-    ("H", 1, "2 letters are still waiting. Leave none for a second star."),
-    ("T", 2, "You got 49 nourishment. Longer words can make it 67."),
-    ("P", 3, "You got 67 nourishment, and left nothing over."),
+  (stone, stars, heading, summary) = each(
+    ("H", 1, "A bit of a bellyache", "2 letters are still waiting. Leave none for a second star."),
+    ("T", 2, "All digested!", "You got 49 nourishment. Longer words can make it 67."),
+    ("P", 3, "A perfect meal!", "You got 67 nourishment, and left nothing over."),
   )
 
   tab = open_game()
   play(tab, "CATSUP PARSNIP {stone}")
   expect tab.count(css(".outcome")) == 0
   play(tab, "PANTHER")
-  expect stars_at(tab, ".outcome") == "{stars} of 3 stars" and text_of(tab, ".outcome p") == advice
+  expect stars_at(tab, ".outcome") == "{stars} of 3 stars"
+  expect text_of(tab, ".outcome h2") == heading and text_of(tab, ".outcome p") == summary
   expect tab.count(css(".outcome .earned")) == stars
 }
 
@@ -34,6 +35,23 @@ test "a dinosaur that fills up with words still on the tree earns no star" {
   expect text_of(tab, "#weight") == "14 / 12" and tab.is_disabled("Feed COWSLIP")
   expect stars_at(tab, ".outcome") == "0 of 3 stars" and tab.is_visible("Too full to finish")
   expect text_of(tab, ".outcome p").starts_with("3 words are still on the tree.")
+}
+
+test "an ending with a scrap earns one star, even if it passes the goal" {
+  tab = open_saved(Sitting(:meal(:birds)))
+  play(tab, "SPARROW G MAGPIE WAGTAIL W PARTRIDGE")
+  expect text_of(tab, "#nourishment") == "82" and text_of(tab, "#goal") == "/ 70"
+  expect stars_at(tab, ".outcome") == "1 of 3 stars"
+  expect text_of(tab, ".outcome h2") == "A bit of a bellyache"
+  expect text_of(tab, ".outcome p") == "1 letter is still waiting. Leave none for a second star."
+}
+
+test "a result with one word still on the tree says so" {
+  tab = open_saved(Sitting(:meal(:garden)))
+  play(tab, "PUMPKIN R CHICKPEA")
+  expect text_of(tab, "#weight") == "14 / 12" and stars_at(tab, ".outcome") == "0 of 3 stars"
+  expect text_of(tab, ".outcome h2") == "Too full to finish"
+  expect text_of(tab, ".outcome p") == "1 word is still on the tree. Undo, or try another order."
 }
 
 test "the next meal starts afresh, and the best stars outlast a worse try and a reload" {

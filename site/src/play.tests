@@ -1,6 +1,8 @@
 // Making a move, and what can follow or interrupt it: undo, a hint and starting over.
 import test_tabs { BrowserTab, css, wait }
-import ./helpers { label_of, leaves_of, open_game, open_saved, play, take_first_move, text_of }
+import ./helpers {
+  label_of, leaves_of, open_game, open_saved, play, speech_in, take_first_move, text_of,
+}
 import ./rules/game { Game }
 import ./rules/helpers as games { grazed, move_for }
 import ./rules/words { spell }
@@ -26,6 +28,21 @@ test "the next word can be fed while the last one is still floating away" {
   expect text_of(tab, "#nourishment") == "13"
   wait(300ms)
   expect text_of(tab, "#nourishment") == "31"
+}
+
+test "each kind of move has its own noise while it plays out, and then its report" {
+  tab = open_saved(Sitting(:meal(:tea)))
+  for (label, noise, headline) in [
+    ("Cough up B", "Cough, cough…", "Out comes my B stone!"),
+    ("Swallow C", "Gulp!", "My new C stone is ready."),
+    ("Feed TEACUP", "Munch, munch…", "TEA and UP! That's 13 nourishment."),
+  ] {
+    tab.click(label)
+    wait(500ms)
+    expect speech_in(tab) == noise
+    wait(1s)
+    expect text_of(tab, ".bubble strong") == headline
+  }
 }
 
 test "someone who prefers less motion sees the result at once" {
@@ -107,6 +124,24 @@ test "a graze has no undo, asks before it's abandoned, and ends with its score k
   tab.click("Seafood")
   tab.click("End it")
   expect text_of(tab, "#meals") == "5. Seafood"
+}
+
+test "a graze takes no hint or undo from the keys, and Escape declines to end it" {
+  tab = open_saved(Sitting(:graze(9)))
+  play(tab, "ROWBOAT")
+  expect tab.is_disabled("Hint") and tab.is_disabled("Undo")
+  (said, saved) = (speech_in(tab), tab.stored(:local, "bookmark"))
+  for key in ["?", "ctrl+z"] {
+    tab.press(key)
+    expect speech_in(tab) == said and tab.stored(:local, "bookmark") == saved
+  }
+
+  tab.click("Start over")
+  expect tab.is_visible("End this graze?") and tab.is_visible("Its score so far still counts.")
+  tab.press("escape")
+  wait(500ms)
+  expect tab.count(css("dialog")) == 0 and text_of(tab, "#nourishment") == "18"
+  expect tab.stored(:local, "bookmark") == saved and tab.is_enabled("Swallow B")
 }
 
 test "a graze outlasts a reload and being chosen again, but starting over deals a new one" {

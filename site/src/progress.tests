@@ -9,6 +9,7 @@ with test_tabs
 const some_records = `{"stars":{"snack":2,"town":3},"best_graze":270}`
 const one_bad_figure = `{"stars":{"snack":4,"zoo":3},"best_graze":900}`
 const fresh_graze = `{"outing":{"graze":9},"moves":[]}`
+const fresh_meal = `{"outing":{"meal":"snack"},"moves":[]}`
 
 const apology = "I've forgotten my last few moves.|Let's go on from here."
 const records_notice = "I've forgotten some of your records."
@@ -125,6 +126,13 @@ test "undoing or starting over ends the apology" {
   expect text_of(tab, ".bubble strong") == "I'm hungry! Pick a leaf."
 }
 
+test "the apology stays when another tab moves in a meal, since this tab's game hasn't changed" {
+  (first, second) = (open_first_bites("CATSUP CATSUP"), open_game())
+  play(second, "PARSNIP")
+  expect text_of(second, ".bubble strong") == "PAR and NIP! That's 18 nourishment."
+  expect speech_in(first) == apology
+}
+
 test "a tab that follows a graze apologizes only while that graze is cut short" {
   tab = open_game()
   whole = grazed(1).bookmark()
@@ -160,6 +168,15 @@ test "a bad figure counts as 0, and the other records outlast it, a move and a r
   expect records_in(tab) == "0|3|3 of 45 stars|{best_after}"
   expect tab.stored(:local, "records.replaced") == saved
   expect text_of(tab, ".bubble strong") == "ROW and OAT! That's 18 nourishment."
+}
+
+test "the next save writes the good figures plainly, even for a meal that this version lacks" {
+  saved = `{"stars":{"brunch":2,"zoo":2.0,"sea":-1},"best_graze":9e2}`
+  tab = open_stored(fresh_meal, saved)
+  expect speech_in(tab) == records_notice and records_in(tab) == "0|2|2 of 45 stars|Your best: 900"
+  play(tab, "CATSUP")
+  expect tab.stored(:local, "records") == `{"stars":{"brunch":2,"zoo":2},"best_graze":900}`
+  expect tab.stored(:local, "records.replaced") == saved
 }
 
 test "the dinosaur says that it has forgotten records, until a move has been saved" {
@@ -256,6 +273,15 @@ test "a tab that follows another's graze keeps the good records, and drops the n
   play(tab, "ROWBOAT")
   expect text_of(other, ".bubble strong") == "ROW and OAT! That's 18 nourishment."
   expect records_in(other) == "0|3|3 of 45 stars|Your best: 900"
+}
+
+test "a move in another tab's meal ends the notice, and leaves this tab's game as it is" {
+  (first, second) = (open_stored(fresh_meal, one_bad_figure), open_game())
+  for tab in [first, second] { expect speech_in(tab) == records_notice }
+  play(second, "CATSUP")
+  expect text_of(first, "#nourishment") == "0"
+  expect text_of(first, ".bubble strong") == "I'm hungry! Pick a leaf."
+  expect records_in(first) == "0|3|3 of 45 stars|Your best: 900"
 }
 
 test "a frozen tab drops the notice once it's back, if another has saved a move meanwhile" {

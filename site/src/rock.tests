@@ -22,6 +22,14 @@ test "each offer is labeled with what it frees, and a leaf says why it has to wa
   expect text_of(tab, ".bubble strong") == "I need a new stone first."
 }
 
+test "when two stones wear away at once, the report names both and each offer is labeled" {
+  tab = open_saved(Sitting(:meal(:sky)))
+  play(tab, "TORNADO SNOWFLAKE")
+  expect speech_in(tab)
+    == "FLAKE! That's 25 nourishment.|S and O sit heavily. My N and W stones wore away. Pick a new stone from the rock."
+  expect offers_in(tab) == "NPR" and text_of(tab, ".frees") == "MOO + BEAM|AIR + LANE|PLANE"
+}
+
 test "a grazer takes a fresh B by its key or a click, and carries on" {
   set_time_limit(2m)
   tab = open_saved(Sitting(:graze(9)))
