@@ -1,8 +1,8 @@
 // What the dinosaur says. Each forecast comes from the same rules that will play the move.
 import ./rules/game { Game, Move, Turn }
-import ./rules/grinding { Piece }
+import ./rules/grinding { Piece, extra_harvest }
 import ./rules/hints { Hint }
-import ./rules/offers { extra_harvest, usefully_splits }
+import ./rules/offers { usefully_splits }
 import ./rules/stomach { full_weight }
 import ./rules/words { Word, is_digestible, spell }
 

@@ -1,10 +1,13 @@
-// One meal from start to finish: the words on the tree, the stomach, and the stones on offer.
+// A meal or a graze as it stands, and the moves that change it.
 import json { Json }
 import ./coughs { Coughs, after_digesting }
+import ./drops { Drop, worst_drop }
 import ./grinding { Piece, only_stretch, yield_of }
-import ./offers { Drop, is_useful }
+import ./offers { is_useful }
 import ./stomach { Churn, Stomach, Stone, swallowing_does_no_harm, wearing_makes_room }
 import ./words { Word }
+
+part guarantees
 
 pub const most_leaves = 6
 
@@ -168,7 +171,7 @@ pub fn Game.pickable_stones(self) -> List<u8> {
 
 // The leaf on the tree that this stone would spoil most.
 pub fn Game.drop_from(self, stone: u8) -> Drop? {
-  offers.worst_drop(stone, @stomach.stone_letters(), @leaves.filter_map(leaf => leaf))
+  worst_drop(stone, @stomach.stone_letters(), @leaves.filter_map(leaf => leaf))
 }
 
 // The moves that the player may make.
@@ -340,113 +343,4 @@ pub fn Game.try_move(self, move: Move) -> Turn? {
   var after = copy self
   churn = try after.play(move)
   Turn { before: self, move, churn, after }
-}
-
-// A dinosaur that isn't full can use every stone that's useful, since no stone adds to its backlog.
-pub proof fn hungry_can_use_any(game: Game, stone: u8) {
-  spec held = game.stomach.stone_letters()
-  spec waiting = game.stomach.waiting.map(piece => piece.letters)
-  spec uneaten = game.leaves.filter_map(leaf => leaf)
-
-  require game.stomach.can_eat(), offers.is_useful_for_any(stone, waiting + uneaten, held)
-
-  claim offers.can_be_used(stone, held, waiting, uneaten)
-
-  offers.backlog_never_grows(waiting, held + [stone])
-}
-
-// A worn letter only adds to a choice that was there anyway. So it never stands in the way of a
-// leaf or a cough, and never keeps a game from ending.
-pub proof fn worn_letter_blocks_nothing(game: Game) {
-  require every stone in game.offers { 'A' <= stone <= 'Z' }
-  claim game.offers.is_empty() == game.usual_offers.is_empty()
-}
-
-// A backlog never ends the game while there's room for a stone that would get a word out of it.
-pub proof fn backlog_gets_an_offer(game: Game, piece: Piece, stone: u8) {
-  require game.stomach.stones.size < game.room, game.stomach.waiting.has(piece)
-  require 'A' <= stone <= 'Z',
-    piece.letters.has(stone),
-    yield_of(piece.letters, game.stomach.stone_letters() + [stone]) > 0
-  claim game.phase() == :choosing
-
-  held = game.stomach.stone_letters()
-  only_stretch(piece.letters, held)
-  prove is_useful(stone, piece.letters, held)
-  prove game.stomach.waiting.map(other => other.letters).has(piece.letters)
-  prove not game.usual_offers.is_empty()
-  prove game.offers.has(game.usual_offers[0])
-}
-
-// If there's room for a useful stone that would leave the dinosaur able to eat, then one on offer
-// does that. So a backlog that such a stone would shift never ends the game.
-pub proof fn way_on_is_offered(game: Game, stone: u8) {
-  spec held = game.stomach.stone_letters()
-  spec waiting = game.stomach.waiting.map(piece => piece.letters)
-
-  require game.stomach.stones.size < game.room, 'A' <= stone <= 'Z'
-  require offers.is_useful_for_any(stone, waiting + game.leaves.filter_map(leaf => leaf), held)
-  require offers.backlog_after(waiting, held + [stone]) < 12
-
-  claim any offer in game.offers { offers.backlog_after(waiting, held + [offer]) < 12 }
-}
-
-// Taking an offered stone is never a waste. Either it nourishes at once, or it's still there for a
-// leaf that then gives more, and the dinosaur isn't too full to eat that.
-pub proof fn offered_stone_pays(game: Game, stone: u8, churn: Churn, after: Game) {
-  require game.offers.has(stone), game.leads_to(:swallow(stone), churn, after)
-  claim after.stomach.nourishment() > game.stomach.nourishment()
-    or (after.stomach.can_eat() and any leaf in after.leaves {
-      leaf is some(letters)
-        and yield_of(letters, after.stomach.stone_letters())
-          > yield_of(letters, game.stomach.stone_letters())
-    })
-
-  swallowing_does_no_harm(
-    game.stomach,
-    Stone { letter: stone, grinds_left: game.hardness },
-    churn,
-    after.stomach,
-  )
-  held = game.stomach.stone_letters()
-  prove offers.can_be_used(
-    stone,
-    held,
-    game.stomach.waiting.map(piece => piece.letters),
-    game.leaves.filter_map(leaf => leaf),
-  )
-
-  prove after.stomach.waiting.sum(piece => piece.letters.size)
-    == offers.backlog_after(game.stomach.waiting.map(piece => piece.letters), held + [stone])
-
-  // Otherwise the stone suits a leaf, and the lemma shows that it's kept and how much is left
-  // waiting.
-  if game.stomach.waiting.first_where(piece => is_useful(stone, piece.letters, held))
-      is some(piece) {
-    prove yield_of(piece.letters, held + [stone]) > 0
-    prove after.stomach.nourishment() > game.stomach.nourishment()
-  }
-}
-
-// Swallowing a stone spoils a leaf just when a drop was foreseen, and then by just those figures.
-pub proof fn drop_comes_true(game: Game, stone: u8, churn: Churn, after: Game) {
-  require game.leads_to(:swallow(stone), churn, after), game.drop_from(stone) returns _
-
-  spec (had, has) = (game.stomach.stone_letters(), after.stomach.stone_letters())
-  claim (game.drop_from(stone) is not none) == any leaf in after.leaves {
-    leaf is some(letters) and yield_of(letters, has) < yield_of(letters, had)
-  }
-
-  claim if game.drop_from(stone) is some(drop) {
-    after.leaves.has(some(drop.leaf))
-      and drop.from == yield_of(drop.leaf, had)
-      and drop.to == yield_of(drop.leaf, has)
-  }
-
-  swallowing_does_no_harm(
-    game.stomach,
-    Stone { letter: stone, grinds_left: game.hardness },
-    churn,
-    after.stomach,
-  )
 }

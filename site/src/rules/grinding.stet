@@ -1,5 +1,5 @@
-// How stones break a word into pieces.
-import ./words { Word, is_digestible, worth }
+// How stones break a word into pieces, and what those are worth.
+import ./words { Word, is_digestible, nourishment_of, worth }
 
 // Letters are numbered in the order that they're swallowed, and `start` is the number of a piece's
 // first one. So two pieces that are spelled alike can still be told apart.
@@ -126,6 +126,19 @@ pub fn grind_all(pieces: [Piece], stones: [u8]) -> List<Piece> {
   }
 
   parts
+}
+
+// The nourishment that these stones would get out of a word or a piece.
+pub fn harvest(letters: [u8], stones: [u8]) -> Int {
+  claim result == yield_of(letters, stones)
+
+  Piece { start: 0, letters }.grind(stones).sum(part => nourishment_of(part.letters))
+}
+
+// How much more a stone would get out of a word or a piece than the held ones do, which can be
+// negative.
+pub fn extra_harvest(stone: u8, letters: [u8], held: [u8]) -> Int {
+  harvest(letters, held + [stone]) - harvest(letters, held)
 }
 
 proof fn first_stretch(letters: [u8], stones: [u8], at: Int) {

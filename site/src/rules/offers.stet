@@ -1,7 +1,7 @@
-// Which stones are offered when one has worn away.
-import ./grinding { Piece, scraps_of, stretches_fit, yield_of }
+// Which stones are offered when the stomach has room for one.
+import ./grinding { Piece, extra_harvest, scraps_of, stretches_fit, yield_of }
 import ./stomach { full_weight }
-import ./words { Word, is_digestible, nourishment_of }
+import ./words { Word, is_digestible }
 
 pub const most_offers = 3
 
@@ -85,19 +85,6 @@ pub proof fn backlog_never_grows(pieces: [Word], stones: [u8]) {
   }
 }
 
-// The nourishment that these stones would get out of a word or a piece.
-fn harvest(letters: [u8], stones: [u8]) -> Int {
-  claim result == yield_of(letters, stones)
-
-  Piece { start: 0, letters }.grind(stones).sum(part => nourishment_of(part.letters))
-}
-
-// How much more a stone would get out of a word or a piece than the held ones do, which can be
-// negative.
-pub fn extra_harvest(stone: u8, letters: [u8], held: [u8]) -> Int {
-  harvest(letters, held + [stone]) - harvest(letters, held)
-}
-
 // A split is useful if it frees more nourishment than the stones that are held would alone. So a
 // stone doesn't count if those would crush the words that it frees.
 pub fn usefully_splits(stone: u8, letters: [u8], held: [u8]) -> Bool {
@@ -109,32 +96,6 @@ pub fn usefully_splits(stone: u8, letters: [u8], held: [u8]) -> Bool {
   }
 
   letters.has(stone) and extra_harvest(stone, letters, held) > 0
-}
-
-// What a leaf is worth with the held stones alone, and the less that it's worth with another too.
-pub data Drop { leaf: Word, from: Int, to: Int }
-
-spec fn loss(stone: u8, letters: [u8], held: [u8]) -> Int {
-  yield_of(letters, held) - yield_of(letters, held + [stone])
-}
-
-// The leaf that would lose most to this stone, or the first of those that would lose as much.
-pub fn worst_drop(stone: u8, held: [u8], uneaten: [Word]) -> Drop? {
-  claim (result is none) == every leaf in uneaten { loss(stone, leaf, held) <= 0 }
-  claim if result is some(drop) {
-    drop.from == yield_of(drop.leaf, held)
-      and drop.to == yield_of(drop.leaf, held + [stone])
-      and drop.to < drop.from
-  }
-
-  claim if result is some(drop) {
-    (every leaf in uneaten { loss(stone, leaf, held) <= drop.from - drop.to })
-      and uneaten.first_where(leaf => loss(stone, leaf, held) == drop.from - drop.to) == drop.leaf
-  }
-
-  leaf = try uneaten.min_by(letters => extra_harvest(stone, letters, held))
-  (from, to) = (harvest(leaf, held), harvest(leaf, held + [stone]))
-  if to < from { Drop { leaf, from, to } } else { none }
 }
 
 // Picks the most helpful stones, and lists them from A to Z so as not to give away which is best.
