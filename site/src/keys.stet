@@ -2,7 +2,7 @@
 import widgets/shortcuts { Command, Listener }
 import ./play
 import ./rules/game { Game, Move, most_leaves }
-import ./rules/words { spell }
+import ./rules/words { spell, words_on }
 
 type Action = make(Move) | undo | hint
 
@@ -16,7 +16,7 @@ fn commands(game: Game) -> List<Command<Action>> {
     Command { id: Action.hint, label: "Hint", keys: "?" },
   ]
 
-  for place, letters in game.leaves.filter_map(leaf => leaf) {
+  for place, letters in words_on(game.leaves) {
     all.push(Command {
       id: Action.make(:feed(letters)),
       label: spell(letters),

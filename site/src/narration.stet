@@ -2,7 +2,7 @@
 import ./rules/game { Game, Move, Turn }
 import ./rules/grinding { Piece, extra_harvest }
 import ./rules/hints { Hint }
-import ./rules/offers { usefully_splits }
+import ./rules/offers { Situation, usefully_splits }
 import ./rules/stomach { full_weight }
 import ./rules/words { Word, is_digestible, spell }
 
@@ -254,10 +254,9 @@ fn cough_forecast(turn: Turn, stone: u8) -> Speech {
 
 // The waiting piece that an offered stone does the most for, or failing that the word on the tree.
 fn best_use(game: Game, stone: u8) -> Word {
-  held = game.stomach.stone_letters()
-  waiting = game.stomach.waiting.map(piece => piece.letters)
+  Situation { held, waiting, uneaten } = game.situation()
   is_for_waiting = waiting.any(letters => usefully_splits(stone, letters, held))
-  targets = if is_for_waiting { waiting } else { game.leaves.filter_map(leaf => leaf) }
+  targets = if is_for_waiting { waiting } else { uneaten }
   targets.max_by(letters => extra_harvest(stone, letters, held))
     else panic("an offered stone has no use")
 }

@@ -3,9 +3,9 @@ import json { Json }
 import ./coughs { Coughs, after_digesting }
 import ./drops { Drop, worst_drop }
 import ./grinding { Piece, only_stretch, yield_of }
-import ./offers { is_useful }
+import ./offers { Situation, is_useful }
 import ./stomach { Churn, Stomach, Stone, swallowing_does_no_harm, wearing_makes_room }
-import ./words { Word }
+import ./words { Word, words_on }
 
 part guarantees
 
@@ -62,21 +62,9 @@ pub type Game {
   claim @offers.is_empty() or @stomach.stones.size < @room
   // Whenever there's room, the stones that the dinosaur can use are on offer.
   claim if @stomach.stones.size < @room {
-    offers.are_right(
-      @usual_offers,
-      @stomach.stone_letters(),
-      @stomach.waiting.map(piece => piece.letters),
-      @leaves.filter_map(leaf => leaf),
-    )
+    offers.are_right(@usual_offers, Situation(@stomach, @leaves))
   }
-  claim offers.are_joined(
-    @offers,
-    @usual_offers,
-    @worn,
-    @stomach.stone_letters(),
-    @stomach.waiting.map(piece => piece.letters),
-    @leaves.filter_map(leaf => leaf),
-  )
+  claim offers.are_joined(@offers, @usual_offers, @worn, Situation(@stomach, @leaves))
   claim @renews_stones or @offers == @usual_offers
   claim every letter: u8 {
     @coughable.has(letter) == (@offers.is_empty() and can_cough(letter, @coughs, @stomach, @leaves))
@@ -85,11 +73,9 @@ pub type Game {
   // Buds wait only while the tree is full of leaves, so none is left with nowhere to grow.
   claim @buds.is_empty() or (@leaves.size == 6 and every leaf in @leaves { leaf is not none })
 
-fn waiting_words(stomach: Stomach) -> List<Word> { stomach.waiting.map(piece => piece.letters) }
-
 fn offers_for(leaves: [Word?], stomach: Stomach, room: Room) -> List<u8> {
   if stomach.stones.size >= room { return [] }
-  offers.choose(stomach.stone_letters(), waiting_words(stomach), leaves.filter_map(leaf => leaf))
+  offers.choose(Situation(stomach, leaves))
 }
 
 fn offers_with(worn: u8?, usual: [u8], leaves: [Word?], stomach: Stomach) -> List<u8> {
@@ -102,8 +88,7 @@ fn offers_with(worn: u8?, usual: [u8], leaves: [Word?], stomach: Stomach) -> Lis
       or leaves.any(leaf => leaf is some(letters) and is_useful(stone, letters, held))
   }
 
-  uneaten = leaves.filter_map(leaf => leaf)
-  offers.join(usual, worn, stomach.stone_letters(), waiting_words(stomach), uneaten)
+  offers.join(usual, worn, Situation(stomach, leaves))
 }
 
 // Whether there's a cough in hand, and some stone could take the place of this held one.
@@ -111,11 +96,10 @@ spec fn can_cough(letter: u8, coughs: Coughs?, stomach: Stomach, leaves: [Word?]
   coughs is some(count)
     and count > 0
     and stomach.stone_letters().has(letter)
-    and offers.can_use_some(
-      stomach.stones_without(letter).map(stone => stone.letter),
-      stomach.waiting.map(piece => piece.letters),
-      leaves.filter_map(leaf => leaf),
-    )
+    and offers.can_use_some(Situation {
+      ..Situation(stomach, leaves),
+      held: stomach.stones_without(letter).map(stone => stone.letter),
+    })
 }
 
 fn coughable_in(leaves: [Word?], stomach: Stomach, offered: [u8], coughs: Coughs?) -> List<u8> {
@@ -124,9 +108,10 @@ fn coughable_in(leaves: [Word?], stomach: Stomach, offered: [u8], coughs: Coughs
   }
 
   if not offered.is_empty() or coughs is none or coughs == 0 { return [] }
-  (waiting, uneaten) = (waiting_words(stomach), leaves.filter_map(leaf => leaf))
   stomach.stone_letters().filter(letter => {
-    offers.has_any(stomach.stones_without(letter).map(stone => stone.letter), waiting, uneaten)
+    var situation = Situation(stomach, leaves)
+    situation.held = stomach.stones_without(letter).map(stone => stone.letter)
+    offers.has_any(situation)
   })
 }
 
@@ -164,6 +149,8 @@ pub spec fn Game.uneaten_copies_of(self, word: Word) -> Int {
   @leaves.count(leaf => leaf == word) + @buds.count(bud => bud == word)
 }
 
+pub fn Game.situation(self) -> Situation { Situation(@stomach, @leaves) }
+
 // The held stones that the player can point at, even if only to hear why they can't be coughed up.
 pub fn Game.pickable_stones(self) -> List<u8> {
   if @coughs is none { [] } else { @stomach.stone_letters() }
@@ -171,7 +158,7 @@ pub fn Game.pickable_stones(self) -> List<u8> {
 
 // The leaf on the tree that this stone would spoil most.
 pub fn Game.drop_from(self, stone: u8) -> Drop? {
-  worst_drop(stone, @stomach.stone_letters(), @leaves.filter_map(leaf => leaf))
+  worst_drop(stone, @stomach.stone_letters(), words_on(@leaves))
 }
 
 // The moves that the player may make.
@@ -190,7 +177,7 @@ pub fn Game.moves(self) -> List<Move> {
   if not @offers.is_empty() { return @offers.map(letter => Move.swallow(letter)) }
   coughs = @coughable.map(letter => Move.cough(letter))
   if @stomach.is_full() { return coughs }
-  @leaves.filter_map(leaf => leaf).map(letters => Move.feed(letters)) + coughs
+  words_on(@leaves).map(letters => Move.feed(letters)) + coughs
 }
 
 pub fn Game.phase(self) -> Phase {

@@ -3,15 +3,14 @@ part of game
 
 // A dinosaur that isn't full can use every stone that's useful, since no stone adds to its backlog.
 pub proof fn hungry_can_use_any(game: Game, stone: u8) {
-  spec held = game.stomach.stone_letters()
-  spec waiting = game.stomach.waiting.map(piece => piece.letters)
-  spec uneaten = game.leaves.filter_map(leaf => leaf)
+  spec situation = game.situation()
 
-  require game.stomach.can_eat(), offers.is_useful_for_any(stone, waiting + uneaten, held)
+  require game.stomach.can_eat()
+  require offers.is_useful_for_any(stone, situation.waiting + situation.uneaten, situation.held)
 
-  claim offers.can_be_used(stone, held, waiting, uneaten)
+  claim offers.can_be_used(stone, situation)
 
-  offers.backlog_never_grows(waiting, held + [stone])
+  offers.backlog_never_grows(situation.waiting, situation.held + [stone])
 }
 
 // A worn letter only adds to a choice that was there anyway. So it never stands in the way of a
@@ -19,6 +18,8 @@ pub proof fn hungry_can_use_any(game: Game, stone: u8) {
 pub proof fn worn_letter_blocks_nothing(game: Game) {
   require every stone in game.offers { 'A' <= stone <= 'Z' }
   claim game.offers.is_empty() == game.usual_offers.is_empty()
+
+  prove if game.usual_offers.first() is some(stone) { game.offers.has(stone) }
 }
 
 // A backlog never ends the game while there's room for a stone that would get a word out of it.
@@ -32,7 +33,7 @@ pub proof fn backlog_gets_an_offer(game: Game, piece: Piece, stone: u8) {
   held = game.stomach.stone_letters()
   only_stretch(piece.letters, held)
   prove is_useful(stone, piece.letters, held)
-  prove game.stomach.waiting.map(other => other.letters).has(piece.letters)
+  prove game.situation().waiting.has(piece.letters)
   prove not game.usual_offers.is_empty()
   prove game.offers.has(game.usual_offers[0])
 }
@@ -40,14 +41,13 @@ pub proof fn backlog_gets_an_offer(game: Game, piece: Piece, stone: u8) {
 // If there's room for a useful stone that would leave the dinosaur able to eat, then one on offer
 // does that. So a backlog that such a stone would shift never ends the game.
 pub proof fn way_on_is_offered(game: Game, stone: u8) {
-  spec held = game.stomach.stone_letters()
-  spec waiting = game.stomach.waiting.map(piece => piece.letters)
+  spec situation = game.situation()
 
   require game.stomach.stones.size < game.room, 'A' <= stone <= 'Z'
-  require offers.is_useful_for_any(stone, waiting + game.leaves.filter_map(leaf => leaf), held)
-  require offers.backlog_after(waiting, held + [stone]) < 12
+  require offers.is_useful_for_any(stone, situation.waiting + situation.uneaten, situation.held)
+  require offers.backlog_with(stone, situation) < 12
 
-  claim any offer in game.offers { offers.backlog_after(waiting, held + [offer]) < 12 }
+  claim any offer in game.offers { offers.backlog_with(offer, situation) < 12 }
 }
 
 // Taking an offered stone is never a waste. Either it nourishes at once, or it's still there for a
@@ -68,15 +68,9 @@ pub proof fn offered_stone_pays(game: Game, stone: u8, churn: Churn, after: Game
     after.stomach,
   )
   held = game.stomach.stone_letters()
-  prove offers.can_be_used(
-    stone,
-    held,
-    game.stomach.waiting.map(piece => piece.letters),
-    game.leaves.filter_map(leaf => leaf),
-  )
-
+  prove offers.can_be_used(stone, game.situation())
   prove after.stomach.waiting.sum(piece => piece.letters.size)
-    == offers.backlog_after(game.stomach.waiting.map(piece => piece.letters), held + [stone])
+    == offers.backlog_with(stone, game.situation())
 
   // Otherwise the stone suits a leaf, and the lemma shows that it's kept and how much is left
   // waiting.

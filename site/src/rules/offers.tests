@@ -1,7 +1,11 @@
 import ./words { spell, word }
 
 fn offered(held: Str, waiting: Str, uneaten: Str) -> Text {
-  spell(choose(held.bytes, waiting.words().map(word), uneaten.words().map(word)))
+  spell(choose(Situation {
+    held: word(held),
+    waiting: waiting.words().map(word),
+    uneaten: uneaten.words().map(word),
+  }))
 }
 
 test "a stone is useful only if it frees more than the held ones would" {

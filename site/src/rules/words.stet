@@ -26,6 +26,9 @@ pub fn nourishment_of(letters: [u8]) -> Int {
   if is_digestible(letters) { letters.size * letters.size } else { 0 }
 }
 
+// The words on a tree, in order. A place on it is none once its leaf is gone.
+pub fn words_on(leaves: [Word?]) -> List<Word> { leaves.filter_map(leaf => leaf) }
+
 pub fn word(text: Str) -> Word { text.bytes.list() }
 
 pub fn spell(letters: [u8]) -> Text { letters.utf8_lossy() }
