@@ -1,5 +1,6 @@
 // A meal or a graze as it stands, and the moves that change it.
 import json { Json }
+import ./choices { can_cough, choices_in }
 import ./coughs { Coughs, after_digesting }
 import ./drops { Drop, worst_drop }
 import ./grinding { Piece, only_stretch, yield_of }
@@ -40,20 +41,20 @@ pub type Game {
   pub readonly leaves: List<Word?>,
   pub readonly buds: List<Word>,
   pub readonly stomach: Stomach,
-  pub readonly offers: List<u8>,
   pub readonly room: Room,
   pub readonly hardness: Hardness,
+  pub readonly renews_stones: Bool,
   // This is none in a game that's played without coughs.
   pub readonly coughs: Coughs?,
-  // The letters of the held stones that can be coughed up now.
-  pub readonly coughable: List<u8>,
-  pub readonly renews_stones: Bool,
-  // The offers that don't depend on which stone has worn away.
-  usual_offers: List<u8>,
   // The letter of the leftmost stone that the last move wore away, in a game that renews stones.
   worn: u8?,
+  // The letters of the stones on offer, and of the held ones that can be coughed up now.
+  pub readonly offers: List<u8>,
+  pub readonly coughable: List<u8>,
+  // The offers that don't depend on which stone has worn away.
+  usual_offers: List<u8>,
 }
-  // Every stone on offer can usefully split at least one uneaten word or waiting piece.
+  // SPEC.md: Every stone on offer can usefully split at least one uneaten word or waiting piece.
   claim every stone in @offers {
     held = @stomach.stone_letters()
     @stomach.waiting.any(piece => is_useful(stone, piece.letters, held))
@@ -64,56 +65,16 @@ pub type Game {
   claim if @stomach.stones.size < @room {
     offers.are_right(@usual_offers, Situation(@stomach, @leaves))
   }
+  // A worn stone joins them if it can be used, but only in a game that renews stones.
   claim offers.are_joined(@offers, @usual_offers, @worn, Situation(@stomach, @leaves))
   claim @renews_stones or @offers == @usual_offers
+  // No stone can be coughed up while others are on offer.
   claim every letter: u8 {
     @coughable.has(letter) == (@offers.is_empty() and can_cough(letter, @coughs, @stomach, @leaves))
   }
   claim @stomach.stones.size <= @room and @leaves.size <= most_leaves
   // Buds wait only while the tree is full of leaves, so none is left with nowhere to grow.
   claim @buds.is_empty() or (@leaves.size == 6 and every leaf in @leaves { leaf is not none })
-
-fn offers_for(leaves: [Word?], stomach: Stomach, room: Room) -> List<u8> {
-  if stomach.stones.size >= room { return [] }
-  offers.choose(Situation(stomach, leaves))
-}
-
-fn offers_with(worn: u8?, usual: [u8], leaves: [Word?], stomach: Stomach) -> List<u8> {
-  proved require offers.is_ascending(usual)
-  claim if worn is none { result == usual }
-  claim every stone in result {
-    held = stomach.stone_letters()
-    usual.has(stone)
-      or stomach.waiting.any(piece => is_useful(stone, piece.letters, held))
-      or leaves.any(leaf => leaf is some(letters) and is_useful(stone, letters, held))
-  }
-
-  offers.join(usual, worn, Situation(stomach, leaves))
-}
-
-// Whether there's a cough in hand, and some stone could take the place of this held one.
-spec fn can_cough(letter: u8, coughs: Coughs?, stomach: Stomach, leaves: [Word?]) -> Bool {
-  coughs is some(count)
-    and count > 0
-    and stomach.stone_letters().has(letter)
-    and offers.can_use_some(Situation {
-      ..Situation(stomach, leaves),
-      held: stomach.stones_without(letter).map(stone => stone.letter),
-    })
-}
-
-fn coughable_in(leaves: [Word?], stomach: Stomach, offered: [u8], coughs: Coughs?) -> List<u8> {
-  claim every letter: u8 {
-    result.has(letter) == (offered.is_empty() and can_cough(letter, coughs, stomach, leaves))
-  }
-
-  if not offered.is_empty() or coughs is none or coughs == 0 { return [] }
-  stomach.stone_letters().filter(letter => {
-    var situation = Situation(stomach, leaves)
-    situation.held = stomach.stones_without(letter).map(stone => stone.letter)
-    offers.has_any(situation)
-  })
-}
 
 pub fn Game.new(setup: Setup) -> Game {
   claim result.stomach == Stomach(setup.stones)
@@ -127,19 +88,19 @@ pub fn Game.new(setup: Setup) -> Game {
   count = min(setup.words.size, most_leaves)
   leaves = setup.words[..count].map(letters => some(letters))
   stomach = Stomach(setup.stones)
-  offered = offers_for(leaves, stomach, setup.room)
+  choices = choices_in(leaves, stomach, setup.room, setup.coughs, none)
   Game {
     leaves,
     buds: setup.words[count..],
     stomach,
-    offers: offered,
     room: setup.room,
     hardness: setup.hardness,
-    coughs: setup.coughs,
-    coughable: coughable_in(leaves, stomach, offered, setup.coughs),
     renews_stones: setup.renews_stones,
-    usual_offers: offered,
+    coughs: setup.coughs,
     worn: none,
+    offers: choices.offers,
+    coughable: choices.coughable,
+    usual_offers: choices.usual_offers,
   }
 }
 
@@ -311,10 +272,11 @@ pub fn Game.play(edit self, move: Move) -> Churn? {
     wearing_makes_room(churn, @stomach)
   }
 
-  @usual_offers = offers_for(@leaves, @stomach, @room)
-  prove if move is :cough(_) { not @usual_offers.is_empty() }
-  @offers = offers_with(@worn, @usual_offers, @leaves, @stomach)
-  @coughable = coughable_in(@leaves, @stomach, @offers, @coughs)
+  choices = choices_in(@leaves, @stomach, @room, @coughs, @worn)
+  prove if move is :cough(_) { not choices.usual_offers.is_empty() }
+  @offers = choices.offers
+  @coughable = choices.coughable
+  @usual_offers = choices.usual_offers
   churn
 }
 

@@ -43,7 +43,7 @@ test "a full dinosaur stops eating, and isn't offered stones for the tree that w
 
   var full = Stomach([])
   _ = full.eat("QQQQQQQQQQQQ")
-  expect offers_for([some(word("CATSUP"))], full, 1) == []
+  expect choices_in([some(word("CATSUP"))], full, 1, none, none).offers == []
 }
 
 test "a full dinosaur is offered a stone for the tree if that would let it eat again" {
@@ -166,7 +166,7 @@ test "in any graze, the rock has the usual offers, and the leftmost worn stone i
   for turn in random_turns(start_graze(seed), seed) {
     game = turn.after
     (had, held) = (turn.before.stomach.stone_letters(), game.stomach.stone_letters())
-    var rock = Set.of(offers_for(game.leaves, game.stomach, 3))
+    var rock = Set.of(choices_in(game.leaves, game.stomach, 3, none, none).usual_offers)
     if turn.move is not :cough(_)
         and had.first_where(letter => not held.has(letter)) is some(worn)
         and plain_can_use(game, held, worn) {

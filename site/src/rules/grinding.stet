@@ -49,7 +49,7 @@ pub spec fn scraps_of(letters: [u8], stones: [u8]) -> Int {
 
 // Breaks a piece wherever it has one of the stones' letters.
 pub fn Piece.grind(self, stones: [u8]) -> List<Piece> {
-  // Exactly the letters that match a stone are removed, and the others stay in order.
+  // SPEC.md: Grinding removes exactly the letters that match a stone and keeps the others in order.
   claim result.flat_map(part => part.letters) == @letters.filter(letter => not stones.has(letter))
   claim every part in result { is_clear_of(part.letters, stones) }
   claim every letter: u8 {

@@ -50,8 +50,8 @@ pub type Stomach {
   pub readonly digested: List<Piece> = [],
   pub readonly letters_eaten: Int = 0,
 }
-  // Each piece is digested only once: no letter is in two digested pieces, and none that has been
-  // digested is still waiting to be digested again.
+  // SPEC.md: Each piece is digested only once. No letter is in two digested pieces, and none that
+  // has been digested is still waiting to be digested again.
   claim every number: Int {
     holders(@digested, number) + holders(@waiting, number)
       <= (if 0 <= number < @letters_eaten { 1 } else { 0 })
