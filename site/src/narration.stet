@@ -42,12 +42,15 @@ pub fn greeting(game: Game) -> Speech {
   }
 }
 
-// Says what couldn't be got back from the last visit, or returns none if nothing was lost.
-pub fn apology(game: Game, has_lost_moves: Bool, has_lost_records: Bool) -> Speech? {
+// Which kinds of progress couldn't be got back from the last visit.
+pub data Losses { moves: Bool, records: Bool }
+
+// Returns none if nothing was lost.
+pub fn apology(game: Game, losses: Losses) -> Speech? {
   var sentences = List<Text>()
-  if has_lost_moves { sentences.push("I've forgotten my last few moves.") }
-  if has_lost_records { sentences.push("I've forgotten some of your records.") }
-  if has_lost_moves and game.phase() != :over { sentences.push("Let's go on from here.") }
+  if losses.moves { sentences.push("I've forgotten my last few moves.") }
+  if losses.records { sentences.push("I've forgotten some of your records.") }
+  if losses.moves and game.phase() != :over { sentences.push("Let's go on from here.") }
   Speech { headline: try sentences.first(), detail: sentences[1..].join(" ") }
 }
 

@@ -12,9 +12,6 @@ import ./sound
 
 pub var sitting = progress.resumed()
 
-// Whether saved moves were dropped when the game was resumed, and it hasn't changed since.
-var has_forgotten = progress.is_cut_short(@sitting)
-
 var attention = Attention {}
 
 // The hint that was asked for since the last move.
@@ -46,7 +43,7 @@ pub live shown = if @is_chewing and @acting is some(acting) {
   @sitting.game
 }
 
-live apology = narration.apology(@sitting.game, @has_forgotten, progress.has_lost_records)
+live apology = narration.apology(@sitting.game, progress.losses(@sitting))
 
 pub live speech: Speech = if @is_chewing and @sitting.moves.last() is some(move) {
   narration.chewing(move)
@@ -97,7 +94,6 @@ pub fn make_move(move: Move) {
 fn clear_remarks() {
   drop_selection()
   @hint = none
-  @has_forgotten = false
 }
 
 action act_out(turn: Turn) {
@@ -141,14 +137,9 @@ pub fn undo() {
   progress.save(@sitting)
 }
 
-// Every tab shows a graze that another has saved. One that stayed behind would save over it, and a
-// graze can't be got back.
-pub fn keep_up() {
-  saved = progress.resumed()
-  if saved.outing is not :graze(_) { return }
+pub fn switch_to(take next: Sitting) {
   stop_acting()
-  @sitting = saved
-  @has_forgotten = progress.is_cut_short(saved)
+  @sitting = next
 }
 
 pub fn new_graze() -> Outing { :graze(Random.below(1_000_000_000)) }
@@ -184,7 +175,6 @@ action leave_for(outing: Outing) {
     if not is_sure { return }
   }
 
-  stop_acting()
-  @sitting = Sitting(outing)
+  switch_to(Sitting(outing))
   progress.save(@sitting)
 }

@@ -1,26 +1,57 @@
 // What the browser keeps between visits: the player's records, and the game in progress.
 import json
 import storage
+import ./narration { Losses }
 import ./play
-import ./rules/records { Records }
+import ./rules/records { Reading, Records }
 import ./rules/sitting { Bookmark, Sitting }
 
 live saved_records =
-  storage.slot("records", Records {}, from_text: read_records, to_text: write_records)
+  storage.slot("records", Reading {}, from_text: read_records, to_text: write_records)
 
-live bookmark = storage.slot("bookmark", Bookmark {}, on.outside_change: play.keep_up())
+live bookmark = storage.slot("bookmark", Bookmark {}, on.outside_change: follow_graze())
 
-pub live records = @saved_records.value
+pub live records = @saved_records.value.records
 
-// Whether some of the saved records couldn't be read. The next save, in any tab, writes over them.
-pub live has_lost_records = @records.has_gaps
+// How many moves the bookmark had when this tab last read or wrote it, or none if it couldn't be
+// read. The slot can't say, since another tab may have saved a meal of its own since.
+var moves_saved: Int? = count_moves()
 
-fn read_records(text: Str) -> Records? { Records.read(text) }
+fn count_moves() -> Int? {
+  if @bookmark.is_unreadable { none } else { @bookmark.value.moves.size }
+}
 
-// A slot saves only when its value's text changes. Gaps add a space to that, so that clearing them
-// writes over the bad text even if no record has risen.
-fn write_records(saved: Records) -> Text {
-  json.encode(saved) + (if saved.has_gaps { " " } else { "" })
+// What couldn't be got back, given the game that this tab has. The next save clears both kinds.
+pub fn losses(sitting: Sitting) -> Losses {
+  Losses { moves: @moves_saved != sitting.moves.size, records: @saved_records.value.is_damaged }
+}
+
+fn read_records(text: Str) -> Reading? { Records.read(text) }
+
+// A slot skips a save if this gives the same text before and after. That would leave bad figures in
+// the browser until a record rose, so a space tells a damaged reading from a mended one. The space
+// is never stored, since `save` always mends the reading.
+fn write_records(reading: Reading) -> Text {
+  json.encode(reading.records) + (if reading.is_damaged { " " } else { "" })
+}
+
+pub fn resumed() -> Sitting { Sitting.resume(@bookmark.value) }
+
+pub fn save(sitting: Sitting) {
+  @bookmark.set(sitting.bookmark())
+  @moves_saved = sitting.moves.size
+  @saved_records.change(it => {
+    it.records.note(sitting)
+    it.is_damaged = false
+  })
+}
+
+// Every tab shows a graze that another has saved. One that stayed behind would save over it, and a
+// graze can't be got back.
+fn follow_graze() {
+  if @bookmark.value.outing is not :graze(_) { return }
+  play.switch_to(resumed())
+  @moves_saved = count_moves()
 }
 
 // A tab that the browser has frozen, or kept for its Back button, isn't told what others save.
@@ -30,19 +61,4 @@ task catch_up {
     @bookmark.read_again()
     @saved_records.read_again()
   }
-}
-
-pub fn resumed() -> Sitting { Sitting.resume(@bookmark.value) }
-
-// Whether this resumed game lacks saved moves, which couldn't be read or which the rules refused.
-pub fn is_cut_short(sitting: Sitting) -> Bool {
-  @bookmark.is_unreadable or sitting.moves.size < @bookmark.value.moves.size
-}
-
-pub fn save(sitting: Sitting) {
-  @bookmark.set(sitting.bookmark())
-  @saved_records.change(it => {
-    it.note(sitting)
-    it.has_gaps = false
-  })
 }

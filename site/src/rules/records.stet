@@ -3,28 +3,30 @@ import json { Json }
 import ./meals { Meal, Stars }
 import ./sitting { Sitting }
 
-pub data Records {
-  stars: Map<Text, Stars> = Map(),
-  best_graze: Int = 0,
-  // Whether some of the saved text that these came from couldn't be read.
-  has_gaps: Bool = false,
-}
+pub data Records { stars: Map<Text, Stars> = Map(), best_graze: Int = 0 }
+Records is Json
 
-Records is Json { skip has_gaps }
+// The records that saved text gave, and whether any of its figures was bad.
+pub data Reading { records: Records = Records {}, is_damaged: Bool = false }
+
+// A storage slot asks this of whatever it holds, though only the records are ever saved.
+Reading is Json
 
 // One figure of the saved records.
 type Figure = stars(meal: Text, count: Stars) | best_graze(score: Int) | bad
 
 // Text that can't be read at all counts as one bad figure.
-pub fn Records.read(text: Str) -> Records {
-  // What this page wrote is read by its type, so that Stet goes on checking changes to that.
-  if json.try_decode<Records>(text) is some(whole)
-      and whole.best_graze >= 0
-      and json.encode(whole) == text {
-    return whole
+pub fn Records.read(text: Str) -> Reading {
+  // The last line could read any text by itself. But Stet refuses a change that would lose players'
+  // records only while the program decodes this type, so that's done here. Its answer is used only
+  // for text that's exactly as this page writes it, where the two ways agree.
+  if json.try_decode<Records>(text) is some(records)
+      and records.best_graze >= 0
+      and json.encode(records) == text {
+    return Reading { records }
   }
 
-  Records.of(figures_in(text) else [:bad])
+  Reading.of(figures_in(text) else [:bad])
 }
 
 // Each figure is read by itself, so that a bad one costs no other.
@@ -57,31 +59,31 @@ fn whole_number(value: json.Node) -> Int? {
 }
 
 // If a record was saved twice, the better one counts.
-fn Records.of(figures: [Figure]) -> Records {
+fn Reading.of(figures: [Figure]) -> Reading {
   // No good figure is lost, whatever else was saved.
   claim every figure in figures {
     match figure {
-      :stars(meal, count) => result.stars.get(meal) is some(kept) and kept >= count
-      :best_graze(score) => result.best_graze >= score
+      :stars(meal, count) => result.records.stars.get(meal) is some(kept) and kept >= count
+      :best_graze(score) => result.records.best_graze >= score
       :bad => true
     }
   }
 
   // None is made up, so a bad one counts as 0.
-  claim every meal, count in result.stars { figures.has(:stars(meal, count)) }
-  claim result.best_graze == 0 or figures.has(:best_graze(result.best_graze))
-  claim result.has_gaps == figures.has(:bad)
+  claim every meal, count in result.records.stars { figures.has(:stars(meal, count)) }
+  claim result.records.best_graze == 0 or figures.has(:best_graze(result.records.best_graze))
+  claim result.is_damaged == figures.has(:bad)
 
-  var records = Records {}
+  var records = Records {}, is_damaged = false
   for figure in figures {
     match figure {
       :stars(meal, count) => records.stars[meal] = max(records.stars.get(meal) else 0, count)
       :best_graze(score) => records.best_graze = max(records.best_graze, score)
-      :bad => records.has_gaps = true
+      :bad => is_damaged = true
     }
   }
 
-  records
+  Reading { records, is_damaged }
 }
 
 pub fn Records.stars_for(self, meal: Meal) -> Stars { @stars.get(meal.name) else 0 }

@@ -37,25 +37,25 @@ test "each saved figure is read as itself if it's good and as 0 if not, whatever
   best: Written?,
   is_best_first: Bool,
 ) {
-  records = Records.read(saved_text(stars, best, is_best_first))
+  Reading { records, is_damaged } = Records.read(saved_text(stars, best, is_best_first))
   for meal in Meal.all {
     expect records.stars_for(meal) == (stars.get(meal)?.stars() else 0)
   }
 
   expect records.best_graze == (best?.number else 0)
-  expect records.has_gaps
+  expect is_damaged
     == (stars.any((_, written) => written.stars() is none)
       or best is some(score) and score.number is none)
 }
 
 test "whatever stands in place of the stars, or beside them, the best graze is kept" {
   (name, written) = (each("stars", "best_graze", "other"), each(Written.all))
-  expect Records.read("\{\"best_graze\":901,\"{name}\":{written.text}}").best_graze == 901
+  expect Records.read("\{\"best_graze\":901,\"{name}\":{written.text}}").records.best_graze == 901
 }
 
 test "a figure is kept beside one that repeats its name, or is nested very deeply" {
   other = each(`"zoo":9`, `"zoo":1`, "\"sea\":{"[".repeat(500)}{"]".repeat(500)}")
-  expect Records.read("\{\"stars\":\{\"zoo\":3,{other}}}").stars_for(:zoo) == 3
+  expect Records.read("\{\"stars\":\{\"zoo\":3,{other}}}").records.stars_for(:zoo) == 3
 }
 
 test "what's saved reads back the same, even stars for a meal that this version lacks" (
@@ -63,10 +63,10 @@ test "what's saved reads back the same, even stars for a meal that this version 
   best_graze: u32,
 ) {
   records = Records { stars, best_graze }
-  expect Records.read(json.encode(records)) == records
+  expect Records.read(json.encode(records)) == Reading { records }
 }
 
 test "records that can't be read at all start afresh" {
   expect Records.read(each("", "nonsense", "null", "7", "[]", `{"stars":{"zoo":3}`))
-    == Records { has_gaps: true }
+    == Reading { is_damaged: true }
 }
