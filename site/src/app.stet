@@ -4,12 +4,12 @@ import ./help { Help }
 import ./keys
 import ./menu { Menu }
 import ./play
+import ./playfield { Playfield }
 import ./pointer
 import ./progress
 import ./rules/stomach { full_weight }
 import ./rules/words { spell }
 import ./sound
-import ./stage { Stage }
 
 view Page() {
   var is_choosing_meal = false
@@ -47,7 +47,7 @@ view Page() {
         <Icon name={if sound.is_on { icons.volume_2 } else { icons.volume_x }}/>
       </button>
     </header>
-    <Stage/>
+    <Playfield/>
     <footer class="bar">
       <Tally/>
       <button disabled={not play.can_hint} on.click={play.ask_for_hint()}>

@@ -1,4 +1,4 @@
-// The choice of meals, and the card that sums one up.
+// The choice of meals, and the card that sums up a meal or a graze.
 import icons { Icon }
 import widgets/dialog
 import ./play
@@ -77,7 +77,7 @@ table verdict(stars: Int) -> Str {
   else => "A perfect meal!"
 }
 
-fn advice(meal: Meal, game: Game) -> Text {
+fn summary(meal: Meal, game: Game) -> Text {
   nourishment = game.stomach.nourishment()
   match meal.stars(game) {
     0 => "{game.words_left().with_noun("word is", "words are")} still on the tree. Undo, or try another order."
@@ -91,7 +91,7 @@ view MealOutcome(meal: Meal, game: Game) {
   live stars = meal.stars(game)
 
   <header><StarRow count={@stars}/><h2>{verdict(@stars)}</h2></header>
-  <p>{advice(meal, game)}</p>
+  <p>{summary(meal, game)}</p>
   <div class="choices">
     if @stars < 3 {
       <button class.primary={@stars < 2} autofocus={@stars < 2} on.click={play.start_over()}>

@@ -64,7 +64,7 @@ pub fn chewing(move: Move) -> Speech {
   Speech { headline, detail: "" }
 }
 
-pub fn advice(hint: Hint) -> Speech {
+pub fn suggestion(hint: Hint) -> Speech {
   on_track = "That leads to three stars."
   match hint {
     :play(:feed(letters)) => Speech {

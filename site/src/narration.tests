@@ -183,10 +183,11 @@ test "a cough that's refused gives the first reason that applies" {
   expect forecast(game_after(:meal(:farm), moves), :cough(u8(stone))).headline == reason
 }
 
-test "advice names its word, its stone or how far to undo" {
-  expect advice(:play(:feed(word("CATSUP")))).headline == "Try feeding me CATSUP."
-  expect advice(:play(:swallow('P'))).headline == "Try the P stone."
-  expect said(advice(:undo(1))) == "Try undoing 1 move. / There's no way to three stars from here."
+test "a suggestion names its word, its stone or how far to undo" {
+  expect suggestion(:play(:feed(word("CATSUP")))).headline == "Try feeding me CATSUP."
+  expect suggestion(:play(:swallow('P'))).headline == "Try the P stone."
+  expect said(suggestion(:undo(1)))
+    == "Try undoing 1 move. / There's no way to three stars from here."
 }
 
 test "every stone on offer has words to show for itself" (seed: u16) {

@@ -50,7 +50,7 @@ pub live speech: Speech = if @is_chewing and @sitting.moves.last() is some(move)
 } else if @attention.forecast(@sitting.game) is some(forecast) {
   forecast
 } else if @hint is some(hint) {
-  narration.advice(hint)
+  narration.suggestion(hint)
 } else if @apology is some(apology) {
   apology
 } else if @sitting.last_turn() is some(turn) {

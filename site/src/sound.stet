@@ -1,4 +1,4 @@
-// The sounds of eating, which are all made here from tones.
+// The sounds of eating and coughing, which are all made here from tones.
 import browser
 import storage
 import ./rules/game { Turn }

@@ -65,8 +65,9 @@ fn endings(game: Game) -> (Int, Int) {
   (all.sum(ending => ending.0), all.sum(ending => ending.1))
 }
 
-// These figures were taken from the last version that had no coughs.
-test "the first twelve meals can be played in as many ways as before, for the same scores" {
+// These figures, and the next test's, were recorded from earlier versions. If they change, so has a
+// meal or a rule.
+test "the first twelve meals have the recorded number of endings, and the recorded scores" {
   set_time_limit(2m)
   expect Meal.all[..12].map(meal => endings(meal.start())) == [
     (18, 978), (33, 1303), (165, 9714), (199, 12479), (496, 27088), (1040, 69410), (1154, 100902),
@@ -74,8 +75,7 @@ test "the first twelve meals can be played in as many ways as before, for the sa
   ]
 }
 
-// These were taken from the last version in which no worn stone could be had again.
-test "the last three meals can be played in as many ways as before, for the same scores" {
+test "the last three meals have the recorded number of endings, and the recorded scores" {
   set_time_limit(2m)
   expect Meal.all[12..].map(meal => endings(meal.start()))
     == [(154, 6165), (356, 28557), (15522, 1019272)]

@@ -9,8 +9,8 @@ import ./timeline { Showing, arrival, bite, crack }
 // The waiting letters at which it starts to look ill, as a warning that it's nearly full.
 const queasy_weight = 8
 
-pub fn resting_pose(stage: Stage, game: Game, considered: Move?, time: F64) -> Pose {
-  gaze = if considered is some(move) {
+pub fn resting_pose(stage: Stage, game: Game, highlighted: Move?, time: F64) -> Pose {
+  gaze = if highlighted is some(move) {
     source_of(stage, game, move)
   } else if game.phase() == :choosing {
     stage.ledge()
@@ -19,8 +19,8 @@ pub fn resting_pose(stage: Stage, game: Game, considered: Move?, time: F64) -> P
   }
 
   head = stage.resting_head().plus(at(4.0 * (time * 0.7).sin(), 4.0 * (time * 1.6).sin()))
-  is_offered_food = considered is some(move) and game.moves().has(move)
-  Pose { head, gaze, mood: mood_in(game), jaw: if is_offered_food { 0.35 } else { 0.0 } }
+  is_expecting = highlighted is some(move) and game.moves().has(move)
+  Pose { head, gaze, mood: mood_in(game), jaw: if is_expecting { 0.35 } else { 0.0 } }
 }
 
 fn mood_in(game: Game) -> Mood {
@@ -28,8 +28,9 @@ fn mood_in(game: Game) -> Mood {
   if game.stomach.weight() >= queasy_weight or game.phase() == :over { :queasy } else { :calm }
 }
 
-// It stretches out for a leaf, but a stone is tossed to it.
-pub fn eating_pose(stage: Stage, rest: Pose, showing: Showing) -> Pose {
+// The pose while a move plays out. It stretches out for a leaf, has a new stone tossed to it, and
+// draws back to cough.
+pub fn pose_for_move(stage: Stage, rest: Pose, showing: Showing) -> Pose {
   (turn, now) = (showing.turn, showing.seconds)
   if now >= crack {
     return Pose { ..rest, mood: reaction_to(turn) else rest.mood }

@@ -76,7 +76,7 @@ pub fn draw_piece(pen: Pen, letters: [u8], tile: Tile, marked: [u8]) {
 // A stone bobs by its letter and not its place, so that it doesn't jump when it moves along.
 pub fn bob(letter: u8, time: F64) -> F64 { (time * 1.4 + F64(letter)).sin() }
 
-// The stomach between turns. `marked` are the letters of a stone that the player is considering.
+// The stomach between turns. `marked` are the letters of an offered stone that's highlighted.
 pub fn draw_at_rest(pen: Pen, game: Game, marked: [u8], time: F64) {
   draw_window(pen, F64(game.stomach.weight()), time)
   draw_sockets(pen, game.room)
@@ -105,11 +105,11 @@ pub fn draw_pile(pen: Pen, waiting: [Piece], marked: [u8]) {
   }
 }
 
-// A stone that can go is ringed while it's considered, or when coughing is the only move left.
-pub fn draw_rings(pen: Pen, game: Game, considered: Move?, time: F64) {
+// A stone that can go is ringed while it's highlighted, or when coughing is the only move left.
+pub fn draw_rings(pen: Pen, game: Game, highlighted: Move?, time: F64) {
   for place, letter in game.stomach.stone_letters() {
     if not game.coughable.has(letter) { continue }
-    is_lit = considered == Move.cough(letter)
+    is_lit = highlighted == Move.cough(letter)
     if not is_lit and game.phase() != :coughing { continue }
     (color, width) = if is_lit {
       ("#fffbe0", 9.0)

@@ -19,7 +19,7 @@ pub data Pose {
   mood: Mood = :calm,
   // From 0 for shut to 1 for wide open.
   jaw: F64 = 0.0,
-  // How far a mouthful has gone down the neck, from 0 to 1.
+  // Where a lump is in the neck, from 0 at the head to 1 at the shoulder.
   gulp: F64? = none,
 }
 

@@ -50,7 +50,7 @@ fn Stage.bubble(self) -> Box {
   }
 }
 
-// The card that sums up a meal covers the tree, and leaves the stomach in view.
+// The card that sums up a game covers the tree, and leaves the stomach in view.
 fn Stage.card(self) -> Box {
   match self {
     :wide => Box { center: at(215.0, 270.0), width: 370.0, height: 400.0 }

@@ -21,15 +21,15 @@ pub data Frame {
   // The turn that's playing out, if there is one.
   showing: Showing?,
   // The move that the pointer, the focus, a first tap or a hint is on.
-  considered: Move?,
+  highlighted: Move?,
   // Seconds, which drive whatever moves by itself.
   time: F64,
 }
 
 pub fn draw(pen: Pen, frame: Frame) {
   (stage, time) = (frame.fit.stage, frame.time)
-  var pose = acting.resting_pose(stage, frame.game, frame.considered, time)
-  if frame.showing is some(showing) { pose = acting.eating_pose(stage, pose, showing) }
+  var pose = acting.resting_pose(stage, frame.game, frame.highlighted, time)
+  if frame.showing is some(showing) { pose = acting.pose_for_move(stage, pose, showing) }
 
   backdrop.draw(pen, frame.sky, stage, frame.fit.visible(), time)
   draw_tree(pen, stage, time)
@@ -39,7 +39,7 @@ pub fn draw(pen: Pen, frame: Frame) {
   placed(pen, stage.body(), () => match frame.showing {
     some(showing) if showing.turn.move is :cough(_) => coughing.draw_stomach(pen, showing, time)
     some(showing) => churning.draw(pen, showing, time)
-    none => belly.draw_at_rest(pen, frame.game, frame.considered_stone(), time)
+    none => belly.draw_at_rest(pen, frame.game, frame.highlighted_stone(), time)
   })
 
   placed(pen, stage.ledge(), () => {
@@ -48,7 +48,7 @@ pub fn draw(pen: Pen, frame: Frame) {
 
   if not frame.is_chewing() {
     offers(pen, frame)
-    placed(pen, stage.body(), () => belly.draw_rings(pen, frame.game, frame.considered, time))
+    placed(pen, stage.body(), () => belly.draw_rings(pen, frame.game, frame.highlighted, time))
   }
 
   if frame.showing is some(showing) { mouthful(pen, frame, showing, pose) }
@@ -63,8 +63,8 @@ pub fn draw(pen: Pen, frame: Frame) {
   }
 }
 
-fn Frame.considered_stone(self) -> List<u8> {
-  if @considered is some(:swallow(letter)) { [letter] } else { [] }
+fn Frame.highlighted_stone(self) -> List<u8> {
+  if @highlighted is some(:swallow(letter)) { [letter] } else { [] }
 }
 
 fn Frame.is_chewing(self) -> Bool { @showing is some(showing) and showing.seconds < crack }
@@ -75,12 +75,12 @@ fn Frame.growth(self) -> F64 {
 }
 
 fn leaves(pen: Pen, frame: Frame) {
-  marked = frame.game.stomach.stone_letters() + frame.considered_stone()
+  marked = frame.game.stomach.stone_letters() + frame.highlighted_stone()
   for place, leaf in frame.game.leaves {
     letters = leaf else continue
     is_eaten_place = frame.showing is some(showing)
       and showing.turn.before.leaves[place] != showing.turn.after.leaves[place]
-    is_lit = frame.considered is some(:feed(word)) and word == letters
+    is_lit = frame.highlighted is some(:feed(word)) and word == letters
     center = frame.fit.stage.leaf(place, frame.game.leaves.size).center
     sway = 0.018 * (frame.time * 1.1 + F64(place) * 1.9).sin()
     scale = if is_eaten_place { frame.growth() } else { 1.0 }
@@ -90,7 +90,7 @@ fn leaves(pen: Pen, frame: Frame) {
 
 fn offers(pen: Pen, frame: Frame) {
   for place, letter in frame.game.offers {
-    halo = if frame.considered == Move.swallow(letter) { "#fffbe0" } else { "#fff3a680" }
+    halo = if frame.highlighted == Move.swallow(letter) { "#fffbe0" } else { "#fff3a680" }
     hop = -7.0 * (frame.time * 3.0 - F64(place)).sin().abs()
     center = frame.fit.stage.offer(place, frame.game.offers.size).center
     placed(pen, center.plus(at(0.0, 32.0)), () => {

@@ -94,7 +94,7 @@ pub fn draw_marked(pen: Pen, letter: u8, x: F64) {
   write(pen, stone_color, "{Char(letter)}", at(x, 0.0), 21.0, widest: pitch - 6.0)
 }
 
-// Blossom falls on a meal that's been finished cleanly.
+// Blossom falls on a game that's been finished cleanly.
 pub fn draw_celebration(pen: Pen, visible: Box, time: F64) {
   for index in 0..36 {
     fall = time * (0.07 + 0.06 * scatter(index)) + scatter(index + 50)

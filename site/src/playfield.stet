@@ -42,7 +42,7 @@ fn paint(pen: CanvasRenderingContext2D, time: F64) {
     sky: sky_for(play.sitting.outing),
     game: play.shown,
     showing,
-    considered: play.highlighted,
+    highlighted: play.highlighted,
     time,
   })
 }
@@ -57,7 +57,7 @@ fn match_screen(canvas: HTMLCanvasElement) -> F64 {
   density
 }
 
-pub view Stage() {
+pub view Playfield() {
   live game = play.shown
   live is_over = @game.phase() == :over
   live bubble = @fit.bubble(@is_over, play.speech.headline.size + play.speech.detail.size)
