@@ -3,7 +3,7 @@ import test_tabs { BrowserTab, css, wait }
 import ./helpers { offers_in, open_saved, play, speech_in, text_of }
 import ./rules/helpers as games { sitting_after }
 import ./rules/sitting { Sitting }
-import ./scene/layout { fit_to }
+import ./scene/fit { fit_to }
 
 with test_tabs
 

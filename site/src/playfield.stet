@@ -9,8 +9,8 @@ import ./play
 import ./pointer
 import ./rules/game { Move }
 import ./rules/words { spell }
+import ./scene/fit { Fit, fit_to }
 import ./scene/geometry { Box }
-import ./scene/layout { Fit, fit_to }
 import ./scene/picture { Frame }
 
 var fit = Fit {}

@@ -7,8 +7,8 @@ import ./belly
 import ./churning
 import ./coughing
 import ./dinosaur { Pose, mouth_offset }
+import ./fit { Fit }
 import ./geometry { arch, at, ease, progress }
-import ./layout { Fit }
 import ./paint { Pen, oval, placed }
 import ./stones { draw_broad_ledge, draw_ledge, draw_stone }
 import ./timeline { Showing, bite, crack }

@@ -3,8 +3,9 @@ import test_tabs { BrowserTab, css, wait }
 import ../helpers { open_game, open_phone, open_saved, play }
 import ../rules/helpers as games { sitting_after }
 import ../rules/sitting { Sitting }
+import ./fit { fit_to }
 import ./geometry { Point }
-import ./layout { fit_to, pitch }
+import ./layout { pitch }
 
 with test_tabs
 
