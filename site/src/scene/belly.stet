@@ -5,9 +5,9 @@ import ../rules/grinding { Piece }
 import ../rules/stomach { Stone, full_weight }
 import ./geometry { Box, Point, at, scatter }
 import ./layout { pile, pitch, spread, stone_place }
-import ./paint { Pen, disc, line, placed, polygon, shape, slab, write }
+import ./letters { draw_letters }
+import ./paint { Pen, disc, line, lit_color, placed, polygon, shape, slab, write }
 import ./stones { draw_stone }
-import ./tree { draw_marked }
 
 const window_outline =
   "M-246 0C-246-112-170-136 0-136S246-112 246 0C246 116 220 130 0 130S-246 116-246 0z"
@@ -63,14 +63,7 @@ pub fn draw_piece(pen: Pen, letters: [u8], tile: Tile, marked: [u8]) {
   face = Box { center: at(0.0, 0.0), width: F64(letters.size) * pitch + 8.0, height: 34.0 }
   slab(pen, tile.edge, Box { ..face, center: at(0.0, 4.0) }, 9.0)
   slab(pen, tile.face, face, 9.0)
-  for place, letter in letters {
-    x = spread(place, letters.size, pitch)
-    if marked.has(letter) {
-      draw_marked(pen, letter, x)
-    } else {
-      write(pen, tile.ink, "{Char(letter)}", at(x, 0.0), 26.0, widest: pitch - 2.0)
-    }
-  }
+  draw_letters(pen, letters, marked, tile.ink, 26.0)
 }
 
 // A stone bobs by its letter and not its place, so that it doesn't jump when it moves along.
@@ -112,7 +105,7 @@ pub fn draw_rings(pen: Pen, game: Game, highlighted: Move?, time: F64) {
     is_lit = highlighted == Move.cough(letter)
     if not is_lit and game.phase() != :coughing { continue }
     (color, width) = if is_lit {
-      ("#fffbe0", 9.0)
+      (lit_color, 9.0)
     } else {
       ("#ffe873", 7.0 + 2.0 * (time * 4.0).sin())
     }

@@ -5,6 +5,9 @@ import ./geometry { Box, Point }
 
 pub type Pen = CanvasRenderingContext2D
 
+// What glows round a highlighted leaf or stone.
+pub const lit_color = "#fffbe0"
+
 const typeface = `ui-rounded, "Arial Rounded MT Bold", "Trebuchet MS", system-ui, sans-serif`
 
 pub fn oval(pen: Pen, color: Str, center: Point, across: F64, down: F64, tilt: F64 = 0.0) {

@@ -9,7 +9,7 @@ import ./coughing
 import ./dinosaur { Pose, mouth_offset }
 import ./fit { Fit }
 import ./geometry { arch, at, ease, progress }
-import ./paint { Pen, oval, placed }
+import ./paint { Pen, lit_color, oval, placed }
 import ./stones { draw_broad_ledge, draw_ledge, draw_stone }
 import ./timeline { Showing, bite, crack }
 import ./tree { draw_celebration, draw_leaf, draw_tree }
@@ -90,7 +90,7 @@ fn leaves(pen: Pen, frame: Frame) {
 
 fn offers(pen: Pen, frame: Frame) {
   for place, letter in frame.game.offers {
-    halo = if frame.highlighted == Move.swallow(letter) { "#fffbe0" } else { "#fff3a680" }
+    halo = if frame.highlighted == Move.swallow(letter) { lit_color } else { "#fff3a680" }
     hop = -7.0 * (frame.time * 3.0 - F64(place)).sin().abs()
     center = frame.fit.stage.offer(place, frame.game.offers.size).center
     placed(pen, center.plus(at(0.0, 32.0)), () => {

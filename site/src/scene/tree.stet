@@ -1,8 +1,8 @@
 // The tree, and the leaves that carry its words.
 import ./geometry { Box, Point, at, direction, scatter }
 import ./layout { Stage, pitch, spread }
-import ./paint { Pen, disc, line, oval, placed, shape, slab, write }
-import ./stones { stone_color }
+import ./letters { draw_letters }
+import ./paint { Pen, disc, line, lit_color, oval, placed, shape, write }
 
 const bark = "#7a4f36"
 
@@ -65,8 +65,8 @@ fn blossom(pen: Pen) {
   disc(pen, "#ffe873", at(0.0, 0.0), 3.5)
 }
 
-// The letters that `stones` would crush are drawn as stones, which shows where the word will break.
-pub fn draw_leaf(pen: Pen, letters: [u8], stones: [u8], is_lit: Bool) {
+// `marked` are the letters that would be crushed.
+pub fn draw_leaf(pen: Pen, letters: [u8], marked: [u8], is_lit: Bool) {
   claim every place, letter in letters {
     write(text: "{Char(letter)}", center: at(spread(place, letters.size, pitch), 0.0)) called
   }
@@ -76,22 +76,9 @@ pub fn draw_leaf(pen: Pen, letters: [u8], stones: [u8], is_lit: Bool) {
   outline = "M{-half} 4C{-tip} 44 {tip - 30.0} 40 {half} -4C{tip} -44 {30.0 - tip} -40 {-half} 4z"
   placed(pen, at(2.0, 5.0), () => shape(pen, "#123d2c", outline))
   line(pen, "#8fc75a", 5.0, "M{-half} 4q-8 2-12 10")
-  if is_lit { line(pen, "#fffbe0", 7.0, outline) }
+  if is_lit { line(pen, lit_color, 7.0, outline) }
   shape(pen, if is_lit { "#e4f7a1" } else { "#bfe676" }, outline)
-  for place, letter in letters {
-    center = at(spread(place, letters.size, pitch), 0.0)
-    if stones.has(letter) {
-      draw_marked(pen, letter, center.x)
-    } else {
-      write(pen, "#17351f", "{Char(letter)}", center, 29.0, widest: pitch - 2.0)
-    }
-  }
-}
-
-// A letter that a stone is about to crush.
-pub fn draw_marked(pen: Pen, letter: u8, x: F64) {
-  slab(pen, "#4b5678", Box { center: at(x, 0.0), width: pitch - 2.0, height: 32.0 }, 9.0)
-  write(pen, stone_color, "{Char(letter)}", at(x, 0.0), 21.0, widest: pitch - 6.0)
+  draw_letters(pen, letters, marked, "#17351f", 29.0)
 }
 
 // Blossom falls on a game that's been finished cleanly.
