@@ -66,9 +66,6 @@ pub fn draw_piece(pen: Pen, letters: [u8], tile: Tile, marked: [u8]) {
   draw_letters(pen, letters, marked, tile.ink, 26.0)
 }
 
-// A stone bobs by its letter and not its place, so that it doesn't jump when it moves along.
-pub fn bob(letter: u8, time: F64) -> F64 { (time * 1.4 + F64(letter)).sin() }
-
 // The stomach between turns. `marked` are the letters of an offered stone that's highlighted.
 pub fn draw_at_rest(pen: Pen, game: Game, marked: [u8], time: F64) {
   draw_window(pen, F64(game.stomach.weight()), time)
@@ -80,15 +77,21 @@ pub fn draw_at_rest(pen: Pen, game: Game, marked: [u8], time: F64) {
   draw_pile(pen, game.stomach.waiting, marked)
 }
 
-pub fn draw_held(pen: Pen, stone: Stone, center: Point, time: F64, scale: F64 = 1.0) {
-  sway = bob(stone.letter, time)
-  placed(
-    pen,
-    center.plus(at(0.0, 3.0 * sway)),
-    () => draw_stone(pen, stone),
-    scale: scale,
-    tilt: 0.06 * sway,
-  )
+// A held stone bobs and tilts. That goes by its letter and not its place, so that it doesn't jump
+// when it moves along.
+fn sway(letter: u8, time: F64) -> F64 { (time * 1.4 + F64(letter)).sin() }
+
+pub fn bobbing(home: Point, letter: u8, time: F64) -> Point {
+  home.plus(at(0.0, 3.0 * sway(letter, time)))
+}
+
+pub fn draw_tilted(pen: Pen, stone: Stone, center: Point, time: F64, scale: F64) {
+  tilt = 0.06 * sway(stone.letter, time)
+  placed(pen, center, () => draw_stone(pen, stone), scale: scale, tilt: tilt)
+}
+
+pub fn draw_held(pen: Pen, stone: Stone, home: Point, time: F64, scale: F64 = 1.0) {
+  draw_tilted(pen, stone, bobbing(home, stone.letter, time), time, scale)
 }
 
 pub fn draw_pile(pen: Pen, waiting: [Piece], marked: [u8]) {
@@ -110,7 +113,7 @@ pub fn draw_rings(pen: Pen, game: Game, highlighted: Move?, time: F64) {
       ("#ffe873", 7.0 + 2.0 * (time * 4.0).sin())
     }
 
-    center = stone_place(place, game.room).plus(at(0.0, 2.0 + 3.0 * bob(letter, time)))
+    center = bobbing(stone_place(place, game.room), letter, time).plus(at(0.0, 2.0))
     placed(pen, center, () => line(pen, color, width, "M-48 0a48 48 0 1 0 96 0a48 48 0 1 0-96 0"))
   }
 }

@@ -3,12 +3,12 @@ import ../rules/game { Turn }
 import ../rules/grinding { Piece }
 import ../rules/stomach { Stone }
 import ../rules/words { nourishment_of, worth }
-import ./belly { Tile, bob, draw_piece, draw_sockets, draw_window, gullet }
+import ./belly { Tile, bobbing, draw_piece, draw_sockets, draw_tilted, draw_window, gullet }
 import ./geometry { Point, arch, at, direction, ease, progress, scatter }
 import ./layout { pile, pitch, spread, stone_place }
 import ./paint { Pen, disc, placed, write }
-import ./stones { draw_stone, stone_color }
-import ./timeline { Showing, arrival, crack }
+import ./stones { stone_color }
+import ./timeline { Showing, arrival, crack, crumble, crumbled, grit_settled }
 
 const workbench = at(0.0, 6.0)
 
@@ -60,44 +60,40 @@ fn whole_pieces(pen: Pen, turn: Turn, now: F64) {
   }
 }
 
+// A stone strikes its letter, and then loses a dot or crumbles. A new one comes in by the gullet
+// first. Its bobbing fades as it leaves home, so that it lands squarely on the letter.
 fn striking_stone(pen: Pen, showing: Showing, place: Int, stone: Stone, time: F64) {
   (turn, now) = (showing.turn, showing.seconds)
-  stones_after = turn.after.stomach.stones
-  new_place = stones_after.find_where(other => other.letter == stone.letter)
-  sway = bob(stone.letter, time)
+  kept_at = turn.after.stomach.stones.find_where(other => other.letter == stone.letter)
+  home = bobbing(shifting_home(showing, place, kept_at else place), stone.letter, time)
+  entered = if place == turn.before.stomach.stones.size { entrance(now) } else { 1.0 }
+  center = toward_letter(showing, stone.letter, gullet.toward(home, entered))
+  if kept_at is some(new_place) {
+    worn = if now < crack { stone } else { turn.after.stomach.stones[new_place] }
+    draw_tilted(pen, worn, center, time, entered)
+  } else {
+    draw_tilted(pen, stone, center, time, entered * (1.0 - progress(now, crumble, crumbled)))
+    grit(pen, home, place, 2.0, progress(now, crumble, grit_settled))
+  }
+}
 
+// A stone's home moves along to close the gap that another has left.
+fn shifting_home(showing: Showing, from: Int, to: Int) -> Point {
   // Stones that can be picked go straight to their new places, since their buttons are there.
-  (sets_off, settles) = if turn.after.coughs is none {
+  (sets_off, settles) = if showing.turn.after.coughs is none {
     (crack + 0.7, crack + 1.1)
   } else {
     (crack, crack + 0.2)
   }
 
-  home = stone_place(place, turn.before.room)
-    .toward(
-      stone_place(new_place else place, turn.before.room),
-      ease(progress(now, sets_off, settles)),
-    )
-    .plus(at(0.0, 3.0 * sway))
+  (room, share) = (showing.turn.before.room, ease(progress(showing.seconds, sets_off, settles)))
+  stone_place(from, room).toward(stone_place(to, room), share)
+}
 
-  entered = if place == turn.before.stomach.stones.size { entrance(now) } else { 1.0 }
-  var center = gullet.toward(home, entered)
-  if spots(turn).first_where(spot => spot.letter == stone.letter) is some(spot) {
-    center = center.toward(spot.center.plus(at(0.0, -42.0)), lunge(now))
-  }
-
-  crumbled = if new_place is none { progress(now, crack + 0.35, crack + 0.5) } else { 0.0 }
-  drawn = if now >= crack and new_place is some(index) { stones_after[index] } else { stone }
-  placed(
-    pen,
-    center,
-    () => draw_stone(pen, drawn),
-    scale: entered * (1.0 - crumbled),
-    tilt: 0.06 * sway,
-  )
-  if new_place is none {
-    grit(pen, home, place, 2.0, progress(now, crack + 0.35, crack + 1.1))
-  }
+// A stone aims just above the first letter that it crushes, and stays put if there's none.
+fn toward_letter(showing: Showing, letter: u8, from: Point) -> Point {
+  target = spots(showing.turn).first_where(spot => spot.letter == letter) else return from
+  from.toward(target.center.plus(at(0.0, -42.0)), lunge(showing.seconds))
 }
 
 // How far a stone is toward its letter. It draws back a little, strikes, and drifts home.

@@ -10,6 +10,11 @@ pub const arrival = 0.68
 // The stones strike. The page shows the turn's result from here on, and takes the next move.
 pub const crack = 1.15
 
+// A stone that has worn away starts to crumble, is gone, and its grit has settled.
+pub const crumble = crack + 0.35
+pub const crumbled = crack + 0.5
+pub const grit_settled = crack + 1.1
+
 // The last digested word has floated away.
 pub const end = 2.7
 
