@@ -48,8 +48,20 @@ fn coughable_in(leaves: [Word?], stomach: Stomach, offered: [u8], coughs: Coughs
   }
 
   if not offered.is_empty() or coughs is none or coughs == 0 { return [] }
-  stomach.stone_letters().filter(letter => {
-    held = stomach.stones_without(letter).map(stone => stone.letter)
-    offers.has_any(Situation { ..Situation(stomach, leaves), held })
-  })
+
+  // One situation serves for every stone, since a search for a hint comes here very often.
+  held = stomach.stone_letters()
+  var situation = Situation(stomach, leaves), coughable = List<u8>()
+  for at, stone in held {
+    invariant situation == Situation { ..Situation(stomach, leaves), held: situation.held }
+    invariant every letter: u8 {
+      coughable.has(letter)
+        == (held[..at].has(letter) and can_cough(letter, coughs, stomach, leaves))
+    }
+
+    situation.held = stomach.stones_without(stone).map(other => other.letter)
+    if offers.has_any(situation) { coughable.push(stone) }
+  }
+
+  coughable
 }

@@ -167,7 +167,7 @@ fn usable_stones(situation: Situation) -> List<u8> {
 fn is_usable(stone: u8, situation: Situation) -> Bool {
   claim result == can_be_used(stone, situation)
 
-  Situation { held, waiting, uneaten } = situation
+  (held, waiting, uneaten) = (situation.held[..], situation.waiting[..], situation.uneaten[..])
   if waiting.any(letters => usefully_splits(stone, letters, held)) { return true }
   uneaten.any(letters => usefully_splits(stone, letters, held))
     and backlog(waiting, held + [stone]) < full_weight
@@ -183,9 +183,8 @@ fn rank(edit stones: List<u8>, situation: Situation) {
   }
 
   // For a full dinosaur, ties go to the stone that gets the most out of the backlog.
-  (held, waiting) = (situation.held[..], situation.waiting[..])
-  is_full = backlog(waiting, held) >= full_weight
-  targets = if is_full { waiting.list() } else { waiting + situation.uneaten }
+  (held, waiting, uneaten) = (situation.held[..], situation.waiting[..], situation.uneaten[..])
+  targets = if backlog(waiting, held) < full_weight { waiting + uneaten } else { waiting.list() }
   stones.sort_by(stone => (backlog(waiting, held + [stone]), -gain(stone, targets, held)))
 }
 
