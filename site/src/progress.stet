@@ -14,7 +14,7 @@ live bookmark = storage.slot("bookmark", Bookmark {}, on.outside_change: follow_
 pub live records = @saved_records.value.records
 
 // How many moves the bookmark had when this tab last read or wrote it, or none if it couldn't be
-// read. The slot can't say, since another tab may have saved a meal of its own since.
+// read. The slot can't say, because another tab may have saved a meal of its own meanwhile.
 var moves_saved: Int? = count_moves()
 
 fn count_moves() -> Int? {

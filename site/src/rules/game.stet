@@ -3,9 +3,8 @@ import json { Json }
 import ./choices { can_cough, choices_in }
 import ./coughs { Coughs, after_digesting }
 import ./drops { Drop, worst_drop }
-import ./grinding { Piece, only_stretch, yield_of }
 import ./offers { Situation, is_useful }
-import ./stomach { Churn, Stomach, Stone, swallowing_does_no_harm, wearing_makes_room }
+import ./stomach { Churn, Stomach, Stone, wearing_makes_room }
 import ./words { Word, words_on }
 
 part guarantees

@@ -1,6 +1,9 @@
 // What a player can count on in every game, as proved from the claims in game.stet.
 part of game
 
+import ./grinding { Piece, only_stretch, yield_of }
+import ./stomach { swallowing_does_no_harm }
+
 // A dinosaur that isn't full can use every stone that's useful, since no stone adds to its backlog.
 pub proof fn hungry_can_use_any(game: Game, stone: u8) {
   spec situation = game.situation()
