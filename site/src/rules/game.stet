@@ -266,6 +266,7 @@ pub fn Game.play(edit self, move: Move) -> Churn? {
     }
   }
 
+  prove @stomach.stones.size <= @room
   @worn = if @renews_stones { churn.first_worn() } else { none }
   prove if @worn is not none { move is not :cough(_) and @stomach.stones.size < @room } by {
     wearing_makes_room(churn, @stomach)
